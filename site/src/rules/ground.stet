@@ -18,8 +18,11 @@ pub table Side.opposite(self) -> Side {
   :right => :left
 }
 
+// This is far beyond anything that can be entered, and small enough that no product overflows.
+pub type Inches = Int where -100_000 <= it <= 100_000
+
 // A rectangle is empty unless left < right and front < rear.
-pub data Rect { left: Int, front: Int, right: Int, rear: Int }
+pub data Rect { left: Inches, front: Inches, right: Inches, rear: Inches }
 
 pub fn Rect.width(self) -> Int { @right - @left }
 pub fn Rect.depth(self) -> Int { @rear - @front }
