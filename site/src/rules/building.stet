@@ -112,3 +112,12 @@ pub fn Building.height(self) -> Int {
 
   @height_at(@peak(@walls)).ceil_div(parts_per_inch)
 }
+
+// The lowest that the roof is over a straight line. A roof never dips, so that's at one of its
+// ends.
+pub fn Building.lowest_along(self, line: Rect) -> Int {
+  min(
+    @height_at(Spot { x: 2 * line.left, y: 2 * line.front }),
+    @height_at(Spot { x: 2 * line.right, y: 2 * line.rear }),
+  )
+}
