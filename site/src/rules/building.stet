@@ -101,16 +101,16 @@ fn top_between(
 
 // The height of the highest point, rounded up to an inch.
 pub fn Building.height(self) -> Int {
-  require not @walls.is_empty()
+  require not @eaves.is_empty()
   claim every spot: Spot {
-    if spot.is_in(@walls) { @height_at(spot) <= result * parts_per_inch }
+    if spot.is_in(@eaves) { @height_at(spot) <= result * parts_per_inch }
   }
 
   claim any spot: Spot {
-    spot.is_in(@walls) and @height_at(spot) > (result - 1) * parts_per_inch
+    spot.is_in(@eaves) and @height_at(spot) > (result - 1) * parts_per_inch
   }
 
-  @height_at(@peak(@walls)).ceil_div(parts_per_inch)
+  @height_at(@peak(@eaves)).ceil_div(parts_per_inch)
 }
 
 // The lowest that the roof is over a straight line. A roof never dips, so that's at one of its

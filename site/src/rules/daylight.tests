@@ -45,7 +45,7 @@ test "the slopes are the tangents of their angles" {
 
 test "a ridge on a half inch is measured there" {
   walls = Rect { left: 0, front: 0, right: 101, rear: 200 }
-  building = Building { ..barn(12, [:left, :right]), walls }
+  building = Building { ..barn(12, [:left, :right]), walls, eaves: walls }
   expect building.height_at(building.peak(walls)) == (216 * 2 + 101) * 12
   expect building.height() == 267
 }

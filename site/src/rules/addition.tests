@@ -1,0 +1,76 @@
+import ./fixtures { plain_property, plain_wing }
+import ./wing { WingRoof }
+
+const house = plain_property.house
+
+fn joined(wing: Wing) -> (Int, Int) {
+  addition = Addition(house, wing)
+  (addition.reach, addition.building.height())
+}
+
+test "a gable runs back until its ridge meets the old roof" {
+  // The ridge is 4' above the walls, and the old roof takes 8' to climb that far.
+  addition = Addition(house, plain_wing)
+  expect addition.footprint == Rect { left: 360, front: 660, right: 552, rear: 804 }
+  expect addition.building.eaves == Rect { left: 342, front: 564, right: 570, rear: 822 }
+  expect joined(plain_wing) == (96, 168)
+}
+
+test "a roof that stays under the eave, or is against a gable end, stops at the wall" {
+  expect joined(Wing { ..plain_wing, story_height: 96, pitch: 3 }) == (0, 120)
+  expect joined(Wing { ..plain_wing, side: :left }) == (0, 168)
+}
+
+test "a roof that's taller than the old one stops at the old ridge" {
+  expect joined(Wing { ..plain_wing, pitch: 12 }) == (180, 216)
+}
+
+test "a shed roof joins a steeper one, and otherwise stops at the wall" {
+  // It's 2' above the wall at the house, and the old roof gains 4" on it in each foot.
+  expect joined(Wing { ..plain_wing, roof: :shed, pitch: 2 }) == (72, 156)
+  expect joined(Wing { ..plain_wing, roof: :shed }) == (0, 192)
+}
+
+test "a shallow hip meets the old roof before it reaches its own ridge" {
+  expect joined(Wing { ..plain_wing, roof: :hip, depth: 36, pitch: 3 }) == (36, 138)
+}
+
+test "a roof that's above the whole house overhangs all round" {
+  addition = Addition(house, Wing { ..plain_wing, roof: :hip, stories: 2 })
+  expect addition.building.eaves == addition.building.walls.grown(18)
+  expect addition.building.slopes == Slopes.where_true(_ => true)
+}
+
+// Says whether a 2' window in the rear wall is covered by the walls, and then with the overhang.
+fn covering(offset: Int, sill: Int, roof: WingRoof = :gable) -> List<Bool> {
+  window = WallWindow { side: :rear, offset, sill, width: 24, height: 24 }
+  addition = Addition(house, Wing { ..plain_wing, roof })
+  [false, true].map(with_overhang => addition.covers(house, window, with_overhang))
+}
+
+test "a window is covered by an inch of wall, but not by a wall that only touches it" {
+  expect covering(25, 36) == [true, true]
+  expect covering(24, 36) == [false, false]
+  expect covering(239, 36) == [true, true]
+  expect covering(240, 36) == [false, false]
+}
+
+test "an upstairs window is covered only where the roof rises past its sill" {
+  expect covering(48, 132) == [false, false]
+  expect covering(49, 132) == [true, true]
+  expect covering(132, 168) == [false, false]
+  expect covering(132, 120, roof: :flat) == [false, false]
+}
+
+test "an overhang covers a window that it cuts across" {
+  // The eave drops from 120" to 111", and its underside to 105".
+  expect covering(24, 82) == [false, true]
+  expect covering(24, 81) == [false, false]
+  expect covering(24, 120) == [false, false]
+  expect covering(6, 100) == [false, false]
+}
+
+test "a window in another wall is never covered" {
+  window = WallWindow { side: :right, offset: 336, sill: 100, width: 24, height: 24 }
+  expect not Addition(house, Wing { ..plain_wing, offset: 0 }).covers(house, window, true)
+}
