@@ -1,23 +1,16 @@
 // A daylight plane starts at some height over a lot line, or over a line inside it, and leans in
 // over the lot. Whatever is above it shades the neighbors.
-import json { Json }
-
 import ./building { Building, Spot, parts_per_inch }
 import ./ground { Rect, Side }
-
-pub type StartHeight = Int where 0 <= it <= 600
-pub type Inset = Int where 0 <= it <= 1200
-pub type Angle = Int where 10 <= it <= 80
+import ./limits { Angle, Distance }
 
 // The angle is in degrees, up from level.
-pub data DaylightPlane { side: Side, start_height: StartHeight, inset: Inset, angle: Angle }
-
-pub DaylightPlane is Json
+pub data DaylightPlane { side: Side, start_height: Distance, inset: Distance, angle: Angle }
 
 // A plane's slope is kept in thousandths of a roof's pitch. Over 100 feet, that puts it within a
 // twentieth of an inch of the true angle.
 const fine = 1000
-const rises: List<u32> = List.filled_by(81, degrees => rise_at(degrees))
+const rises: List<u32> = List.filled_by(limits.angles.most + 1, degrees => rise_at(degrees))
 
 fn rise_at(degrees: Int) -> u32 {
   u32((F64(degrees).to_radians().tan() * F64(12 * fine)).round().to_int_clamped())

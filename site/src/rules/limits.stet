@@ -19,6 +19,7 @@ pub const story_heights = Limits { least: 84, most: 168 }
 pub const story_counts = Limits { least: 1, most: 3 }
 pub const pitches = Limits { least: 1, most: 18 }
 pub const window_counts = Limits { least: 0, most: 6 }
+pub const angles = Limits { least: 10, most: 80 }
 
 pub type LotSize = Int where lot_sizes.least <= it <= lot_sizes.most
 pub type Distance = Int where distances.least <= it <= distances.most
@@ -34,3 +35,4 @@ pub type StoryHeight = Int where story_heights.least <= it <= story_heights.most
 pub type Stories = Int where story_counts.least <= it <= story_counts.most
 pub type RoofPitch = Int where pitches.least <= it <= pitches.most
 pub type WindowCount = Int where window_counts.least <= it <= window_counts.most
+pub type Angle = Int where angles.least <= it <= angles.most
