@@ -1,0 +1,198 @@
+// Finds the nearest smaller size that complies: the wing with the most floor area that can be cut
+// from the proposed one, by trimming its ends or its depth, or by dropping a story.
+//
+// A smaller wing isn't always a better one, since its roof may join the house differently. So the
+// search assumes nothing. It tries every cut of whole feet, and then wins back what inches it can.
+import ./addition { Addition }
+import ./guideline { Guideline }
+import ./length { foot }
+import ./limits { Distance, Stories, WingDepth, WingWidth }
+import ./property { Property }
+import ./review { complies }
+import ./wing { Wing }
+
+pub data Proposal { property: Property, wing: Wing, guidelines: List<Guideline> }
+
+// Inches taken off each end and off the depth, and the stories that are left.
+data Cut { left: Int, right: Int, depth: Int, stories: Int }
+
+// Returns none for a cut that adds anything, or that leaves less than the smallest wing.
+fn cut_from(wing: Wing, cut: Cut) -> Wing? {
+  if cut.left < 0 or cut.right < 0 or cut.depth < 0 or cut.stories > wing.stories { return none }
+  Wing {
+    ..wing,
+    offset: try Distance.of(wing.offset + cut.left),
+    width: try WingWidth.of(wing.width - cut.left - cut.right),
+    depth: try WingDepth.of(wing.depth - cut.depth),
+    stories: try Stories.of(cut.stories),
+  }
+}
+
+pub fn Proposal.allows(self, wing: Wing) -> Bool {
+  complies(@property, Addition(@property.house, wing), @guidelines)
+}
+
+pub fn nearest_size(proposal: Proposal) -> Wing? {
+  // A suggested size passes every measured guideline, and differs from the proposal only by being
+  // smaller.
+  claim if result is some(found) { is_acceptable(proposal, found) }
+
+  // No cut of whole feet complies and keeps more floor area. If any complies, a size is suggested.
+  claim every stories: Int, left: Int, right: Int, depth: Int {
+    is_beaten(proposal, stories, left, right, depth, area_of(result))
+  }
+
+  var best: Wing? = none
+  for stories in reverse 1..=proposal.wing.stories {
+    invariant if best is some(found) { is_acceptable(proposal, found) }
+    invariant every tried: Int, left: Int, right: Int, depth: Int {
+      if tried > stories {
+        is_beaten(proposal, tried, left, right, depth, area_of(best))
+      }
+    }
+
+    try_left_ends(proposal, stories, edit best)
+  }
+
+  win_back_inches(proposal, try best)
+}
+
+fn try_left_ends(proposal: Proposal, stories: Int, edit best: Wing?) {
+  proved require if best is some(found) { is_acceptable(proposal, found) }
+  claim if best is some(found) { is_acceptable(proposal, found) }
+  claim area_of(best) >= area_of(old best)
+  claim every left: Int, right: Int, depth: Int {
+    is_beaten(proposal, stories, left, right, depth, area_of(best))
+  }
+
+  for left in 0..=spare_feet(proposal.wing) {
+    invariant if best is some(found) { is_acceptable(proposal, found) }
+    invariant area_of(best) >= area_of(old best)
+    invariant every tried: Int, right: Int, depth: Int {
+      if tried < left {
+        is_beaten(proposal, stories, tried, right, depth, area_of(best))
+      }
+    }
+
+    for right in 0..=spare_feet(proposal.wing) - left {
+      invariant if best is some(found) { is_acceptable(proposal, found) }
+      invariant area_of(best) >= area_of(old best)
+      invariant every tried_left: Int, tried: Int, depth: Int {
+        if tried_left < left or (tried_left == left and tried < right) {
+          is_beaten(proposal, stories, tried_left, tried, depth, area_of(best))
+        }
+      }
+
+      if deepest(proposal, stories, left, right, area_of(best)) is some(better) { best = better }
+    }
+  }
+}
+
+fn spare_feet(wing: Wing) -> Int { (wing.width - limits.wing_widths.least) / foot }
+
+// The deepest wing between two ends that complies, if that has more floor area than `to_beat`.
+fn deepest(proposal: Proposal, stories: Int, left: Int, right: Int, to_beat: Int) -> Wing? {
+  claim if result is some(found) {
+    is_acceptable(proposal, found) and found.floor_area() > to_beat
+  }
+
+  claim every depth: Int {
+    is_beaten(proposal, stories, left, right, depth, max(to_beat, area_of(result)))
+  }
+
+  spare = proposal.wing.depth - limits.wing_depths.least
+  for depth in 0..=spare.ceil_div(foot) {
+    invariant every tried: Int {
+      if tried < depth { is_beaten(proposal, stories, left, right, tried, to_beat) }
+    }
+
+    // The last cut may be less than a foot, so that the shallowest wing is always tried.
+    cut = Cut { left: left * foot, right: right * foot, depth: min(depth * foot, spare), stories }
+    wing = try cut_from(proposal.wing, cut)
+    proof shallower_is_smaller(wing)
+    if wing.floor_area() <= to_beat { return none }
+    if proposal.allows(wing) { return wing }
+  }
+
+  none
+}
+
+// Moves each of the three outside walls back out, for as long as the wing still complies.
+fn win_back_inches(proposal: Proposal, start: Wing) -> Wing {
+  proved require is_acceptable(proposal, start)
+  claim is_acceptable(proposal, result), result.floor_area() >= start.floor_area()
+
+  var wing = start
+  loop {
+    invariant is_acceptable(proposal, wing), wing.floor_area() >= start.floor_area()
+
+    wing = an_inch_larger(proposal, wing) else return wing
+  }
+}
+
+fn an_inch_larger(proposal: Proposal, wing: Wing) -> Wing? {
+  claim if result is some(larger) {
+    is_acceptable(proposal, larger) and larger.floor_area() > wing.floor_area()
+  }
+
+  whole = proposal.wing
+  cut = Cut {
+    left: wing.offset - whole.offset,
+    right: whole.end() - wing.end(),
+    depth: whole.depth - wing.depth,
+    stories: wing.stories,
+  }
+
+  for smaller_cut in [
+    Cut { ..cut, depth: cut.depth - 1 },
+    Cut { ..cut, left: cut.left - 1 },
+    Cut { ..cut, right: cut.right - 1 },
+  ] {
+    larger = cut_from(whole, smaller_cut) else continue
+    if proposal.allows(larger) { return larger }
+  }
+
+  none
+}
+
+fn area_of(wing: Wing?) -> Int { wing?.floor_area() else 0 }
+
+// The wing complies, stands inside the proposed one, and is otherwise the same.
+spec fn is_acceptable(proposal: Proposal, wing: Wing) -> Bool {
+  whole = proposal.wing
+  proposal.allows(wing)
+    and whole.offset <= wing.offset
+    and wing.end() <= whole.end()
+    and wing.depth <= whole.depth
+    and wing.stories <= whole.stories
+    and (wing.side, wing.story_height, wing.roof, wing.pitch, wing.overhang, wing.windows)
+      == (whole.side, whole.story_height, whole.roof, whole.pitch, whole.overhang, whole.windows)
+}
+
+// Cutting these whole feet leaves nothing that complies and has more than this floor area.
+spec fn is_beaten(
+  proposal: Proposal,
+  stories: Int,
+  left: Int,
+  right: Int,
+  depth: Int,
+  area: Int,
+) -> Bool {
+  every wing: Wing {
+    if is_acceptable(proposal, wing)
+        and wing.stories == stories
+        and wing.offset == proposal.wing.offset + left * foot
+        and wing.end() == proposal.wing.end() - right * foot
+        and wing.depth == proposal.wing.depth - depth * foot {
+      wing.floor_area() <= area
+    }
+  }
+}
+
+proof fn shallower_is_smaller(wing: Wing) {
+  claim every other: Wing {
+    if other.width == wing.width and other.stories == wing.stories and other.depth <= wing.depth {
+      other.floor_area() <= wing.floor_area()
+    }
+  }
+}

@@ -1,0 +1,52 @@
+import ./fixtures { plain_property, plain_wing }
+import ./property { WallWindow }
+
+fn suggest(
+  guidelines: List<Guideline>,
+  wing: Wing = plain_wing,
+  property: Property = plain_property,
+) -> (Int, Int, Int, Int)? {
+  found = try nearest_size(Proposal { property, wing, guidelines })
+  (found.offset, found.width, found.depth, found.stories)
+}
+
+test "only as much is trimmed as the guideline needs, to the inch" {
+  // The eave is 378" from the rear line.
+  expect suggest([Guideline { kind: :setback, side: :rear, limit: 383 }]) == (48, 192, 139, 1)
+}
+
+test "the end that's trimmed is the one that's at fault" {
+  expect suggest([Guideline { kind: :setback, side: :right, limit: 400 }]) == (58, 182, 144, 1)
+  expect suggest([Guideline { kind: :setback, side: :left, limit: 372 }]) == (48, 162, 144, 1)
+}
+
+test "a wing that covers two windows is fitted between them" {
+  var property = plain_property
+  property.house.windows =
+    [41, 203].map(offset => WallWindow { side: :rear, offset, sill: 36, width: 36, height: 48 })
+  expect suggest([Guideline { kind: :windows }], property: property) == (77, 126, 144, 1)
+}
+
+test "a story is dropped only when that keeps more floor area" {
+  // Two stories are 24' high at this width, and each 4' of width is a foot of that.
+  tall = Wing { ..plain_wing, stories: 2 }
+  expect suggest([Guideline { kind: :height, limit: 276 }], wing: tall) == (48, 144, 144, 2)
+  expect suggest([Guideline { kind: :height, limit: 260 }], wing: tall) == (48, 192, 144, 1)
+}
+
+test "nothing is suggested when no size helps" {
+  expect suggest([Guideline { kind: :pitch, limit: 0 }], wing: Wing { ..plain_wing, pitch: 7 })
+    is none
+  expect suggest([Guideline { kind: :setback, side: :rear, limit: 487 }]) is none
+  expect suggest([Guideline { kind: :setback, side: :rear, limit: 486 }]) == (48, 192, 36, 1)
+}
+
+test "the smallest depth is tried even when it isn't a whole number of feet away" {
+  wing = Wing { ..plain_wing, depth: 150 }
+  expect suggest([Guideline { kind: :setback, side: :rear, limit: 484 }], wing: wing)
+    == (48, 192, 38, 1)
+}
+
+test "a wing is brought back onto the lot" {
+  expect suggest([], wing: Wing { ..plain_wing, side: :left }) == (48, 192, 102, 1)
+}
