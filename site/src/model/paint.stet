@@ -1,44 +1,48 @@
 // The model's colors, and the faces that carry them.
 import ./space { Plane, Polygon, Vector }
 
-// Red, green and blue are in full sun. Anything less than opaque is seen from both sides.
-pub table Paint | rgb: Int | opacity: F64 {
-  verge         | 0xdfe6cf | 1.0
-  lawn          | 0xb9d29b | 1.0
-  earth         | 0xb7a58a | 1.0
-  street        | 0x9a9fa3 | 1.0
-  paving        | 0xe9e5dc | 1.0
-  lot_line      | 0x4b6140 | 1.0
-  kept_clear    | 0xffffff | 0.28
-  setback_line  | 0xb3261e | 0.75
-  shadow        | 0x1f3324 | 0.2
-  old_wall      | 0xf4efe4 | 1.0
-  old_roof      | 0x8d9096 | 1.0
-  deck          | 0xcfae84 | 1.0
-  door          | 0x86603f | 1.0
-  trim          | 0xffffff | 1.0
-  glass         | 0x5d7c94 | 1.0
-  new_wall      | 0xbfe0e2 | 1.0
-  new_roof      | 0x3c8794 | 1.0
-  daylight      | 0xffd966 | 0.2
-  daylight_rib  | 0xc98a00 | 0.7
-  too_near      | 0xe5342c | 1.0
-  too_shady     | 0xffab1a | 1.0
-  too_tall      | 0x4263eb | 1.0
-  overlooking   | 0xf266ab | 1.0
-  covering      | 0x9b3fd4 | 1.0
+// `rgb` is the color in full sun. Anything less than opaque is seen from both sides. A shape is
+// outlined in its own color by `bleed`, or hairlines would show between its pieces, and what's
+// painted on top has to bleed more than what's under it.
+pub table Paint | rgb: Int | opacity: F64 | bleed: F64 {
+  verge         | 0xdfe6cf | 1.0          | 0.0
+  lawn          | 0xb3cf93 | 1.0          | 0.0
+  earth         | 0xb7a58a | 1.0          | 0.6
+  street        | 0xb3b6b8 | 1.0          | 0.0
+  paving        | 0xeeeae1 | 1.0          | 0.0
+  lot_line      | 0x4b6140 | 1.0          | 0.3
+  kept_clear    | 0xffffff | 0.3          | 0.0
+  setback_line  | 0xb3261e | 0.7          | 0.0
+  shadow        | 0x1f3324 | 0.2          | 0.0
+  old_wall      | 0xfffaee | 1.0          | 0.6
+  old_roof      | 0x92949b | 1.0          | 0.6
+  old_shingles  | 0x85878e | 1.0          | 0.6
+  deck          | 0xd6b58b | 1.0          | 0.6
+  new_wall      | 0xc9edee | 1.0          | 0.6
+  new_roof      | 0x3f8f9c | 1.0          | 0.6
+  new_shingles  | 0x38818d | 1.0          | 0.6
+  door          | 0x96663f | 1.0          | 1.2
+  trim          | 0xffffff | 1.0          | 1.0
+  glass         | 0x62839c | 1.0          | 1.6
+  daylight      | 0xffd966 | 0.2          | 0.0
+  daylight_rib  | 0xc98a00 | 0.65         | 0.0
+  too_near      | 0xf5392f | 1.0          | 1.6
+  too_shady     | 0xffb01f | 1.0          | 1.6
+  too_tall      | 0x4c6ef5 | 1.0          | 1.6
+  overlooking   | 0xff6fb5 | 1.0          | 1.6
+  covering      | 0xa23fe0 | 1.0          | 1.6
 }
 
 pub fn Paint.is_opaque(self) -> Bool { @opacity == 1.0 }
 
 pub data Face { polygon: Polygon, plane: Plane, paint: Paint }
 
-// This points at the sun, which is high over the back yard.
-pub const sun = Vector { x: -0.42, y: 0.3, z: 0.86 }
+// This points at the sun, which is high on the left.
+pub const sun = Vector { x: -0.58, y: -0.16, z: 0.8 }
 
 // The face's color, as red, green and blue. Shade is a little blue, as it is outdoors.
 pub fn Face.color(self) -> (Int, Int, Int) {
-  shade = if @paint.is_opaque() { min((sun.z - @plane.normal.dot(sun)) * 0.23, 0.4) } else { 0.0 }
+  shade = if @paint.is_opaque() { min((sun.z - @plane.normal.dot(sun)) * 0.2, 0.3) } else { 0.0 }
   (
     dimmed(@paint.rgb >> 16, shade),
     dimmed(@paint.rgb >> 8, shade * 0.96),

@@ -1,0 +1,65 @@
+// The faces of everything that stands on the lot.
+import ../rules/addition { Addition }
+import ../rules/building { Building, Slopes }
+import ../rules/property { House, Property, Structure }
+import ./glazing { front_door, house_windows, wing_windows }
+import ./paint { Face, Paint }
+import ./shell { coat, column_over, cut_away, faces_of, level, side_plane, under_roof }
+import ./space { Plane }
+
+// Anything lower than this is drawn as a deck, with no roof.
+const tallest_deck = 48
+const most_courses = 12
+
+pub fn existing_faces(property: Property) -> List<Face> {
+  house = property.house
+  faces_of(house.building(), :old_wall, :old_roof)
+    + [front_door(house)]
+    + house_windows(house)
+    + property.structures.flat_map(structure => structure_faces(structure))
+}
+
+fn structure_faces(structure: Structure) -> List<Face> {
+  is_deck = structure.wall_height <= tallest_deck
+  shape = Building {
+    walls: structure.footprint(),
+    eaves: structure.outline(true),
+    wall_height: max(structure.wall_height, building.roof_thickness),
+    pitch: if is_deck { 0 } else { 4 },
+    slopes: Slopes.where_true(_ => true),
+  }
+
+  if is_deck { faces_of(shape, :deck, :deck) } else { faces_of(shape, :old_wall, :old_roof) }
+}
+
+// What runs back into the house is cut away, which leaves the valleys where the roofs meet.
+pub fn addition_faces(house: House, addition: Addition) -> List<Face> {
+  (existing, wing) = (house.building(), addition.wing)
+  in_house =
+    [side_plane(existing.walls, wing.side)] + under_roof(existing) + column_over(existing.eaves)
+  var faces = cut_away(faces_of(addition.building, :new_wall, :new_roof), in_house)
+  for facing in wing.facings() {
+    for story in 0..wing.stories { faces.append(wing_windows(addition, facing, story, :glass)) }
+  }
+
+  faces
+}
+
+// Level lines across a roof, like courses of shingles, which make its slopes easier to read.
+pub fn shingles(faces: [Face], building: Building, roof: Paint, paint: Paint) -> List<Face> {
+  slopes = faces.filter(face => face.paint == roof)
+  if building.pitch == 0 { return [] }
+
+  var courses = List<Face>()
+  spacing =
+    max(2 * building.pitch, (building.height() - building.wall_height).ceil_div(most_courses))
+  var height = building.wall_height
+  while height < building.height() {
+    top = level(height)
+    bottom = Plane { ..top, offset: top.offset - F64(building.pitch) / 16.0 }
+    courses.append(coat(slopes, [top, bottom.flipped()], paint))
+    height += spacing
+  }
+
+  courses
+}

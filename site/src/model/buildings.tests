@@ -1,0 +1,37 @@
+import ../rules/fixtures { plain_property, plain_wing }
+import ../rules/wing { Wing, WingRoof }
+import ./space { area }
+
+const house = plain_property.house
+
+fn new_roof(wing: Wing) -> List<Face> {
+  addition_faces(house, Addition(house, wing)).filter(face => face.paint == :new_roof)
+}
+
+test "two gables meet in valleys" {
+  // The roof is 19' by 13.5' outside the house, and a triangle 16' by 8' over it.
+  plan_area = new_roof(plain_wing).sum(face => area(face.polygon) * face.plane.normal.z)
+  expect plan_area.is_near((256.5 + 64.0) * 144.0, 0.01)
+}
+
+test "a new roof never stops short of an old one that's taller" {
+  wing = Wing {
+    ..plain_wing,
+    roof: each(WingRoof.all),
+    pitch: each(1, 2, 3),
+    story_height: each(120, 125),
+  }
+
+  old_slope = shell.slope_from(house.footprint(), :rear, house.wall_height, 0.5)
+  corners = new_roof(wing).flat_map(face => face.polygon)
+  innermost = corners.min_by(corner => corner.y) else panic("the roof has corners")
+  expect old_slope.distance_to(innermost).abs() < 0.01
+}
+
+test "each story has the windows that were asked for" {
+  faces = addition_faces(house, Addition(house, Wing { ..plain_wing, stories: 2 }))
+  panes = faces.filter(face => face.paint == :glass)
+  expect panes.count(pane => pane.plane.normal == shell.outward(:rear)) == 2 * 2 * 2
+  expect panes.count(pane => pane.plane.normal == shell.outward(:right)) == 2 * 2
+  expect panes.size == 12
+}

@@ -1,0 +1,46 @@
+// Where the person stands as they walk round the model.
+import ../rules/length { foot }
+import ../rules/property { Property }
+import ./camera { Camera }
+import ./shell { center_of }
+import ./space { up }
+
+// The size of the picture, in its own units. It's scaled to fit wherever it's shown.
+pub const picture_width = 1000.0
+pub const picture_height = 800.0
+
+// On a large lot, only the ground within this distance of the house is framed.
+const framed_yard = 50 * foot
+
+// The angles are a camera's.
+pub data Orbit { bearing: F64 = 228.0, tilt: F64 = 24.0, zoom: F64 = 1.0 }
+
+// The eye stays above the ground.
+pub fn Orbit.turned(self, around: F64, above: F64) -> Orbit {
+  Orbit {
+    ..self,
+    bearing: (@bearing + around).floor_mod(360.0),
+    tilt: (@tilt + above).clamp(3.0, 90.0),
+  }
+}
+
+pub fn Orbit.zoomed(self, factor: F64) -> Orbit {
+  Orbit { ..self, zoom: (@zoom * factor).clamp(0.3, 4.0) }
+}
+
+// Some share of the way to another place, going round the shorter way.
+pub fn Orbit.toward(self, goal: Orbit, share: F64) -> Orbit {
+  around = (goal.bearing - @bearing + 180.0).floor_mod(360.0) - 180.0
+  @turned(around * share, (goal.tilt - @tilt) * share).zoomed((goal.zoom / @zoom).pow(share))
+}
+
+// The framing doesn't depend on the wing, so the model holds still while that's being changed.
+pub fn Orbit.camera(self, property: Property) -> Camera {
+  house = property.house.footprint()
+  yard = house.grown(framed_yard).overlap(property.lot())
+  framed = if yard.contains(house) { yard } else { house.grown(framed_yard / 2) }
+  height = F64(property.house.building().height())
+  span = max(F64(framed.width()).hypot(F64(framed.depth())), 2.0 * height)
+  target = center_of(framed).moved(up, height * 0.3)
+  Camera(target, @bearing, @tilt, span * 2.6, @zoom * picture_width / (span * 0.98))
+}

@@ -1,0 +1,23 @@
+// Everything that a homeowner enters, which is also what's saved.
+import json { Json }
+
+import ./guideline { Guideline }
+import ./property { Property }
+import ./suggestion { Proposal }
+import ./wing { Wing }
+
+pub data Project {
+  owner: Text = "",
+  address: Text = "",
+  property: Property,
+  wing: Wing,
+  guidelines: List<Guideline>,
+}
+
+pub Project is Json
+
+// The wing is fitted to its wall here, and not when the house is changed. So a slip while typing in
+// the house's size doesn't lose the wing's.
+pub fn Project.proposal(self) -> Proposal {
+  Proposal { property: @property, wing: @wing.fitted_to(@property.house), guidelines: @guidelines }
+}

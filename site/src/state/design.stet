@@ -1,0 +1,10 @@
+// The project, and all that follows from it.
+import ../rules/addition { Addition }
+import ../rules/example { example }
+
+pub var project = example
+
+pub live proposal = @project.proposal()
+pub live property = @project.property
+pub live wing = @proposal.wing
+pub live addition = Addition(@property.house, @wing)
