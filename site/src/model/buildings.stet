@@ -1,7 +1,7 @@
 // The faces of everything that stands on the lot.
 import ../rules/addition { Addition }
 import ../rules/building { Building, Slopes }
-import ../rules/property { House, Property, Structure }
+import ../rules/property { House, Structure }
 import ./glazing { front_door, house_windows, wing_windows }
 import ./paint { Face, Paint }
 import ./shell { coat, column_over, cut_away, faces_of, level, side_plane, under_roof }
@@ -11,15 +11,11 @@ import ./space { Plane }
 const tallest_deck = 48
 const most_courses = 12
 
-pub fn existing_faces(property: Property) -> List<Face> {
-  house = property.house
-  faces_of(house.building(), :old_wall, :old_roof)
-    + [front_door(house)]
-    + house_windows(house)
-    + property.structures.flat_map(structure => structure_faces(structure))
+pub fn house_faces(house: House) -> List<Face> {
+  faces_of(house.building(), :old_wall, :old_roof) + [front_door(house)] + house_windows(house)
 }
 
-fn structure_faces(structure: Structure) -> List<Face> {
+pub fn structure_faces(structure: Structure) -> List<Face> {
   is_deck = structure.wall_height <= tallest_deck
   shape = Building {
     walls: structure.footprint(),
@@ -37,9 +33,15 @@ pub fn addition_faces(house: House, addition: Addition) -> List<Face> {
   (existing, wing) = (house.building(), addition.wing)
   in_house =
     [side_plane(existing.walls, wing.side)] + under_roof(existing) + column_over(existing.eaves)
-  var faces = cut_away(faces_of(addition.building, :new_wall, :new_roof), in_house)
-  for facing in wing.facings() {
-    for story in 0..wing.stories { faces.append(wing_windows(addition, facing, story, :glass)) }
+  cut_away(faces_of(addition.building, :new_wall, :new_roof), in_house)
+}
+
+pub fn addition_windows(addition: Addition) -> List<Face> {
+  var faces = List<Face>()
+  for facing in addition.wing.facings() {
+    for story in 0..addition.wing.stories {
+      faces.append(wing_windows(addition, facing, story, :glass))
+    }
   }
 
   faces

@@ -29,7 +29,7 @@ test "a new roof never stops short of an old one that's taller" {
 }
 
 test "each story has the windows that were asked for" {
-  faces = addition_faces(house, Addition(house, Wing { ..plain_wing, stories: 2 }))
+  faces = addition_windows(Addition(house, Wing { ..plain_wing, stories: 2 }))
   panes = faces.filter(face => face.paint == :glass)
   expect panes.count(pane => pane.plane.normal == shell.outward(:rear)) == 2 * 2 * 2
   expect panes.count(pane => pane.plane.normal == shell.outward(:right)) == 2 * 2

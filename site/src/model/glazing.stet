@@ -7,7 +7,7 @@ import ./paint { Face, Paint }
 import ./shell { middle_of, outward, side_plane }
 import ./space { Vector, parallelogram, up }
 
-const frame_width = 3.0
+const frame_width = 4.0
 
 // The point that's some way along a wall from its left end, and some way up it.
 pub fn point_on(wall: Wall, along: F64, height: F64) -> Vector {

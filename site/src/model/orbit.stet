@@ -13,7 +13,7 @@ pub const picture_height = 800.0
 const framed_yard = 50 * foot
 
 // The angles are a camera's.
-pub data Orbit { bearing: F64 = 228.0, tilt: F64 = 24.0, zoom: F64 = 1.0 }
+pub data Orbit { bearing: F64 = 205.0, tilt: F64 = 26.0, zoom: F64 = 1.0 }
 
 // The eye stays above the ground.
 pub fn Orbit.turned(self, around: F64, above: F64) -> Orbit {
@@ -42,5 +42,5 @@ pub fn Orbit.camera(self, property: Property) -> Camera {
   height = F64(property.house.building().height())
   span = max(F64(framed.width()).hypot(F64(framed.depth())), 2.0 * height)
   target = center_of(framed).moved(up, height * 0.3)
-  Camera(target, @bearing, @tilt, span * 2.6, @zoom * picture_width / (span * 0.98))
+  Camera(target, @bearing, @tilt, span * 2.6, @zoom * picture_width / (span * 1.02))
 }

@@ -1,23 +1,54 @@
 // A whole model, ready to be seen from anywhere, and the picture that a camera makes of it.
 import ../rules/addition { Addition }
 import ../rules/property { Property }
-import ./buildings { addition_faces, existing_faces, shingles }
+import ../rules/review { Finding }
+import ./bounds { daylight_faces, setback_faces }
+import ./breaches { breach_faces, covered_openings, overlooking_windows }
+import ./buildings { addition_faces, addition_windows, house_faces, shingles, structure_faces }
 import ./camera { Camera }
 import ./layers { Layers }
 import ./paint { Face, Paint }
-import ./scenery { ground_faces, shadows }
-import ./space { Polygon }
+import ./scenery { ground_faces, lot_lines, shadows }
+import ./space { Polygon, Vector }
 
-pub type Scene { ground: List<Face>, shadows: List<Polygon>, standing: Layers }
+pub type Scene {
+  ground: List<Face>,
+  shadows: List<Polygon>,
+  standing: Layers,
+  covered_windows: List<Face>,
+  pub readonly breach_paints: List<Paint>,
+}
 
-pub fn Scene.new(property: Property, addition: Addition) -> Scene {
-  solid = existing_faces(property) + addition_faces(property.house, addition)
-  courses = shingles(solid, property.house.building(), :old_roof, :old_shingles)
-    + shingles(solid, addition.building, :new_roof, :new_shingles)
+pub fn Scene.new(
+  property: Property,
+  addition: Addition,
+  findings: [Finding],
+  shows_limits: Bool,
+) -> Scene {
+  (lot, house) = (property.lot(), property.house)
+  wing = addition_faces(house, addition)
+  existing = house_faces(house)
+  solid = existing + wing + property.structures.flat_map(structure => structure_faces(structure))
+  courses = shingles(existing, house.building(), :old_roof, :old_shingles)
+    + shingles(wing, addition.building, :new_roof, :new_shingles)
+  breaches = breach_faces(property, addition, wing, findings)
+  covered_windows = covered_openings(house, addition, findings)
+
+  // Windows go over a wall's warning color, and their own warning colors go over them.
+  on_top = overlooking_windows(addition, findings)
+    + covered_windows.map(face => Face { ..face, paint: :covering })
+  built = solid + courses + breaches + addition_windows(addition) + on_top
+  shown_limits = findings.filter(_ => shows_limits).map(finding => finding.guideline)
+
+  // The daylight planes go first, so that they split the buildings and aren't split by them.
   Scene {
-    ground: ground_faces(property),
-    shadows: shadows(property.lot(), solid),
-    standing: Layers(solid + courses),
+    ground: ground_faces(property) + setback_faces(lot, shown_limits) + lot_lines(lot),
+    shadows: shadows(lot, solid),
+    standing: Layers(daylight_faces(lot, addition, shown_limits) + built),
+    covered_windows,
+    breach_paints: Paint.all.filter(
+      paint => (breaches + on_top + covered_windows).any(face => face.paint == paint)
+    ),
   }
 }
 
@@ -27,11 +58,16 @@ pub data Shape { path: Text, paint: Paint, color: (Int, Int, Int) }
 // The shapes are in the order to draw them.
 pub fn Scene.shapes(self, camera: Camera) -> List<Shape> {
   eye = camera.eye()
-  ground = @ground.filter(face => face.plane.distance_to(eye) > 0.0)
+  ground = facing(@ground, eye)
   shade = @shadows.map(polygon => camera.outline(polygon))
   ground.map(face => shape_of(face, camera))
     + [Shape { path: joined(shade), paint: :shadow, color: (31, 51, 36) }]
     + @standing.seen_from(eye).map(face => shape_of(face, camera))
+    + facing(@covered_windows, eye).map(face => shape_of(face, camera))
+}
+
+fn facing(faces: [Face], eye: Vector) -> List<Face> {
+  faces.filter(face => face.plane.distance_to(eye) > 0.0)
 }
 
 fn shape_of(face: Face, camera: Camera) -> Shape {

@@ -43,7 +43,11 @@ pub fn ground_faces(property: Property) -> List<Face> {
       :paving,
     ),
   ])
-  faces + Side.all.map(side => flat(strip_inside(lot, side, 3), :lot_line))
+  faces
+}
+
+pub fn lot_lines(lot: Rect) -> List<Face> {
+  Side.all.map(side => flat(strip_inside(lot, side, 3), :lot_line))
 }
 
 fn soil(land: Rect, side: Side) -> Face {
@@ -56,6 +60,6 @@ fn soil(land: Rect, side: Side) -> Face {
 // overlap.
 pub fn shadows(lot: Rect, faces: [Face]) -> List<Polygon> {
   land = column_over(base(lot))
-  sunny = faces.filter(face => face.paint != :glass and face.plane.normal.dot(sun) > 0.0)
+  sunny = faces.filter(face => face.plane.normal.dot(sun) > 0.0)
   sunny.map(face => clip(face.polygon.map(corner => corner.moved(sun, -corner.z / sun.z)), land))
 }

@@ -28,7 +28,9 @@ pub fn Addition.new(house: House, wing: Wing) -> Addition {
   walls = footprint.pushed(back, reach)
 
   // A roof that's wholly above the house has nothing to join, so it's finished on all four sides.
-  stands_clear = wing.wall_height() >= existing.height()
+  pitch = if wing.roof == :flat { 0 } else { wing.pitch }
+  lowest_edge = wing.wall_height() - (wing.overhang * pitch).ceil_div(12) - roof_thickness
+  stands_clear = lowest_edge >= existing.height()
   eaves = walls.grown(wing.overhang).pushed(back, if stands_clear { 0 } else { -wing.overhang })
   slopes = Slopes.where_true(side => match wing.roof {
     :gable => side != wing.side and side != back
@@ -37,13 +39,13 @@ pub fn Addition.new(house: House, wing: Wing) -> Addition {
     :flat => false
   })
 
-  pitch = if wing.roof == :flat { 0 } else { wing.pitch }
   building = Building { walls, eaves, wall_height: wing.wall_height(), pitch, slopes }
   Addition { wing, footprint, reach, building }
 }
 
 // How far the new roof runs back over the house before it meets the old one. It never passes the
-// old ridge, and it stops at the wall if there's no slope there to meet.
+// old ridge, and it stops at the wall if there's no slope there to meet. It's rounded up, which
+// can only make a check stricter.
 fn reach_over(house: Building, wing: Wing) -> Int {
   claim result >= 0
 

@@ -41,6 +41,11 @@ test "a roof that's above the whole house overhangs all round" {
   expect addition.building.slopes == Slopes.where_true(_ => true)
 }
 
+test "a roof that's level with the old one has no overhang buried in it" {
+  addition = Addition(House { ..house, roof: :flat }, Wing { ..plain_wing, roof: :flat })
+  expect addition.building.eaves.front == addition.footprint.front
+}
+
 // Says whether a 2' window in the rear wall is covered by the walls, and then with the overhang.
 fn covering(offset: Int, sill: Int, roof: WingRoof = :gable) -> List<Bool> {
   window = WallWindow { side: :rear, offset, sill, width: 24, height: 24 }

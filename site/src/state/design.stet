@@ -1,6 +1,7 @@
 // The project, and all that follows from it.
 import ../rules/addition { Addition }
 import ../rules/example { example }
+import ../rules/review { review }
 
 pub var project = example
 
@@ -8,3 +9,4 @@ pub live proposal = @project.proposal()
 pub live property = @project.property
 pub live wing = @proposal.wing
 pub live addition = Addition(@property.house, @wing)
+pub live findings = review(@property, @addition, @project.guidelines)

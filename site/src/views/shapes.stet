@@ -1,3 +1,4 @@
+import ../model/paint { Paint }
 import ../model/scene { Shape }
 
 pub view Shapes(shapes: [Shape]) {
@@ -13,4 +14,23 @@ pub view Shapes(shapes: [Shape]) {
       />
     }
   </g>
+}
+
+pub view Swatch(paint: Paint) {
+  (red, green, blue) = (paint.rgb >> 16, (paint.rgb >> 8) & 0xff, paint.rgb & 0xff)
+
+  <svg class="swatch" viewBox="0 0 10 10" aria-hidden="true">
+    <rect width="10" height="10" rx="2.5" fill="rgb({red} {green} {blue})"/>
+  </svg>
+}
+
+// Names the warning colors among `paints`.
+pub view Legend(paints: [Paint]) {
+  <ul class="legend" aria-label="What the colors mean">
+    <li><Swatch paint={:new_roof}/>"Addition"</li>
+    for paint in paints {
+      meaning = paint.meaning() else continue
+      <li><Swatch paint={paint}/>{meaning}</li>
+    }
+  </ul>
 }

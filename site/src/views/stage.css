@@ -29,3 +29,19 @@
 .controls > * {
   pointer-events: auto;
 }
+
+.toggle {
+  display: flex;
+  gap: 0.5rem;
+  align-items: center;
+  padding: 0 0.6rem;
+  border-radius: var(--radius);
+  background: var(--muted);
+  font-size: 0.8125rem;
+}
+
+.stage > :global(.legend) {
+  position: absolute;
+  inset: 0.75rem 1rem auto;
+  pointer-events: none;
+}

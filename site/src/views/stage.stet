@@ -8,12 +8,13 @@ import ../model/scene { Scene }
 import ../rules/ground { Side }
 import ../state/design
 import ../state/viewpoint
-import ./shapes { Shapes }
+import ./shapes { Legend, Shapes }
 
 pub view Stage() {
   var pointers = gestures.Pointers.new()
+  var shows_limits = true
 
-  live scene = Scene(design.property, design.addition)
+  live scene = Scene(design.property, design.addition, design.findings, @shows_limits)
   live lens = viewpoint.orbit.camera(design.property)
 
   task turn {
@@ -44,11 +45,12 @@ pub view Stage() {
     >
       <Shapes shapes={@scene.shapes(@lens)}/>
     </svg>
-    <Controls/>
+    <Legend paints={@scene.breach_paints}/>
+    <Controls shows_limits={edit @shows_limits}/>
   </section>
 }
 
-view Controls() {
+view Controls(edit shows_limits: Bool) {
   <div class="controls">
     <div class="segmented" role="group" aria-label="Viewpoint">
       for side in Side.all {
@@ -75,5 +77,8 @@ view Controls() {
         <Icon name={icons.rotate_cw}/>"Turn"
       }
     </button>
+    <label class="toggle">
+      <input type="checkbox" role="switch" checked={edit @shows_limits}/>"Show limits"
+    </label>
   </div>
 }

@@ -1,0 +1,114 @@
+import ../rules/fixtures { plain_property, plain_wing }
+import ../rules/limits { Angle, Overhang, RoofPitch, Stories }
+import ../rules/property { HouseRoof }
+import ../rules/review { review }
+import ../rules/wing { Wing, WingRoof }
+import ./buildings { addition_faces }
+import ./space { area }
+
+fn colored(
+  rules: [Guideline],
+  wing: Wing = plain_wing,
+  property: Property = plain_property,
+) -> List<Face> {
+  addition = Addition(property.house, wing)
+  faces = addition_faces(property.house, addition)
+  breach_faces(property, addition, faces, review(property, addition, rules))
+}
+
+// The ground under the colored part of the roof, in square inches.
+fn plan_area(coats: [Face]) -> F64 {
+  coats.sum(face => area(face.polygon) * max(face.plane.normal.z, 0.0)).round()
+}
+
+test "just the part that's over a setback line is colored, with its overhang if that counts" {
+  // The wall is 2' over the line. The wing is 192" wide, and its roof 228".
+  rear = Guideline { kind: :setback, side: :rear, limit: 420 }
+  expect plan_area(colored([rear])) == 228.0 * 42.0
+  expect plan_area(colored([Guideline { ..rear, counts_overhang: false }])) == 192.0 * 24.0
+  expect colored([Guideline { ..rear, limit: 378 }]) == []
+}
+
+test "just the part that's above a daylight plane is colored" {
+  // The plane starts 4" above the eave's wall, 18" in. It catches up with the roof 30" further in.
+  plane = Guideline { kind: :daylight, side: :left, limit: 105, inset: 360, counts_overhang: false }
+  xs = colored([plane]).flat_map(face => face.polygon).map(corner => corner.x.round())
+  expect (xs.min(), xs.max()) == (360.0, 390.0)
+}
+
+test "each limit on height colors what's above it" {
+  rule = each(
+    Guideline { kind: :height, limit: 120 },
+    Guideline { kind: :ridge, limit: 90 },
+    Guideline { kind: :stories, limit: 1 },
+  )
+  corners = colored([rule], wing: Wing { ..plain_wing, stories: 2 }).flat_map(face => face.polygon)
+  expect corners.map(corner => corner.z.round()).min() == 120.0
+}
+
+test "only the upstairs windows that overlook a neighbor are colored" {
+  privacy = Guideline { kind: :privacy, side: :right, limit: 500 }
+  addition = Addition(plain_property.house, Wing { ..plain_wing, stories: 2 })
+  faces = overlooking_windows(addition, review(plain_property, addition, [privacy]))
+  panes = faces.filter(face => face.paint == :overlooking)
+  expect panes.size == 2
+  expect panes.flat_map(pane => pane.polygon).all(corner => corner.x == 552.0 and corner.z > 120.0)
+}
+
+test "a roof over the lot line is colored without any guideline" {
+  expect plan_area(colored([], wing: Wing { ..plain_wing, side: :left })) == 228.0 * 42.0
+}
+
+test "a covered window is shown without any guideline" {
+  var house = plain_property.house
+  house.windows =
+    [30, 300].map(offset => WallWindow { side: :rear, offset, sill: 36, width: 36, height: 48 })
+  shown = covered_openings(house, Addition(house, plain_wing), [])
+  expect shown.map(face => face.polygon[0]) == [space.point(570, 660, 36)]
+}
+
+data Case {
+  house_roof: HouseRoof,
+  house_pitch: RoofPitch,
+  side: Side,
+  offset: u8,
+  extra_width: u8,
+  extra_depth: u8,
+  stories: Stories,
+  roof: WingRoof,
+  pitch: RoofPitch,
+  overhang: Overhang,
+  line: Side,
+  angle: Angle,
+  counts_overhang: Bool,
+}
+
+// The faces are cut by planes in floating point, and share no arithmetic with the verdicts.
+test "the figure for a daylight plane is that of the worst corner in the model" (case: Case) {
+  Case { side, stories, roof, pitch, overhang, angle, counts_overhang, .. } = case
+  var property = plain_property
+  (property.house.roof, property.house.pitch) = (case.house_roof, case.house_pitch)
+  (offset, width, depth) =
+    (Int(case.offset), 72 + Int(case.extra_width), 36 + Int(case.extra_depth))
+  wing = Wing { ..plain_wing, side, offset, width, depth, stories, roof, pitch, overhang }
+  addition = Addition(property.house, wing.fitted_to(property.house))
+  rule = Guideline { kind: :daylight, side: case.line, limit: 96, angle, counts_overhang }
+
+  counted = column_over(addition.building.outline(counts_overhang))
+  faces = coat(addition_faces(property.house, addition), counted, :too_shady)
+  surface = daylight_surface(rule, 96, property.lot())
+  excesses = faces
+    .flat_map(face => face.polygon)
+    .map(corner => surface.distance_to(corner) / surface.normal.z)
+  worst = excesses.max() else panic("the wing has corners")
+  measured = review(property, addition, [rule])[0].measured else panic("the rule has a limit")
+
+  // The figure is rounded up. So is the reach, which can bury the last inch of roof in the house.
+  buried_inch = if addition.reach > 0 {
+    F64(pitch) / 12.0 + F64(angle).to_radians().tan()
+  } else {
+    0.0
+  }
+
+  expect worst - 0.05 <= F64(measured) < worst + 1.05 + buried_inch
+}
