@@ -1,5 +1,6 @@
+import ./views/findings { Findings }
 import ./views/stage { Stage }
 
 view Page() {
-  <main class="workspace"><Stage/></main>
+  <main class="workspace"><Stage/><Findings/></main>
 }

@@ -1,5 +1,7 @@
 import test_tabs { css, open_tab, wait }
 
+import ./reading { findings }
+
 with test_tabs
 
 test "the model turns by itself until it's paused" {
@@ -24,4 +26,22 @@ test "the example's three faults are colored and named, and its limits can be hi
   expect tab.count(css("[data-paint=setback_line]")) == 4
   tab.click("Show limits")
   expect tab.count(css("[data-paint=setback_line]")) == 0
+}
+
+test "each of the example's guidelines is listed once, with its own figure" {
+  tab = open_tab("/")
+  expect tab.texts(css(".verdict > *")) == ["Breaks 3 guidelines", "6 met, 3 broken, 1 unchecked"]
+  expect findings(tab) == [
+    `Rear setback, Broken: 21' 6" from the line, 3' 6" too near`,
+    `Left daylight plane, Broken: 2' 6" through the plane`,
+    "Existing windows, Broken: Covers 2 windows",
+    "Reviewer's judgment, Unchecked: For a reviewer to judge",
+    "Front setback, Met: 52' from the line",
+    "Left setback, Met: 8' from the line",
+    "Right setback, Met: 30' from the line",
+    `Right daylight plane, Met: 19' 6" under the plane`,
+    `Height, Met: 24' 8" tall`,
+    // The roofs are 39' by 31', 23' by 20' and 9' by 11', and 11.5' by 8.5' of the deck is open.
+    "Lot coverage, Met: 1,865.8 sq ft, 33.9% of the lot",
+  ]
 }

@@ -1,7 +1,10 @@
 // Where the person stands as they walk round the model.
 import ../rules/length { foot }
 import ../rules/property { Property }
-import ./camera { Camera }
+import ../rules/ground { Side }
+import ../rules/guideline { Guideline }
+import ../rules/wall { left_of }
+import ./camera { Camera, bearing_of }
 import ./shell { center_of }
 import ./space { up }
 
@@ -43,4 +46,22 @@ pub fn Orbit.camera(self, property: Property) -> Camera {
   span = max(F64(framed.width()).hypot(F64(framed.depth())), 2.0 * height)
   target = center_of(framed).moved(up, height * 0.3)
   Camera(target, @bearing, @tilt, span * 2.6, @zoom * picture_width / (span * 1.02))
+}
+
+// A limit on one side is clearest when you look along its lot line, from the end where the wing is.
+pub fn best_view(rule: Guideline, wing_side: Side) -> Orbit {
+  if rule.kind == :privacy { return view_of(rule.side) }
+  if not rule.kind.has_side() { return view_of(wing_side) }
+  is_across = rule.side != wing_side and rule.side != wing_side.opposite()
+  from = if is_across { wing_side } else { left_of(rule.side) }
+  Orbit {
+    bearing: bearing_of(from),
+    tilt: if rule.kind == :setback { 40.0 } else { 5.0 },
+    zoom: 1.2,
+  }
+}
+
+// A three-quarter view of one side of the house.
+pub fn view_of(side: Side) -> Orbit {
+  Orbit { bearing: bearing_of(side), zoom: 1.1 }.turned(-30.0, 0.0)
 }

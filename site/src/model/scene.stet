@@ -38,6 +38,7 @@ pub fn Scene.new(
   on_top = overlooking_windows(addition, findings)
     + covered_windows.map(face => Face { ..face, paint: :covering })
   built = solid + courses + breaches + addition_windows(addition) + on_top
+  warnings = breaches + on_top + covered_windows
   shown_limits = findings.filter(_ => shows_limits).map(finding => finding.guideline)
 
   // The daylight planes go first, so that they split the buildings and aren't split by them.
@@ -46,9 +47,7 @@ pub fn Scene.new(
     shadows: shadows(lot, solid),
     standing: Layers(daylight_faces(lot, addition, shown_limits) + built),
     covered_windows,
-    breach_paints: Paint.all.filter(
-      paint => (breaches + on_top + covered_windows).any(face => face.paint == paint)
-    ),
+    breach_paints: Paint.all.filter(paint => warnings.any(face => face.paint == paint)),
   }
 }
 

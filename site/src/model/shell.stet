@@ -50,8 +50,9 @@ pub fn faces_of(building: Building, wall_paint: Paint, roof_paint: Paint) -> Lis
 
   edges = column_over(building.eaves)
   slopes = under_roof(building)
+  under_slopes = edges + slopes
   for plane in slopes {
-    top = Face { polygon: section(plane, edges + slopes), plane, paint: roof_paint }
+    top = Face { polygon: section(plane, under_slopes), plane, paint: roof_paint }
     faces.push(top)
     faces.append(trim_under(top, edges))
   }

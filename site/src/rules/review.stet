@@ -36,6 +36,13 @@ pub fn review(property: Property, addition: Addition, guidelines: [Guideline]) -
   })
 }
 
+// Puts what's broken first, without losing or repeating any finding.
+pub fn worst_first(findings: [Finding]) -> List<Finding> {
+  claim is_permutation(result, findings)
+
+  findings.sorted_by(finding => Int(finding.status))
+}
+
 // With no windows entered, the page can't know that none is covered.
 pub fn is_measurable(guideline: Guideline, property: Property) -> Bool {
   match guideline.kind {

@@ -1,7 +1,8 @@
 // The project, and all that follows from it.
 import ../rules/addition { Addition }
 import ../rules/example { example }
-import ../rules/review { review }
+import ../rules/review { review, stays_on_lot }
+import ../rules/verdict { Verdict }
 
 pub var project = example
 
@@ -10,3 +11,5 @@ pub live property = @project.property
 pub live wing = @proposal.wing
 pub live addition = Addition(@property.house, @wing)
 pub live findings = review(@property, @addition, @project.guidelines)
+pub live is_on_lot = stays_on_lot(@property, @addition)
+pub live verdict = Verdict.of(@findings, @is_on_lot)

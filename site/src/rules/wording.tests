@@ -1,0 +1,52 @@
+import ./fixtures { plain_property, plain_wing }
+import ./review { review }
+import ./wing { Wing }
+
+fn worded(rule: Guideline, wing: Wing = plain_wing) -> Text {
+  addition = Addition(plain_property.house, wing)
+  outcome = outcome_of(review(plain_property, addition, [rule])[0], plain_property.lot(), addition)
+  "{title_of(rule)}: {requirement_of(rule)} {outcome}"
+}
+
+test "a setback says how near the wing is, and whether its overhang was counted" {
+  expect worded(Guideline { kind: :setback, side: :rear, limit: 384, note: "4.2" })
+    == `Rear setback: At least 32' from the line, counting overhangs (4.2). 31' 6" from the line, 6" too near`
+  on_left = Wing { ..plain_wing, side: :left }
+  expect worded(Guideline { kind: :setback, limit: 60, counts_overhang: false }, wing: on_left)
+    == "Left setback: At least 5' from the line, not counting overhangs. 2' over the line, 7' too near"
+}
+
+test "a daylight plane says where it starts" {
+  plane = Guideline { kind: :daylight, side: :rear, limit: 72, inset: 300 }
+  expect worded(plane)
+    == `Rear daylight plane: Under a 45° plane from 6' above a point 25' inside the line, counting overhangs. 1' 6" through the plane`
+  expect worded(Guideline { ..plane, limit: 90 }).ends_with("Just touches the plane")
+  expect worded(Guideline { ..plane, limit: 91 }).ends_with(`1" under the plane`)
+}
+
+test "the other kinds each give their own figure" {
+  expect worded(Guideline { kind: :height, limit: 156 })
+    == "Height: At most 13' tall. 14' tall, 1' too tall"
+  expect worded(Guideline { kind: :stories, limit: 2 }) == "Stories: At most 2 stories. 1 story"
+  expect worded(Guideline { kind: :floor_area, limit: 17 })
+    .ends_with("1,392 sq ft, 17.4% of the lot")
+  expect worded(Guideline { kind: :ridge, limit: 0 })
+    .ends_with(`No taller than the house. 3' 6" lower`)
+  expect worded(Guideline { kind: :pitch, limit: 0 }).ends_with("as the house. The same pitch")
+  privacy = Guideline { kind: :privacy, side: :right, limit: 120 }
+  expect worded(privacy).ends_with("from less than 10'. No upstairs window faces it")
+  expect worded(privacy, wing: Wing { ..plain_wing, stories: 2 })
+    .ends_with("Upstairs windows 34' from the line")
+}
+
+test "an unchecked guideline says why" {
+  expect worded(Guideline { kind: :height }) == "Height: No limit entered. Needs a limit"
+  expect worded(Guideline { kind: :windows }).ends_with("The house's windows aren't entered")
+  expect worded(Guideline { kind: :judged, note: "Be nice." })
+    .ends_with("Be nice. For a reviewer to judge")
+}
+
+test "a share that's barely over a limit doesn't look equal to it" {
+  expect percent_text(350_000, 1_000_000) == "35.0%"
+  expect percent_text(350_001, 1_000_000) == "35.1%"
+}

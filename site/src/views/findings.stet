@@ -1,0 +1,65 @@
+// The verdict, and each guideline with what was found.
+import icons { Icon }
+
+import ../model/breaches { paint_for }
+import ../model/orbit { best_view }
+import ../rules/review { Finding, Status, worst_first }
+import ../rules/wording { outcome_of, requirement_of, title_of }
+import ../state/design
+import ../state/viewpoint
+import ./shapes { Swatch }
+
+pub view Findings() {
+  <aside class="findings" aria-label="Review">
+    <VerdictBanner/>
+    if design.findings.is_empty() {
+      <p class="muted">"Add your neighborhood's guidelines to have the addition checked."</p>
+    }
+    <ul>
+      for index, finding in worst_first(design.findings) key index {
+        <FindingRow finding={finding}/>
+      }
+    </ul>
+  </aside>
+}
+
+pub view VerdictBanner() {
+  <div class="verdict" data-status={design.verdict.status().name} role="status">
+    <h2>{design.verdict.headline()}</h2>
+    <p>{design.verdict.tally()}</p>
+  </div>
+  for index, conflict in design.property.conflicts() key index {
+    <p class="alert warning conflict">{conflict}</p>
+  }
+}
+
+view FindingRow(finding: Finding) {
+  rule = finding.guideline
+
+  <li class="finding" data-status={finding.status.name}>
+    <h3>{title_of(rule)}</h3>
+    <StatusBadge status={finding.status}/>
+    <p class="outcome">{outcome_of(finding, design.property.lot(), design.addition)}</p>
+    if finding.status == :broken and paint_for(rule.kind) is some(paint) {
+      <button
+        class="link show"
+        aria-label="Show {title_of(rule).lower_ascii()}"
+        on.click={viewpoint.swing_to(best_view(rule, design.wing.side))}
+      >
+        <Swatch paint={paint}/>"Show"
+      </button>
+    }
+    <p class="requirement">{requirement_of(rule)}</p>
+  </li>
+}
+
+pub view StatusBadge(status: Status) {
+  <span class="badge" class.success={status == :met} class.danger={status == :broken}>
+    match status {
+      :met => <Icon name={icons.check}/>
+      :broken => <Icon name={icons.x}/>
+      :unchecked => <Icon name={icons.minus}/>
+    }
+    {status.label}
+  </span>
+}
