@@ -45,3 +45,20 @@ test "each of the example's guidelines is listed once, with its own figure" {
     "Lot coverage, Met: 1,865.8 sq ft, 33.9% of the lot",
   ]
 }
+
+test "the suggested size is the one that's used, and it clears every color" {
+  tab = open_tab("/")
+  expect tab.texts(css(".suggestion p, .suggestion li")) == [
+    `16' wide × 16' 6" deep, 2 stories`,
+    `Move its rear wall in by 3' 6".`,
+    `Move its right wall in by 1' 6".`,
+    `Move its left wall in by 2' 6".`,
+    "Keeps 528 sq ft of the proposed 800 sq ft.",
+  ]
+  tab.click("Use this size")
+  expect tab.texts(css(".verdict > *"))
+    == ["Meets every measured guideline", "9 met, 0 broken, 1 unchecked"]
+  expect findings(tab).has("Rear setback, Met: 25' from the line")
+  expect tab.texts(css(".stage .legend li")) == ["Addition"]
+  expect tab.count(css(".suggestion")) == 0
+}

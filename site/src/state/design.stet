@@ -1,6 +1,8 @@
 // The project, and all that follows from it.
 import ../rules/addition { Addition }
+import ../rules/advice { advice_for }
 import ../rules/example { example }
+import ../rules/project { Project }
 import ../rules/review { review, stays_on_lot }
 import ../rules/verdict { Verdict }
 
@@ -13,3 +15,6 @@ pub live addition = Addition(@property.house, @wing)
 pub live findings = review(@property, @addition, @project.guidelines)
 pub live is_on_lot = stays_on_lot(@property, @addition)
 pub live verdict = Verdict.of(@findings, @is_on_lot)
+pub live advice = advice_for(@proposal)
+
+pub fn change(make_change: fn(edit Project)) { make_change(edit @project) }

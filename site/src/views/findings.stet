@@ -4,14 +4,23 @@ import icons { Icon }
 import ../model/breaches { paint_for }
 import ../model/orbit { best_view }
 import ../rules/review { Finding, Status, worst_first }
+import ../rules/wing { Wing }
 import ../rules/wording { outcome_of, requirement_of, title_of }
 import ../state/design
 import ../state/viewpoint
 import ./shapes { Swatch }
+import ./suggestion { Suggestion }
+
+fn use_size(wing: Wing) { design.change(it => it.wing = wing) }
 
 pub view Findings() {
-  <aside class="findings" aria-label="Review">
+  <aside class="findings" aria-label="Review" tabindex="-1">
     <VerdictBanner/>
+    <Suggestion>
+      view actions(wing) {
+        <button class="primary" on.click={use_size(wing)}>"Use this size"</button>
+      }
+    </Suggestion>
     if design.findings.is_empty() {
       <p class="muted">"Add your neighborhood's guidelines to have the addition checked."</p>
     }

@@ -1,0 +1,32 @@
+// The nearest smaller size that complies, or why there's none.
+import ../rules/advice { area_kept_text, changes, size_text }
+import ../rules/wing { Wing }
+import ../state/design
+
+// `actions` is drawn under a suggested size.
+pub view Suggestion(actions: view(Wing) = view(_wing) {}) {
+  match design.advice {
+    :complies => {}
+    :smaller(wing) => {
+      <section class="suggestion">
+        <h3>"Nearest smaller size that complies"</h3>
+        <p class="size">{size_text(wing)}</p>
+        <ul>
+          for step in changes(design.wing, wing) { <li>{step}</li> }
+        </ul>
+        <p class="muted">{area_kept_text(design.wing, wing)}</p>
+        actions(wing)
+      </section>
+    }
+    :no_size(obstacles) => {
+      <section class="suggestion">
+        <h3>"No smaller size was found that complies"</h3>
+        <p>"Even the smallest wing in the middle of this one would break:"</p>
+        <ul>
+          for index, name in obstacles key index { <li>{name}</li> }
+        </ul>
+        <p class="muted">"Try another side, position or roof."</p>
+      </section>
+    }
+  }
+}
