@@ -1,6 +1,6 @@
 import test_tabs { css, open_tab, wait }
 
-import ./reading { findings }
+import ./steps { findings }
 
 with test_tabs
 

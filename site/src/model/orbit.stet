@@ -9,8 +9,8 @@ import ./shell { center_of }
 import ./space { up }
 
 // The size of the picture, in its own units. It's scaled to fit wherever it's shown.
-pub const picture_width = 1000.0
-pub const picture_height = 800.0
+pub const picture_width = 840.0
+pub const picture_height = 720.0
 
 // On a large lot, only the ground within this distance of the house is framed.
 const framed_yard = 50 * foot
@@ -44,8 +44,8 @@ pub fn Orbit.camera(self, property: Property) -> Camera {
   framed = if yard.contains(house) { yard } else { house.grown(framed_yard / 2) }
   height = F64(property.house.building().height())
   span = max(F64(framed.width()).hypot(F64(framed.depth())), 2.0 * height)
-  target = center_of(framed).moved(up, height * 0.3)
-  Camera(target, @bearing, @tilt, span * 2.6, @zoom * picture_width / (span * 1.02))
+  target = center_of(framed).moved(up, height * 0.15)
+  Camera(target, @bearing, @tilt, span * 2.6, @zoom * picture_width * 1.12 / span)
 }
 
 // A limit on one side is clearest when you look along its lot line, from the end where the wing is.

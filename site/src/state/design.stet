@@ -5,6 +5,7 @@ import ../rules/example { example }
 import ../rules/project { Project }
 import ../rules/review { review, stays_on_lot }
 import ../rules/verdict { Verdict }
+import ../rules/wing { Wing }
 
 pub var project = example
 
@@ -18,3 +19,11 @@ pub live verdict = Verdict.of(@findings, @is_on_lot)
 pub live advice = advice_for(@proposal)
 
 pub fn change(make_change: fn(edit Project)) { make_change(edit @project) }
+
+// A change starts from the wing as it's shown, which may have been slid or narrowed to fit its
+// wall.
+pub fn change_wing(make_change: fn(edit Wing)) {
+  var changed = copy @wing
+  make_change(edit changed)
+  change(it => it.wing = changed.fitted_to(it.property.house))
+}

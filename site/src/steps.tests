@@ -1,4 +1,4 @@
-// Helpers that read the page back.
+// Helpers that fill the page in, and read it back.
 import test_tabs { BrowserTab, css }
 
 pub fn findings(tab: BrowserTab) -> List<Text> {
@@ -6,3 +6,11 @@ pub fn findings(tab: BrowserTab) -> List<Text> {
   (statuses, outcomes) = (tab.texts(css(".finding .badge")), tab.texts(css(".finding .outcome")))
   List.filled_by(titles.size, index => "{titles[index]}, {statuses[index]}: {outcomes[index]}")
 }
+
+// Types in a field, and then presses Enter, which is when the entry is used.
+pub fn enter(tab: BrowserTab, field: Str, text: Str) {
+  tab.type(field, text)
+  tab.press("enter")
+}
+
+pub fn headline(tab: BrowserTab) -> Text { tab.texts(css(".verdict h2")).join("") }

@@ -1,0 +1,58 @@
+import test_tabs { css, open_tab, role }
+
+import ../steps { enter, findings, headline }
+
+with test_tabs
+
+test "a typed size and a slid one are both checked at once" {
+  tab = open_tab("/")
+  enter(tab, "Depth out from the house", "16 ft 7 in")
+  expect tab.value("Depth out from the house") == `16' 7"`
+  expect findings(tab)[0] == `Rear setback, Broken: 24' 11" from the line, 1" too near`
+  tab.type("Depth out from the house slider", "120")
+  expect tab.value("Depth out from the house") == "10'"
+  expect findings(tab).has(`Rear setback, Met: 31' 6" from the line`)
+}
+
+test "an entry that can't be used is put back, with the reason" {
+  tab = open_tab("/")
+  enter(tab, "Width along the house", "37")
+  expect tab.texts(css(".refusal")) == ["“37” wasn't used. Enter a length from 6' to 36'."]
+  expect tab.value("Width along the house") == "20'"
+  enter(tab, "Width along the house", "")
+  expect tab.texts(css(".refusal")) == ["Enter a length from 6' to 36'."]
+  tab.type("Width along the house slider", "144")
+  expect tab.count(css(".refusal")) == 0
+}
+
+test "a wing that's widened or moved stays on its wall" {
+  tab = open_tab("/")
+  enter(tab, "Width along the house", "30")
+  expect tab.value("From the right corner") == "6'"
+  tab.click(role(:button, "Left"))
+  expect (tab.value("Width along the house"), tab.value("From the rear corner")) == ("28'", "0'")
+  expect headline(tab).starts_with("Crosses the lot line, and breaks")
+}
+
+test "stories, shape, pitch and overhang each change the measurements" {
+  tab = open_tab("/")
+  tab.click("1 story")
+  expect findings(tab).has(`Height, Met: 15' 8" tall`)
+  enter(tab, "Pitch", "3")
+  enter(tab, "Height of each story", "10")
+  expect findings(tab).has(`Height, Met: 12' 6" tall`)
+  tab.click("Shed")
+  expect findings(tab).has("Height, Met: 15' tall")
+  tab.click("Flat")
+  expect findings(tab).has("Height, Met: 10' tall") and not tab.is_visible("Pitch")
+  enter(tab, "Overhang", `6"`)
+  expect findings(tab)[0] == `Rear setback, Broken: 22' 6" from the line, 2' 6" too near`
+}
+
+test "a wall that's too short for its windows says so" {
+  tab = open_tab("/")
+  enter(tab, "Facing left", "5")
+  expect tab.is_visible("Room for 4")
+  tab.click("Wide")
+  expect tab.is_visible("Room for 3")
+}
