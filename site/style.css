@@ -56,7 +56,6 @@
     grid-template: minmax(0, 1fr) / clamp(19.5rem, 24vw, 22rem) minmax(0, 1fr) clamp(18rem, 23vw, 22rem);
   }
 
-  .editor,
   .findings {
     position: relative;
     overflow-y: auto;
@@ -95,6 +94,16 @@
 
 .group h2 {
   font-size: 1.05rem;
+}
+
+.group label {
+  gap: 0.25rem;
+  font-size: 0.8125rem;
+}
+
+.hint {
+  color: var(--muted-foreground);
+  font-size: 0.8125rem;
 }
 
 .pair,

@@ -1,8 +1,8 @@
 import icons { Icon }
 
+import ./views/editor { Editor }
 import ./views/findings { Findings }
 import ./views/stage { Stage }
-import ./views/wing_editor { WingEditor }
 
 view Page() {
   <div class="app">
@@ -10,7 +10,7 @@ view Page() {
       <h1><Icon name={icons.house_plus}/>"House Addition Preview"</h1>
     </header>
     <main class="workspace">
-      <div class="editor"><WingEditor/></div>
+      <Editor/>
       <Stage/>
       <Findings/>
     </main>

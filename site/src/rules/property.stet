@@ -78,6 +78,28 @@ pub fn House.roof_pitch(self) -> Pitch {
   if @roof == :flat { 0 } else { @pitch }
 }
 
+// The walls grow or shrink with the number of stories, as a first guess at their height.
+pub fn House.set_stories(edit self, stories: Stories) {
+  height = @wall_height * stories / @stories
+  @wall_height = height.clamp(limits.wall_heights.least, limits.wall_heights.most)
+  @stories = stories
+}
+
+// A new structure starts in the rear left corner of the lot.
+pub fn Property.add_shed(edit self) {
+  require @structures.size < most_structures
+
+  @structures.push(Structure {
+    name: "Structure {@structures.size + 1}",
+    from_left: 24,
+    from_front: @lot_depth - 144,
+    width: 96,
+    depth: 120,
+    wall_height: 84,
+    overhang: 0,
+  })
+}
+
 table HouseRoof.slopes_from(self, side: Side) -> Bool {
   :side_gable  | :front or :rear => true
   :front_gable | :left or :right => true

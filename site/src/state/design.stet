@@ -3,6 +3,7 @@ import ../rules/addition { Addition }
 import ../rules/advice { advice_for }
 import ../rules/example { example }
 import ../rules/project { Project }
+import ../rules/property { House }
 import ../rules/review { review, stays_on_lot }
 import ../rules/verdict { Verdict }
 import ../rules/wing { Wing }
@@ -19,6 +20,10 @@ pub live verdict = Verdict.of(@findings, @is_on_lot)
 pub live advice = advice_for(@proposal)
 
 pub fn change(make_change: fn(edit Project)) { make_change(edit @project) }
+
+pub fn change_house(make_change: fn(edit House)) {
+  change(it => make_change(edit it.property.house))
+}
 
 // A change starts from the wing as it's shown, which may have been slid or narrowed to fit its
 // wall.

@@ -6,9 +6,7 @@
   min-width: 0;
 }
 
-label,
 .choice {
-  gap: 0.25rem;
   font-size: 0.8125rem;
   font-weight: 500;
 }

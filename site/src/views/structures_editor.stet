@@ -1,0 +1,90 @@
+// Garages, sheds and decks.
+import icons { Icon }
+
+import ../rules/length { length_text }
+import ../rules/limits
+import ../rules/property { Structure, most_structures }
+import ../state/design { change }
+import ./entries { Entries, Entry }
+import ./fields { Field }
+
+pub view StructuresEditor() {
+  var open: Int? = none
+
+  fn add() {
+    if design.property.structures.size == most_structures { return }
+    @open = design.property.structures.size
+    change(it => it.property.add_shed())
+  }
+
+  <section class="group">
+    <h2>"Other structures"</h2>
+    <p class="hint">
+      "Up to {most_structures} garages, sheds or decks that count toward lot coverage. They may overlap."
+    </p>
+    <Entries>
+      for index, structure in design.property.structures key index {
+        <Entry
+          index={index}
+          title={structure.title()}
+          summary="{length_text(structure.width)} × {length_text(structure.depth)}"
+          open={edit @open}
+          on.remove={change(it => _ = it.property.structures.remove(index))}
+        >
+          <StructureFields index={index} structure={structure}/>
+        </Entry>
+      }
+    </Entries>
+    <button disabled={design.property.structures.size == most_structures} on.click={add()}>
+      <Icon name={icons.plus}/>"Add a structure"
+    </button>
+  </section>
+}
+
+view StructureFields(index: Int, structure: Structure) {
+  fn update(make_change: fn(edit Structure)) {
+    change(it => make_change(edit it.property.structures[index]))
+  }
+
+  <label>
+    "Name" <input value={structure.name} on.change={update(it => it.name = value.trim())}/>
+  </label>
+  <div class="pair">
+    <Field
+      label="Width"
+      amount={structure.width}
+      limits={limits.structure_sizes}
+      on.enter={update(it => it.width = value)}
+    />
+    <Field
+      label="Depth"
+      amount={structure.depth}
+      limits={limits.structure_sizes}
+      on.enter={update(it => it.depth = value)}
+    />
+    <Field
+      label="To the left line"
+      amount={structure.from_left}
+      limits={limits.distances}
+      on.enter={update(it => it.from_left = value)}
+    />
+    <Field
+      label="To the front line"
+      amount={structure.from_front}
+      limits={limits.distances}
+      on.enter={update(it => it.from_front = value)}
+    />
+    <Field
+      label="Height of walls"
+      amount={structure.wall_height}
+      limits={limits.heights}
+      on.enter={update(it => it.wall_height = value)}
+    />
+    <Field
+      label="Roof overhang"
+      amount={structure.overhang}
+      limits={limits.overhangs}
+      on.enter={update(it => it.overhang = value)}
+    />
+  </div>
+}
