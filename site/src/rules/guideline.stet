@@ -5,21 +5,18 @@ import ./daylight { DaylightPlane }
 import ./ground { Side }
 import ./limits { Angle, Distance }
 
-// What a guideline's limit is a number of.
-pub type Unit = inches | percent | stories | pitch | nothing
-
-pub table Kind | label: Str              | unit: Unit {
-  setback      | "Setback"               | :inches
-  daylight     | "Daylight plane"        | :inches
-  height       | "Height"                | :inches
-  stories      | "Stories"               | :stories
-  coverage     | "Lot coverage"          | :percent
-  floor_area   | "Floor area"            | :percent
-  windows      | "Existing windows"      | :nothing
-  privacy      | "Privacy"               | :inches
-  ridge        | "Ridge below the house" | :inches
-  pitch        | "Matching pitch"        | :pitch
-  judged       | "Reviewer's judgment"   | :nothing
+pub table Kind | label: Str {
+  setback      | "Setback"
+  daylight     | "Daylight plane"
+  height       | "Height"
+  stories      | "Stories"
+  coverage     | "Lot coverage"
+  floor_area   | "Floor area"
+  windows      | "Existing windows"
+  privacy      | "Privacy"
+  ridge        | "Ridge below the house"
+  pitch        | "Matching pitch"
+  judged       | "Reviewer's judgment"
 }
 
 pub fn Kind.has_side(self) -> Bool { self is :setback | :daylight | :privacy }

@@ -1,11 +1,13 @@
 // The panel where everything is entered.
 import widgets/tabs
 
+import ./guidelines_editor { GuidelinesEditor }
 import ./property_editor { PropertyEditor }
 import ./wing_editor { WingEditor }
 
 pub table Step | label: Str {
   property     | "Lot & house"
+  guidelines   | "Guidelines"
   addition     | "Addition"
 }
 
@@ -25,6 +27,7 @@ pub view Editor() {
     <tabs.Panel id="steps" key={@step}>
       match @step {
         :property => <PropertyEditor/>
+        :guidelines => <GuidelinesEditor/>
         :addition => <WingEditor/>
       }
     </tabs.Panel>
