@@ -116,3 +116,7 @@
 .trio {
   grid-template-columns: repeat(3, minmax(0, 1fr));
 }
+
+.group textarea {
+  min-height: 2.25rem;
+}

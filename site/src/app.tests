@@ -62,3 +62,13 @@ test "the suggested size is the one that's used, and it clears every color" {
   expect tab.texts(css(".stage .legend li")) == ["Addition"]
   expect tab.count(css(".suggestion")) == 0
 }
+
+test "Show stops the turning, and swings round to the fault" {
+  tab = open_tab("/")
+  tab.click("View from the front")
+  wait(1s)
+  expect tab.is_visible("Turn") and tab.count(css("[data-paint=covered]")) == 0
+  tab.click("Show existing windows")
+  wait(1s)
+  expect tab.count(css("[data-paint=covered]")) == 2
+}

@@ -48,17 +48,11 @@ pub fn Orbit.camera(self, property: Property) -> Camera {
   Camera(target, @bearing, @tilt, span * 2.6, @zoom * picture_width * 1.12 / span)
 }
 
-// A limit on one side is clearest when you look along its lot line, from the end where the wing is.
+// A limit on one side is clearest from the corner between its lot line and the wing.
 pub fn best_view(rule: Guideline, wing_side: Side) -> Orbit {
-  if rule.kind == :privacy { return view_of(rule.side) }
   if not rule.kind.has_side() { return view_of(wing_side) }
-  is_across = rule.side != wing_side and rule.side != wing_side.opposite()
-  from = if is_across { wing_side } else { left_of(rule.side) }
-  Orbit {
-    bearing: bearing_of(from),
-    tilt: if rule.kind == :setback { 40.0 } else { 5.0 },
-    zoom: 1.2,
-  }
+  swing = if wing_side == left_of(rule.side) { -50.0 } else { 50.0 }
+  Orbit { bearing: bearing_of(rule.side), zoom: 1.15 }.turned(swing, 0.0)
 }
 
 // A three-quarter view of one side of the house.

@@ -37,7 +37,10 @@ pub fn Scene.new(
   // Windows go over a wall's warning color, and their own warning colors go over them.
   on_top = overlooking_windows(addition, findings)
     + covered_windows.map(face => Face { ..face, paint: :covering })
-  built = solid + courses + breaches + addition_windows(addition) + on_top
+
+  // Walls go first, so that they're seldom split, since a seam across a window would show.
+  walls_first = solid.sorted_by(face => face.paint is not :old_wall | :new_wall)
+  built = walls_first + courses + breaches + addition_windows(addition) + on_top
   warnings = breaches + on_top + covered_windows
   shown_limits = findings.filter(_ => shows_limits).map(finding => finding.guideline)
 

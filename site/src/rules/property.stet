@@ -138,10 +138,14 @@ pub fn Property.conflicts(self) -> List<Text> {
   var found = List<Text>()
   if not @lot().contains(@house.footprint()) { found.push("The house runs past the lot line.") }
 
+  var misfits = List<Text>()
   for index, window in @house.windows {
-    if not @house.has_room_for(window) {
-      found.push("Window {index + 1} doesn't fit on the {window.side.name} wall.")
-    }
+    if not @house.has_room_for(window) { misfits.push("{index + 1}") }
+  }
+
+  if misfits.size == 1 { found.push("Window {misfits[0]} doesn't fit on its wall.") }
+  if misfits.size > 1 {
+    found.push("Windows {misfits.join(", ")} don't fit on their walls.")
   }
 
   for structure in @structures {

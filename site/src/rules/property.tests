@@ -43,7 +43,7 @@ test "entries that contradict each other are pointed out" {
   ]
   expect property.conflicts() == [
     "The house runs past the lot line.",
-    "Window 1 doesn't fit on the rear wall.",
+    "Window 1 doesn't fit on its wall.",
     "Shed runs past the lot line.",
   ]
 }

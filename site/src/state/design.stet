@@ -2,14 +2,13 @@
 import ../rules/addition { Addition }
 import ../rules/advice { advice_for }
 import ../rules/example { example }
-import ../rules/project { Project }
 import ../rules/property { House }
 import ../rules/review { review, stays_on_lot }
 import ../rules/verdict { Verdict }
 import ../rules/wing { Wing }
+import ./saving { change }
 
-pub var project = example
-
+pub live project = saving.project
 pub live proposal = @project.proposal()
 pub live property = @project.property
 pub live wing = @proposal.wing
@@ -19,8 +18,6 @@ pub live is_on_lot = stays_on_lot(@property, @addition)
 pub live verdict = Verdict.of(@findings, @is_on_lot)
 pub live has_example_guidelines = @project.guidelines == example.guidelines
 pub live advice = advice_for(@proposal)
-
-pub fn change(make_change: fn(edit Project)) { make_change(edit @project) }
 
 pub fn change_house(make_change: fn(edit House)) {
   change(it => make_change(edit it.property.house))

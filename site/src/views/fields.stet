@@ -1,6 +1,7 @@
 // The controls that the editors are made of.
 import ../rules/entry { Unit }
 import ../rules/limits { Limits }
+import ../state/saving
 
 data Refusal { message: Text, while_showing: Int? }
 
@@ -70,7 +71,14 @@ pub view Slider(
       max={limits.most.ceil_div(step) * step}
       step={step}
       value={amount.ceil_div(step) * step}
-      on.input={on.enter(min(value, limits.most))}
+      on.input={
+        saving.begin_drag()
+        on.enter(min(value, limits.most))
+      }
+      on.change={saving.end_drag()}
+      // A drag that ends where it began sends no change.
+      on.pointerup={saving.end_drag()}
+      on.blur={saving.end_drag()}
     />
   </div>
 }

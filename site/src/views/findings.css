@@ -28,6 +28,11 @@ ul {
   padding: 0;
 }
 
+.conflict {
+  padding: 0.5rem 0.75rem;
+  font-size: 0.8125rem;
+}
+
 .finding {
   display: grid;
   grid-template-columns: 1fr auto;

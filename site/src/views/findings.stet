@@ -7,14 +7,20 @@ import ../rules/review { Finding, Status, worst_first }
 import ../rules/wing { Wing }
 import ../rules/wording { outcome_of, requirement_of, title_of }
 import ../state/design
+import ../state/saving
 import ../state/viewpoint
 import ./shapes { Swatch }
 import ./suggestion { Suggestion }
 
-fn use_size(wing: Wing) { design.change(it => it.wing = wing) }
+fn use_size(wing: Wing) { saving.change(it => it.wing = wing) }
 
 pub view Findings() {
   <aside class="findings" aria-label="Review" tabindex="-1">
+    if saving.is_unreadable {
+      <p class="alert warning conflict">
+        "What was saved in this browser couldn't be read, so this is the example."
+      </p>
+    }
     <VerdictBanner/>
     <Suggestion>
       view actions(wing) {

@@ -7,7 +7,8 @@ import ../rules/ground { Side }
 import ../rules/guideline { Guideline, Kind }
 import ../rules/limits { Limits }
 import ../rules/wording { requirement_of, title_of }
-import ../state/design { change }
+import ../state/design
+import ../state/saving { change }
 import ./entries { Entries, Entry }
 import ./fields { Choice, Field }
 

@@ -3,7 +3,8 @@ import ../rules/length { length_text }
 import ../rules/limits
 import ../rules/property { HouseRoof }
 import ../rules/wording { stories_text }
-import ../state/design { change, change_house }
+import ../state/design { change_house }
+import ../state/saving { change }
 import ./fields { Choice, Field }
 import ./structures_editor { StructuresEditor }
 import ./windows_editor { WindowsEditor }

@@ -52,6 +52,9 @@ test "the walls' height follows the number of stories" {
   tab = open_property()
   tab.click("1 story")
   expect tab.value("Wall height") == "9'"
+
+  // The other two upstairs windows still fit, in the gables.
+  expect tab.texts(css(".conflict")) == ["Windows 2, 4, 6, 8 don't fit on their walls."]
 }
 
 test "windows can be added, moved and removed" {
@@ -60,7 +63,7 @@ test "windows can be added, moved and removed" {
   enter(tab, "From right corner", "20")
   expect findings(tab).has("Existing windows, Broken: Covers 3 windows")
   enter(tab, "Sill above ground", "17")
-  expect tab.texts(css(".conflict")) == ["Window 13 doesn't fit on the rear wall."]
+  expect tab.texts(css(".conflict")) == ["Window 13 doesn't fit on its wall."]
   tab.click("Remove")
   tab.click("Edit Window 7")
   tab.click("Remove")

@@ -4,7 +4,8 @@ import icons { Icon }
 import ../rules/length { length_text }
 import ../rules/limits
 import ../rules/property { Structure, most_structures }
-import ../state/design { change }
+import ../state/design
+import ../state/saving { change }
 import ./entries { Entries, Entry }
 import ./fields { Field }
 
