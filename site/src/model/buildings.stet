@@ -44,7 +44,7 @@ pub fn addition_windows(addition: Addition) -> List<Face> {
     }
   }
 
-  faces
+  faces.sorted_by(face => Int(face.paint))
 }
 
 // Level lines across a roof, like courses of shingles, which make its slopes easier to read.

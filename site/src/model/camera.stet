@@ -60,3 +60,8 @@ pub fn Camera.outline(self, polygon: [Vector]) -> Text {
 
   points
 }
+
+pub fn Camera.path_round(self, polygon: [Vector]) -> Text {
+  points = @outline(polygon)
+  if points.is_empty() { "" } else { "M{points}Z" }
+}

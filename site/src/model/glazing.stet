@@ -39,7 +39,9 @@ fn glazed(wall: Wall, window: WallWindow, glass: Paint) -> List<Face> {
 
 pub fn house_windows(house: House) -> List<Face> {
   fitting = house.windows.filter(window => house.has_room_for(window))
-  fitting.flat_map(window => glazed(house.wall(window.side), window, :glass))
+  fitting
+    .flat_map(window => glazed(house.wall(window.side), window, :glass))
+    .sorted_by(face => Int(face.paint))
 }
 
 // The door isn't entered or checked. It's only there to show which side is the front.

@@ -36,6 +36,8 @@ pub table Paint | rgb: Int | opacity: F64 | bleed: F64 {
 
 pub fn Paint.is_opaque(self) -> Bool { @opacity == 1.0 }
 
+pub fn Paint.channels(self) -> (Int, Int, Int) { (@rgb >> 16, (@rgb >> 8) & 0xff, @rgb & 0xff) }
+
 pub data Face { polygon: Polygon, plane: Plane, paint: Paint }
 
 // This points at the sun, which is high on the left.
@@ -44,16 +46,11 @@ pub const sun = Vector { x: -0.58, y: -0.16, z: 0.8 }
 // The face's color, as red, green and blue. Shade is a little blue, as it is outdoors.
 pub fn Face.color(self) -> (Int, Int, Int) {
   shade = if @paint.is_opaque() { min((sun.z - @plane.normal.dot(sun)) * 0.15, 0.24) } else { 0.0 }
-  (
-    dimmed(@paint.rgb >> 16, shade),
-    dimmed(@paint.rgb >> 8, shade * 0.96),
-    dimmed(@paint.rgb, shade * 0.84),
-  )
+  (red, green, blue) = @paint.channels()
+  (dimmed(red, shade), dimmed(green, shade * 0.96), dimmed(blue, shade * 0.84))
 }
 
-fn dimmed(channel: Int, shade: F64) -> Int {
-  (F64(channel & 0xff) * (1.0 - shade)).to_int_clamped(0, 255)
-}
+fn dimmed(channel: Int, shade: F64) -> Int { (F64(channel) * (1.0 - shade)).to_int_clamped(0, 255) }
 
 // What each warning color means.
 pub table Paint.meaning(self) -> Str? {

@@ -60,22 +60,30 @@ pub data Shape { path: Text, paint: Paint, color: (Int, Int, Int) }
 // The shapes are in the order to draw them.
 pub fn Scene.shapes(self, camera: Camera) -> List<Shape> {
   eye = camera.eye()
-  ground = facing(@ground, eye)
-  shade = @shadows.map(polygon => camera.outline(polygon))
-  ground.map(face => shape_of(face, camera))
-    + [Shape { path: joined(shade), paint: :shadow, color: (31, 51, 36) }]
-    + @standing.seen_from(eye).map(face => shape_of(face, camera))
-    + facing(@covered_windows, eye).map(face => shape_of(face, camera))
+  var shapes = List<Shape>()
+  for face in facing(@ground, eye) { draw(edit shapes, face, camera) }
+
+  shade = @shadows.map(polygon => camera.path_round(polygon)).join("")
+  shapes.push(Shape { path: shade, paint: :shadow, color: Paint.shadow.channels() })
+  for face in @standing.seen_from(eye) + facing(@covered_windows, eye) {
+    draw(edit shapes, face, camera)
+  }
+
+  shapes
 }
 
 fn facing(faces: [Face], eye: Vector) -> List<Face> {
   faces.filter(face => face.plane.distance_to(eye) > 0.0)
 }
 
-fn shape_of(face: Face, camera: Camera) -> Shape {
-  Shape { path: joined([camera.outline(face.polygon)]), paint: face.paint, color: face.color() }
-}
-
-fn joined(outlines: [Text]) -> Text {
-  outlines.filter(outline => not outline.is_empty()).map(outline => "M{outline}Z").join("")
+// A run of faces in one solid color becomes one shape, which leaves the browser far less to do.
+fn draw(edit shapes: List<Shape>, face: Face, camera: Camera) {
+  shape = Shape { path: camera.path_round(face.polygon), paint: face.paint, color: face.color() }
+  if shapes.last() is some(last)
+      and (last.paint, last.color) == (shape.paint, shape.color)
+      and shape.paint.is_opaque() {
+    shapes[shapes.size - 1].path.add(shape.path)
+  } else {
+    shapes.push(shape)
+  }
 }

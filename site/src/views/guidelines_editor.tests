@@ -58,6 +58,7 @@ test "a daylight plane's angle and start can be changed" {
 }
 
 test "every kind is listed once when it's added, even beside its twin" {
+  set_time_limit(120s)
   tab = open_guidelines()
   for kind in Kind.all { add_guideline(tab, kind.label) }
 

@@ -17,7 +17,7 @@ pub view Shapes(shapes: [Shape]) {
 }
 
 pub view Swatch(paint: Paint) {
-  (red, green, blue) = (paint.rgb >> 16, (paint.rgb >> 8) & 0xff, paint.rgb & 0xff)
+  (red, green, blue) = paint.channels()
 
   <svg class="swatch" viewBox="0 0 10 10" aria-hidden="true">
     <rect width="10" height="10" rx="2.5" fill="rgb({red} {green} {blue})"/>
