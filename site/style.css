@@ -5,6 +5,10 @@
 :root {
   --sky: linear-gradient(#d8e9f1, #f6f3ea);
   --font-heading: Charter, "Iowan Old Style", "Bitstream Charter", Georgia, serif;
+}
+
+:root,
+.light {
   --met: #1e7a45;
   --broken: #c0271d;
 }
@@ -75,6 +79,16 @@
     z-index: 1;
     order: -1;
     height: 44dvh;
+  }
+}
+
+@page {
+  margin: 0.5in;
+}
+
+@media print {
+  .bar {
+    display: none;
   }
 }
 

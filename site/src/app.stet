@@ -6,6 +6,7 @@ import ./views/bar { Bar }
 import ./views/editor { Editor }
 import ./views/findings { Findings }
 import ./views/stage { Stage }
+import ./views/submission { Submission }
 
 type Shortcut = undo | redo
 
@@ -16,6 +17,15 @@ const commands = [
 
 view Page() {
   var listener = shortcuts.Listener()
+  var shows_submission = false
+
+  // Printing from the browser's own menu gives the submission too.
+  task follow_printing {
+    loop {
+      await Window.wait_for(["beforeprint"])
+      @shows_submission = true
+    }
+  }
 
   fn press_key(event: KeyEvent) {
     shortcut = @listener.press(event, commands) else return
@@ -26,12 +36,16 @@ view Page() {
   }
 
   <div class="app" on.keydown={press_key(event)}>
-    <Bar/>
-    <main class="workspace">
-      <Editor/>
-      <Stage/>
-      <Findings/>
-    </main>
+    <Bar shows_submission={edit @shows_submission}/>
+    if @shows_submission {
+      <Submission/>
+    } else {
+      <main class="workspace">
+        <Editor/>
+        <Stage/>
+        <Findings/>
+      </main>
+    }
     <tooltips.Tooltips/>
   </div>
 }

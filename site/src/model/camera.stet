@@ -4,6 +4,9 @@ import ./space { Plane, Vector, clip }
 
 pub data Pixel { x: F64, y: F64 }
 
+pub fn Pixel.minus(self, other: Pixel) -> Pixel { Pixel { x: @x - other.x, y: @y - other.y } }
+pub fn Pixel.distance_to(self, other: Pixel) -> F64 { (@x - other.x).hypot(@y - other.y) }
+
 // From this far away there's no perspective, which suits a drawing that's to be measured.
 pub const far_away = 100_000_000.0
 
@@ -47,6 +50,11 @@ pub fn Camera.project(self, at: Vector) -> Pixel {
     x: from_target.dot(@rightward) * @scale / depth,
     y: -from_target.dot(@upward) * @scale / depth,
   }
+}
+
+// How far something at a place moves in the picture when it takes a step.
+pub fn Camera.step_at(self, place: Vector, step: Vector) -> Pixel {
+  @project(place.plus(step)).minus(@project(place))
 }
 
 // The corners of a polygon, as SVG lists them. Whatever is behind the eye is cut off first.

@@ -45,7 +45,10 @@ pub fn Orbit.camera(self, property: Property) -> Camera {
   height = F64(property.house.building().height())
   span = max(F64(framed.width()).hypot(F64(framed.depth())), 2.0 * height)
   target = center_of(framed).moved(up, height * 0.15)
-  Camera(target, @bearing, @tilt, span * 2.6, @zoom * picture_width * 1.12 / span)
+
+  // Perspective fades out overhead, where it would shift the roofs off the lines on the ground.
+  distance = span * 2.4 / max(@tilt.to_radians().cos(), 0.01)
+  Camera(target, @bearing, @tilt, distance, @zoom * picture_width * 1.12 / span)
 }
 
 // A limit on one side is clearest from the corner between its lot line and the wing.

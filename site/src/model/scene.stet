@@ -57,17 +57,20 @@ pub fn Scene.new(
 // `path` is in SVG's notation, and `color` is red, green and blue.
 pub data Shape { path: Text, paint: Paint, color: (Int, Int, Int) }
 
-// The shapes are in the order to draw them.
-pub fn Scene.shapes(self, camera: Camera) -> List<Shape> {
-  eye = camera.eye()
+// Shapes are in the order to draw them, and the ground's go under all the others.
+pub fn Scene.ground_shapes(self, camera: Camera) -> List<Shape> {
   var shapes = List<Shape>()
-  for face in facing(@ground, eye) { draw(edit shapes, face, camera) }
+  for face in facing(@ground, camera.eye()) { draw(edit shapes, face, camera) }
 
   shade = @shadows.map(polygon => camera.path_round(polygon)).join("")
   shapes.push(Shape { path: shade, paint: :shadow, color: Paint.shadow.channels() })
-  for face in @standing.seen_from(eye) + facing(@covered_windows, eye) {
-    draw(edit shapes, face, camera)
-  }
+  shapes
+}
+
+pub fn Scene.standing_shapes(self, camera: Camera) -> List<Shape> {
+  faces = @standing.seen_from(camera.eye()) + facing(@covered_windows, camera.eye())
+  var shapes = List<Shape>()
+  for face in faces { draw(edit shapes, face, camera) }
 
   shapes
 }

@@ -69,6 +69,27 @@ pub fn Wing.fitted_to(self, house: House) -> Wing {
   Wing { ..self, width, offset: min(@offset, length - width) }
 }
 
+// Moves one of the wing's walls out, to the nearest half foot, and leaves the others where they
+// are.
+pub fn Wing.pulled(self, facing: Side, inches: Int, house: House) -> Wing {
+  claim if @end() <= house.wall(@side).length() { result.end() <= house.wall(@side).length() }
+  claim if facing == left_of(@side) { result.end() == @end() } else { result.offset == @offset }
+
+  if inches == 0 { return self }
+  if facing == @side {
+    return Wing { ..self, depth: snapped(@depth + inches, limits.wing_depths) }
+  }
+
+  is_left_end = facing == left_of(@side)
+  room = if is_left_end { @end() } else { max(house.wall(@side).length() - @offset, @width) }
+  width = min(snapped(@width + inches, limits.wing_widths), room)
+  Wing { ..self, width, offset: if is_left_end { @end() - width } else { @offset } }
+}
+
+fn snapped(inches: Int, range: limits.Limits) -> Int {
+  ((inches + 3).floor_div(6) * 6).clamp(range.least, range.most)
+}
+
 // The three sides of the lot that the wing's own walls face.
 pub fn Wing.facings(self) -> List<Side> { [left_of(@side), @side, left_of(@side).opposite()] }
 

@@ -17,3 +17,10 @@ test "a wall gets only the windows that fit" {
   expect Wing { ..plain_wing, width: 107 }.window_count(:rear) == 1
   expect Wing { ..plain_wing, depth: 59 }.window_count(:right) == 0
 }
+
+test "a wall that's pulled snaps to a half foot, and stops at the house's corner" {
+  pulls = [(Side.rear, 10), (:right, 10), (:right, 500), (:left, 500), (:left, -500)]
+  wings = pulls.map(((facing, inches)) => plain_wing.pulled(facing, inches, plain_property.house))
+  expect wings.map(it => (Int(it.offset), Int(it.width), Int(it.depth)))
+    == [(48, 192, 156), (36, 204, 144), (0, 240, 144), (48, 432, 144), (48, 72, 144)]
+}

@@ -40,6 +40,10 @@ pub fn end_drag() {
   if before != @project { @history.record(before) }
 }
 
+pub fn cancel_drag() {
+  if @before_drag.take() is some(before) { @saved.set(before) }
+}
+
 pub fn step_back() {
   end_drag()
   var restored = copy @project

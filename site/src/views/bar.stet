@@ -3,7 +3,7 @@ import icons { Icon }
 
 import ../state/saving
 
-pub view Bar() {
+pub view Bar(edit shows_submission: Bool) {
   <header class="bar">
     <h1><Icon name={icons.house_plus}/><span>"House Addition Preview"</span></h1>
     <button
@@ -24,5 +24,18 @@ pub view Bar() {
     >
       <Icon name={icons.redo_2}/>
     </button>
+    <button
+      class.primary={not @shows_submission}
+      on.click={@shows_submission = not @shows_submission}
+    >
+      if @shows_submission {
+        <Icon name={icons.arrow_left}/>"Design"
+      } else {
+        <Icon name={icons.file_text}/>"Submission"
+      }
+    </button>
+    if @shows_submission {
+      <button class="primary" on.click={Window.print()}><Icon name={icons.printer}/>"Print"</button>
+    }
   </header>
 }

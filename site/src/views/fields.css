@@ -29,9 +29,15 @@ input {
 }
 
 .slider label {
-  display: grid;
-  grid-template-columns: 1fr 6.5rem;
+  display: flex;
+  flex-direction: row;
   align-items: center;
+  justify-content: space-between;
+}
+
+.slider .input {
+  flex: none;
+  width: 6.5rem;
 }
 
 .slider > input {

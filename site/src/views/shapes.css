@@ -25,3 +25,15 @@
 [data-paint="covered"] {
   stroke-dasharray: 4 3;
 }
+
+/* These sizes are in inches on the ground. */
+.sign {
+  fill: #47523f;
+  font-size: 34px;
+  font-weight: 600;
+  letter-spacing: 5px;
+  text-anchor: middle;
+  text-rendering: geometricPrecision;
+  text-transform: uppercase;
+  dominant-baseline: central;
+}

@@ -1,5 +1,17 @@
+// Draws a scene in SVG, and says what its colors mean.
+import ../model/camera { Camera }
 import ../model/paint { Paint }
-import ../model/scene { Shape }
+import ../model/scene { Scene, Shape }
+import ../model/signs { signs_round }
+import ../rules/ground { Rect }
+
+pub view Model(scene: Scene, camera: Camera, lot: Rect) {
+  <Shapes shapes={scene.ground_shapes(camera)}/>
+  for sign in signs_round(lot, camera) {
+    <text class="sign" transform="matrix({sign.matrix})">{sign.text}</text>
+  }
+  <Shapes shapes={scene.standing_shapes(camera)}/>
+}
 
 pub view Shapes(shapes: [Shape]) {
   <g stroke-linejoin="round">

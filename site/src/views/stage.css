@@ -16,32 +16,44 @@
   outline-offset: -3px;
 }
 
-.controls {
-  position: absolute;
-  inset: auto 0.75rem 0.75rem;
-  display: flex;
-  flex-wrap: wrap;
-  gap: 0.5rem;
-  justify-content: center;
-  pointer-events: none;
-}
-
-.controls > * {
-  pointer-events: auto;
-}
-
-.toggle {
-  display: flex;
-  gap: 0.5rem;
-  align-items: center;
-  padding: 0 0.6rem;
-  border-radius: var(--radius);
-  background: var(--muted);
-  font-size: 0.8125rem;
-}
-
 .stage > :global(.legend) {
   position: absolute;
   inset: 0.75rem 1rem auto;
   pointer-events: none;
+}
+
+.handle {
+  cursor: move;
+}
+
+.handle circle {
+  fill: #fff;
+  stroke: #1f6f7c;
+  stroke-width: 2;
+}
+
+.handle path {
+  fill: none;
+  stroke: #1f6f7c;
+  stroke-width: 1.8;
+  stroke-linecap: round;
+  stroke-linejoin: round;
+}
+
+.handle text {
+  fill: #12343a;
+  stroke: #fff;
+  stroke-width: 5;
+  stroke-linejoin: round;
+  paint-order: stroke;
+  font-size: 18px;
+  font-weight: 600;
+  text-anchor: middle;
+}
+
+/* The picture is shrunk on a phone, and a finger isn't. */
+@media (max-width: 600px) {
+  .knob {
+    scale: 1.8;
+  }
 }

@@ -1,21 +1,32 @@
-// The model that can be turned, with its controls.
-import icons { Icon }
+// The model, which can be turned, and whose wing can be pulled to size.
 import extra/gestures
 
-import ../model/camera { bearing_of }
-import ../model/orbit { Orbit, picture_height, picture_width }
+import ../model/camera { Pixel }
+import ../model/handles { Handle, handles_of }
+import ../model/orbit { picture_height, picture_width }
 import ../model/scene { Scene }
-import ../rules/ground { Side }
+import ../rules/length { length_text }
+import ../rules/wing { Wing }
 import ../state/design
+import ../state/saving
 import ../state/viewpoint
-import ./shapes { Legend, Shapes }
+import ./shapes { Legend, Model }
+import ./stage_controls { Controls }
+
+// How near a press has to be to take hold of a handle, in screen pixels.
+const handle_reach = 22.0
+
+// A handle that's being held, and how things were when it was pressed.
+data Grip { pointer: Int, handle: Handle, from: Pixel, wing: Wing }
 
 pub view Stage() {
   var pointers = gestures.Pointers.new()
+  var grip: Grip? = none
   var shows_limits = true
 
   live scene = Scene(design.property, design.addition, design.findings, @shows_limits)
   live lens = viewpoint.orbit.camera(design.property)
+  live grips = handles_of(design.addition, @lens)
 
   task turn {
     run while viewpoint.is_turning
@@ -23,7 +34,41 @@ pub view Stage() {
     await viewpoint.keep_turning()
   }
 
+  fn press(event: PointerEvent) {
+    if @grip is not none { return }
+    from = in_picture(event)
+    near = @grips.filter(it => it.at.distance_to(from) * magnification(event) <= handle_reach)
+    handle = near.min_by(it => it.at.distance_to(from))
+    if handle is some(held) and event.button == 0 and @pointers.count() == 0 {
+      viewpoint.set_turning(false)
+      @grip = Grip { pointer: event.id, handle: held, from, wing: design.wing }
+    } else {
+      @pointers.press(event)
+    }
+  }
+
+  fn move(event: PointerEvent) {
+    if @pointers.move(event) is some(motion) { viewpoint.follow(motion) }
+    held = @grip else return
+    if held.pointer != event.id { return }
+    pull = held.handle.pull(in_picture(event).minus(held.from), @lens)
+    saving.begin_drag()
+    design.change_wing(it => it = held.wing.pulled(held.handle.facing, pull, design.property.house))
+  }
+
+  fn let_go(event: PointerEvent) {
+    @pointers.lift(event)
+    if @grip?.pointer != event.id { return }
+    @grip = none
+    saving.end_drag()
+  }
+
+  fn give_up_drag() {
+    if @grip.take() is not none { saving.cancel_drag() }
+  }
+
   fn press_key(event: KeyEvent) {
+    if event.key == "Escape" { return give_up_drag() }
     motion = gestures.key(event, picture_width / 2.0, picture_height / 2.0) else return
     event.prevent_default()
     viewpoint.follow(motion)
@@ -36,49 +81,59 @@ pub view Stage() {
       role="img"
       tabindex="0"
       aria-label="The house and its addition. Drag or use the arrow keys to turn them."
-      on.pointerdown={@pointers.press(event)}
-      on.pointermove={if @pointers.move(event) is some(motion) { viewpoint.follow(motion) }}
-      on.pointerup={@pointers.lift(event)}
-      on.pointercancel={@pointers.cancel(event)}
+      on.pointerdown={press(event)}
+      on.pointermove={move(event)}
+      on.pointerup={let_go(event)}
+      on.pointercancel={
+        @pointers.cancel(event)
+        give_up_drag()
+      }
       on.wheel.prevent={viewpoint.follow(gestures.wheel(event, always_zooms: true))}
       on.keydown={press_key(event)}
     >
-      <Shapes shapes={@scene.shapes(@lens)}/>
+      <Model scene={@scene} camera={@lens} lot={design.property.lot()}/>
+      for handle in @grips {
+        <HandleMark handle={handle} is_held={@grip?.handle.facing == handle.facing}/>
+      }
     </svg>
     <Legend paints={@scene.breach_paints}/>
     <Controls shows_limits={edit @shows_limits}/>
   </section>
 }
 
-view Controls(edit shows_limits: Bool) {
-  <div class="controls">
-    <div class="segmented" role="group" aria-label="Viewpoint">
-      for side in Side.all {
-        <button
-          class="small"
-          aria-label="View from the {side.name}"
-          on.click={viewpoint.swing_to(Orbit { bearing: bearing_of(side), tilt: 5.0, zoom: 1.2 })}
-        >
-          {side.label}
-        </button>
+// The picture is centered in its element, and scaled to fit.
+fn magnification(event: PointerEvent) -> F64 {
+  min(event.width / picture_width, event.height / picture_height)
+}
+
+fn in_picture(event: PointerEvent) -> Pixel {
+  scale = magnification(event)
+  Pixel { x: (event.x - event.width / 2.0) / scale, y: (event.y - event.height / 2.0) / scale }
+}
+
+view HandleMark(handle: Handle, is_held: Bool) {
+  wing = design.wing
+
+  <g
+    class="handle"
+    data-facing={handle.facing.name}
+    transform="translate({handle.at.x} {handle.at.y})"
+  >
+    <g class="knob">
+      <circle r="12"/>
+      <path
+        d="M-7 0H7M-4-3-7 0-4 3M4-3 7 0 4 3"
+        transform="rotate({handle.outward.y.atan2(handle.outward.x).to_degrees()})"
+      />
+      if is_held {
+        <text y="34">
+          if handle.facing == wing.side {
+            "{length_text(wing.depth)} deep"
+          } else {
+            "{length_text(wing.width)} wide"
+          }
+        </text>
       }
-      <button
-        class="small"
-        aria-label="View from above"
-        on.click={viewpoint.swing_to(Orbit { bearing: 0.0, tilt: 90.0, zoom: 0.75 })}
-      >
-        "Above"
-      </button>
-    </div>
-    <button class="small" on.click={viewpoint.set_turning(not viewpoint.is_turning)}>
-      if viewpoint.is_turning {
-        <Icon name={icons.pause}/>"Pause"
-      } else {
-        <Icon name={icons.rotate_cw}/>"Turn"
-      }
-    </button>
-    <label class="toggle">
-      <input type="checkbox" role="switch" checked={edit @shows_limits}/>"Show limits"
-    </label>
-  </div>
+    </g>
+  </g>
 }

@@ -1,0 +1,70 @@
+import test_tabs { BrowserTab, css, open_tab }
+
+import ../steps { enter }
+
+with test_tabs
+
+fn figures(tab: BrowserTab) -> List<Text> {
+  (labels, values) = (tab.texts(css(".measurements dt")), tab.texts(css(".measurements dd")))
+  List.filled_by(labels.size, index => "{labels[index]}: {values[index]}")
+}
+
+fn column(tab: BrowserTab, number: Int) -> List<Text> {
+  tab.texts(css(".checklist tbody td:nth-child({number})"))
+}
+
+test "the submission gives the example's measurements" {
+  tab = open_tab("/")
+  enter(tab, "Depth out from the house", "21")
+  enter(tab, "Facing left", "1")
+  enter(tab, "Pitch", "6")
+  tab.click("Submission")
+  expect figures(tab) == [
+    "Place: Rear wall, 15' from the right corner",
+    "Width × depth: 20' × 21'",
+    "Floor area: 840 sq ft, 2 stories",
+    "Height: 23', walls 18'",
+    `Roof: Gable, 6 in 12, 1' 6" overhang`,
+    "Windows: 4 right, 6 rear, 2 left, each 3' × 4'",
+    "Lot: 58' × 95', 5,510 sq ft",
+    "House: 36' × 28', 2 stories",
+    "House to lines: 24' front, 7' left",
+    `Height: 27' 4", walls 18'`,
+    `Roof: Gable, 8 in 12, 1' 6" overhang`,
+    "Other structures: Deck 20' × 10', Shed 8' × 10'",
+    `Front line: 52' to wall, 44' 6" to roof edge`,
+    `Rear line: 22' to wall, 20' 6" to roof edge`,
+    `Left line: 8' to wall, 6' 6" to roof edge`,
+    `Right line: 30' to wall, 28' 6" to roof edge`,
+    "Now, to walls: 1,288 sq ft, 23.4%",
+    "Proposed, to walls: 1,638 sq ft, 29.8%",
+    "Now, with overhangs: 1,478 sq ft, 26.9%",
+    "Proposed, with overhangs: 1,888.8 sq ft, 34.3%",
+  ]
+}
+
+test "the submission lists each guideline once, in the order entered, and the nearest size" {
+  tab = open_tab("/")
+  tab.click("Submission")
+  expect column(tab, 1) == [
+    "1. Front setback", "2. Rear setback", "3. Left setback", "4. Right setback",
+    "5. Left daylight plane", "6. Right daylight plane", "7. Height", "8. Lot coverage",
+    "9. Existing windows", "10. Reviewer's judgment",
+  ]
+  expect column(tab, 4).join(" ") == "Met Broken Met Met Broken Met Met Met Broken Unchecked"
+  expect column(tab, 2)[1] == "At least 25' from the line, counting overhangs."
+  expect column(tab, 3)[1] == `21' 6" from the line, 3' 6" too near`
+  expect tab.texts(css(".suggestion .size")) == [`16' wide × 16' 6" deep, 2 stories`]
+  expect tab.has_text(css(".sheet"), "example guidelines")
+}
+
+test "a name that's still being typed reaches the sheet when Print is pressed" {
+  tab = open_tab("/")
+  tab.click("Submission")
+  tab.type("Your name", "Ada Okafor")
+  tab.type("Address", "12 Elm St")
+  tab.click("Print")
+  expect tab.texts(css(".sheet header dd"))[..2] == ["Ada Okafor", "12 Elm St"]
+  tab.click("Design")
+  expect tab.is_visible("Use this size")
+}
