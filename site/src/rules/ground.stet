@@ -48,6 +48,16 @@ pub fn Rect.overlap(self, other: Rect) -> Rect {
   }
 }
 
+// The smallest rectangle that holds both.
+pub fn Rect.joined(self, other: Rect) -> Rect {
+  Rect {
+    left: min(@left, other.left),
+    front: min(@front, other.front),
+    right: max(@right, other.right),
+    rear: max(@rear, other.rear),
+  }
+}
+
 pub fn Rect.grown(self, by: Int) -> Rect {
   Rect { left: @left - by, front: @front - by, right: @right + by, rear: @rear + by }
 }

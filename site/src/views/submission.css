@@ -3,6 +3,7 @@
   grid-template-columns: minmax(0, 1fr);
   gap: 1.1rem;
   background: #fff;
+  --row-background: #fff;
   color: var(--foreground);
   font-size: 0.8125rem;
   print-color-adjust: exact;

@@ -8,6 +8,7 @@ import ../rules/review { Status }
 import ../rules/wording { outcome_of, requirement_of, title_of }
 import ../state/design
 import ../state/saving { change }
+import ./drawings { Drawings, Portrait }
 import ./findings { StatusBadge, VerdictBanner }
 import ./suggestion { Suggestion }
 
@@ -57,7 +58,9 @@ pub view Submission() {
           }
           <Suggestion/>
         </div>
+        <Portrait/>
       </div>
+      <Drawings/>
       <Measurements/>
       <Checklist/>
       <Footer/>
@@ -84,6 +87,13 @@ data Line { number: Int, title: Text, requirement: Text, outcome: Text, status: 
 
 Line is fields.Fields
 
+const columns = [
+  data_table.column("title", "Guideline", sortable: false, width: 168),
+  data_table.column("requirement", "Requirement", sortable: false),
+  data_table.column("outcome", "As proposed", sortable: false, width: 192),
+  data_table.column("status", "Result", sortable: false, width: 112),
+]
+
 view Checklist() {
   live lines = List.filled_by(design.findings.size, index => {
     finding = design.findings[index]
@@ -96,11 +106,7 @@ view Checklist() {
     }
   })
 
-  live columns = [
-    ("title", "Guideline"), ("requirement", "Requirement"), ("outcome", "As proposed"),
-    ("status", "Result"),
-  ].map(((field, label)) => data_table.column(field, label, sortable: false))
-  live table = data_table.table(@lines, line => "{line.number}", @columns, is_paged: false)
+  live table = data_table.table(@lines, line => "{line.number}", columns, is_paged: false)
 
   <section class="checklist">
     <h3>"Guidelines"</h3>

@@ -1,4 +1,4 @@
-import test_tabs { BrowserTab, css, open_tab }
+import test_tabs { BrowserTab, css, open_tab, role }
 
 import ../steps { enter }
 
@@ -67,4 +67,18 @@ test "a name that's still being typed reaches the sheet when Print is pressed" {
   expect tab.texts(css(".sheet header dd"))[..2] == ["Ada Okafor", "12 Elm St"]
   tab.click("Design")
   expect tab.is_visible("Use this size")
+}
+
+test "the drawings are dimensioned, and follow the wing to another side" {
+  tab = open_tab("/")
+  enter(tab, "Depth out from the house", "11")
+  tab.click(role(:button, "Right"))
+  tab.click("Submission")
+  expect tab.texts(css("figcaption"))[1..] == ["Right elevation", "Front elevation"]
+  expect tab.texts(css(".drawing:nth-child(1) [data-purpose] text"))
+    == ["58'", "95'", "32'", "4'", "43'"]
+  expect tab.texts(css(".drawing:nth-child(2) [data-purpose] text"))
+    == ["Front line", "Rear line", "20'", `24' 8"`]
+  expect tab.texts(css(".drawing:nth-child(3) [data-purpose] text"))
+    == ["Left line", "Right line", "11'", `24' 8"`]
 }

@@ -1,0 +1,80 @@
+// The pictures on the submission.
+import ../model/drawings { Drawing, Mark, elevations, site_plan }
+import ../model/orbit { Orbit, picture_height, picture_width, view_of }
+import ../model/scene { Scene }
+import ../model/space
+import ../rules/property { Property }
+import ../state/design
+import ./shapes { Legend, Model, Shapes }
+
+// The house from the corner that best shows the wing.
+pub view Portrait() {
+  live scene = Scene(design.property, design.addition, design.findings, false)
+
+  camera = Orbit { ..view_of(design.wing.side), zoom: 1.0 }.camera(design.property)
+
+  <figure class="portrait">
+    <svg
+      viewBox="{-picture_width / 2.0} {-picture_height * 0.4} {picture_width} {picture_height * 0.8}"
+      role="img"
+      aria-label="The house with its addition"
+    >
+      <Model scene={@scene} camera={camera} lot={design.property.lot()}/>
+    </svg>
+    <Legend paints={@scene.breach_paints}/>
+  </figure>
+}
+
+pub view Drawings() {
+  live whole = Scene(design.property, design.addition, design.findings, true)
+
+  // A shed in the foreground would hide the wing.
+  live house_alone =
+    Scene(Property { ..design.property, structures: [] }, design.addition, design.findings, false)
+
+  plan = site_plan(design.property, design.addition)
+
+  <div class="drawings">
+    <Figure drawing={plan}>
+      <Model scene={@whole} camera={plan.camera} lot={design.property.lot()}/>
+    </Figure>
+    for index, drawing in elevations(design.property, design.addition, design.project.guidelines)
+        key index {
+      <Figure drawing={drawing}>
+        ground = drawing.camera.project(space.point(0, 0, 0)).y
+        <Shapes shapes={@house_alone.standing_shapes(drawing.camera)}/>
+        <line class="ground" x1={-drawing.width} x2={drawing.width} y1={ground} y2={ground}/>
+      </Figure>
+    }
+  </div>
+}
+
+view Figure(drawing: Drawing, children: view()) {
+  <figure class="drawing">
+    <svg
+      viewBox="{-drawing.width / 2.0} {-drawing.height / 2.0} {drawing.width} {drawing.height}"
+      role="img"
+      aria-label={drawing.title}
+    >
+      children()
+      for index, mark in drawing.marks key index { <MarkLine mark={mark}/> }
+    </svg>
+    <figcaption>{drawing.title}</figcaption>
+  </figure>
+}
+
+// A mark is laid along the x axis and then turned into place, so that its label runs along it.
+view MarkLine(mark: Mark) {
+  (from, to) = (mark.from, mark.to)
+  half = from.distance_to(to) / 2.0
+  angle = ((to.y - from.y).atan2(to.x - from.x).to_degrees() + 90.5).floor_mod(180.0) - 90.5
+
+  <g
+    data-purpose={mark.purpose.name}
+    transform="translate({(from.x + to.x) / 2.0} {(from.y + to.y) / 2.0}) rotate({angle})"
+  >
+    <path d="M{-half} 0H{half}"/>
+    if mark.purpose == :dimension { <path d="M{-half} -4v8M{half} -4v8"/> }
+    if not mark.label.is_empty() { <text y="-4">{mark.label}</text> }
+  </g>
+}
