@@ -48,6 +48,22 @@
   color: var(--primary-text);
 }
 
+@media (max-width: 640px) {
+  .bar {
+    flex-wrap: wrap;
+    padding-inline: 0.5rem;
+  }
+
+  /* The title is still there for a screen reader. */
+  .bar h1 span {
+    position: absolute;
+    width: 1px;
+    height: 1px;
+    overflow: hidden;
+    clip-path: inset(50%);
+  }
+}
+
 @media screen and (min-width: 1000px) {
   .app {
     display: grid;

@@ -1,4 +1,5 @@
 import widgets/shortcuts { Command }
+import widgets/toasts
 import widgets/tooltips
 
 import ./state/saving
@@ -46,6 +47,7 @@ view Page() {
         <Findings/>
       </main>
     }
+    <toasts.ToastList/>
     <tooltips.Tooltips/>
   </div>
 }

@@ -9,6 +9,15 @@ import ./wing { Wing, WingWindows }
 
 pub const example = Project { property: home, wing: rear_wing, guidelines }
 
+// A new project has a house to change, but no windows or limits that could be left in by mistake.
+pub const blank = Project {
+  property: Property { ..home, house: House { ..home.house, windows: [] }, structures: [] },
+  wing: Wing { ..rear_wing, offset: 10 * foot, width: 16 * foot, depth: 12 * foot, stories: 1 },
+  guidelines: guidelines
+    .filter(it => it.kind != :judged)
+    .map(it => Guideline { kind: it.kind, side: it.side }),
+}
+
 const home = Property {
   lot_width: 58 * foot,
   lot_depth: 95 * foot,

@@ -1,7 +1,11 @@
 // The bar along the top.
 import icons { Icon }
+import uploads
+import widgets/menus
 
+import ../state/files
 import ../state/saving
+import ./editor { start_own_project }
 
 pub view Bar(edit shows_submission: Bool) {
   <header class="bar">
@@ -24,6 +28,7 @@ pub view Bar(edit shows_submission: Bool) {
     >
       <Icon name={icons.redo_2}/>
     </button>
+    <ProjectButtons on.start={@shows_submission = false}/>
     <button
       class.primary={not @shows_submission}
       on.click={@shows_submission = not @shows_submission}
@@ -38,4 +43,30 @@ pub view Bar(edit shows_submission: Bool) {
       <button class="primary" on.click={Window.print()}><Icon name={icons.printer}/>"Print"</button>
     }
   </header>
+}
+
+view ProjectButtons(on.start) {
+  <uploads.FileButton
+    class="ghost icon"
+    aria-label="Open a file"
+    data-tip="Open a file"
+    accept=".json"
+    multiple={false}
+    on.files={for file in value { files.open_file(file) }}
+  >
+    <Icon name={icons.folder_open}/>
+  </uploads.FileButton>
+  <menus.Menu class="ghost icon" aria-label="Project">
+    view label() { <Icon name={icons.ellipsis}/> }
+    <menus.MenuItem on.click={files.save_project()}>"Save the project as a file"</menus.MenuItem>
+    <menus.MenuItem
+      on.click={
+        start_own_project()
+        on.start()
+      }
+    >
+      "Start a new project"
+    </menus.MenuItem>
+    <menus.MenuItem on.click={files.load_example()}>"Load the example"</menus.MenuItem>
+  </menus.Menu>
 }

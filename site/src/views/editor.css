@@ -1,9 +1,21 @@
 .editor {
-  display: grid;
-  grid-template: auto minmax(0, 1fr) / minmax(0, 1fr);
+  display: flex;
+  flex-direction: column;
+}
+
+.welcome {
+  margin: 0;
+  padding: 0.5rem 1rem;
+  background: color-mix(in srgb, var(--primary) 9%, transparent);
+  font-size: 0.8125rem;
+}
+
+.welcome button {
+  font-size: inherit;
 }
 
 .editor > :global([role="tablist"]) {
+  flex: none;
   justify-content: space-around;
   margin: 0;
   padding-inline: 0.5rem;
@@ -11,6 +23,7 @@
 
 .editor > :global([role="tabpanel"]) {
   position: relative;
+  flex: 1;
   margin: 0;
   padding: 0;
   overflow-y: auto;

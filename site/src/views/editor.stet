@@ -1,6 +1,8 @@
 // The panel where everything is entered.
 import widgets/tabs
 
+import ../state/design
+import ../state/files
 import ./guidelines_editor { GuidelinesEditor }
 import ./property_editor { PropertyEditor }
 import ./wing_editor { WingEditor }
@@ -13,8 +15,19 @@ pub table Step | label: Str {
 
 pub var step = Step.addition
 
+pub fn start_own_project() {
+  files.start_blank()
+  @step = :property
+}
+
 pub view Editor() {
   <div class="editor">
+    if design.has_example_house and design.has_example_guidelines {
+      <p class="welcome">
+        "This is an example to play with. "
+        <button class="link" on.click={start_own_project()}>"Enter your own house"</button>
+      </p>
+    }
     <tabs.Tabs
       id="steps"
       aria-label="What to enter"

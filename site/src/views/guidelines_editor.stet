@@ -1,5 +1,6 @@
 // The neighborhood's guidelines.
 import icons { Icon }
+import uploads
 import widgets/menus
 
 import ../rules/entry { Unit }
@@ -8,6 +9,7 @@ import ../rules/guideline { Guideline, Kind }
 import ../rules/limits { Limits }
 import ../rules/wording { requirement_of, title_of }
 import ../state/design
+import ../state/files
 import ../state/saving { change }
 import ./entries { Entries, Entry }
 import ./fields { Choice, Field }
@@ -49,6 +51,26 @@ pub view GuidelinesEditor() {
         <menus.MenuItem on.click={add(kind)}>{kind.label}</menus.MenuItem>
       }
     </menus.Menu>
+  </section>
+  <Sharing/>
+}
+
+view Sharing() {
+  <section class="group">
+    <h2>"Enter them once for everyone"</h2>
+    <p class="hint">
+      "A reviewer can save the guidelines as a file, for each homeowner to open here."
+    </p>
+    <div class="pair">
+      <button on.click={files.save_guidelines()}>"Save guidelines"</button>
+      <uploads.FileButton
+        accept=".json"
+        multiple={false}
+        on.files={for file in value { files.open_file(file) }}
+      >
+        "Open guidelines"
+      </uploads.FileButton>
+    </div>
   </section>
 }
 

@@ -1,0 +1,50 @@
+// Starting over, and passing a project or a neighborhood's guidelines to someone else as a file.
+import json { Json }
+import widgets/toasts
+
+import ../rules/example { blank, example }
+import ../rules/guideline { Guideline }
+import ../rules/project { Project }
+import ./saving { change }
+
+data GuidelinesFile { guidelines: List<Guideline> }
+
+GuidelinesFile is Json { is_saved = true }
+
+// A real project is a few kilobytes.
+const largest_file = 100_000
+
+fn replace_project(project: Project, notice: Str) {
+  change(it => it = project)
+  toasts.show("{notice} Undo brings back what you had.")
+}
+
+pub fn start_blank() { replace_project(blank, "Started a new project.") }
+pub fn load_example() { replace_project(example, "Loaded the example.") }
+
+pub fn save_project() { download(json.encode(saving.project), "house-addition.json") }
+
+pub fn save_guidelines() {
+  download(json.encode(GuidelinesFile { guidelines: saving.project.guidelines }), "guidelines.json")
+}
+
+fn download(text: Str, name: Str) {
+  Files.download(Files.from_bytes(name, "application/json", text))
+}
+
+pub action open_file(file: File) {
+  queue if running
+
+  text = if Files.size(file) <= largest_file { await Files.read_text(file) else "" } else { "" }
+  if json.try_decode<Project>(text) is some(project) {
+    return replace_project(project, "Opened the project.")
+  }
+
+  // This is strict, or a damaged project would be taken for a file of guidelines.
+  found = json.decode_strict<GuidelinesFile>(text) catch _ {
+    return toasts.show("That isn't a project or guidelines saved from this page.", kind: :error)
+  }
+
+  count = found.guidelines.size.with_noun("guideline", "guidelines")
+  replace_project(Project { ..saving.project, guidelines: found.guidelines }, "Opened {count}.")
+}

@@ -1,0 +1,52 @@
+import test_tabs { BrowserTab, css, open_tab, wait }
+
+import ../steps { enter, findings, headline }
+
+with test_tabs
+
+fn open_text(tab: BrowserTab, bytes: [u8]) {
+  tab.add_file("saved.json", "application/json", bytes)
+  tab.type(css(".bar input[type=file]"), "saved.json")
+  wait(100ms)
+}
+
+test "a new project has no limits left over from the example, and can be undone" {
+  tab = open_tab("/")
+  tab.click("Enter your own house")
+  expect tab.is_visible("Lot width")
+  expect tab.texts(css(".verdict > *"))
+    == ["No guideline was measured", "0 met, 0 broken, 9 unchecked"]
+  tab.click("Undo")
+  expect headline(tab) == "Breaks 3 guidelines"
+}
+
+test "a saved project opens in another browser" {
+  tab = open_tab("/")
+  tab.click("Use this size")
+  tab.click("Project")
+  tab.click("Save the project as a file")
+  other = open_tab("/", browser: "reviewer")
+  open_text(other, tab.downloads()[0].body)
+  expect findings(other) == findings(tab)
+  expect headline(other) == "Meets every measured guideline"
+}
+
+test "a reviewer's guidelines replace a homeowner's, and leave the wing alone" {
+  reviewer = open_tab("/")
+  reviewer.click("Guidelines")
+  reviewer.click("Edit Height")
+  enter(reviewer, "Greatest height", "20")
+  reviewer.click("Save guidelines")
+  owner = open_tab("/", browser: "owner")
+  enter(owner, "Pitch", "6")
+  open_text(owner, reviewer.downloads()[0].body)
+  expect findings(owner).has("Height, Broken: 23' tall, 3' too tall")
+}
+
+test "a file that's damaged or isn't ours changes nothing" {
+  tab = open_tab("/")
+  damaged = json.encode(blank).replace(`"lot_width":696`, `"lot_width":-1`)
+  open_text(tab, each("hello", "\{}", damaged[..]))
+  expect tab.has_text(css(".toast"), "That isn't a project or guidelines")
+  expect tab.is_disabled("Undo")
+}
