@@ -84,6 +84,10 @@
 
 /* On a narrow screen the model stays in view, and the rest scrolls under it. */
 @media screen and (max-width: 999px) {
+  :root:has(.stage) {
+    scroll-padding-top: 47dvh;
+  }
+
   .workspace {
     display: flex;
     flex-direction: column;
@@ -94,7 +98,7 @@
     top: 0;
     z-index: 1;
     order: -1;
-    height: 44dvh;
+    height: 46dvh;
   }
 }
 

@@ -72,3 +72,12 @@ test "Show stops the turning, and swings round to the fault" {
   wait(1s)
   expect tab.count(css("[data-paint=covered]")) == 2
 }
+
+test "every screen fits a phone" {
+  tab = open_tab("/")
+  tab.resize(360, 740)
+  for screen in ["Lot & house", "Guidelines", "Addition", "Submission"] {
+    tab.click(css("button", text: screen))
+    expect not tab.overflows_horizontally(css("html"))
+  }
+}

@@ -1,5 +1,6 @@
 // A whole model, ready to be seen from anywhere, and the picture that a camera makes of it.
 import ../rules/addition { Addition }
+import ../rules/guideline { Guideline }
 import ../rules/property { Property }
 import ../rules/review { Finding }
 import ./bounds { daylight_faces, setback_faces }
@@ -19,11 +20,12 @@ pub type Scene {
   pub readonly breach_paints: List<Paint>,
 }
 
+// `shown_limits` are the guidelines whose lines and planes are drawn.
 pub fn Scene.new(
   property: Property,
   addition: Addition,
   findings: [Finding],
-  shows_limits: Bool,
+  shown_limits: [Guideline],
 ) -> Scene {
   (lot, house) = (property.lot(), property.house)
   wing = addition_faces(house, addition)
@@ -42,7 +44,6 @@ pub fn Scene.new(
   walls_first = solid.sorted_by(face => face.paint is not :old_wall | :new_wall)
   built = walls_first + courses + breaches + addition_windows(addition) + on_top
   warnings = breaches + on_top + covered_windows
-  shown_limits = findings.filter(_ => shows_limits).map(finding => finding.guideline)
 
   // The daylight planes go first, so that they split the buildings and aren't split by them.
   Scene {

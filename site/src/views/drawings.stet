@@ -9,7 +9,7 @@ import ./shapes { Legend, Model, Shapes }
 
 // The house from the corner that best shows the wing.
 pub view Portrait() {
-  live scene = Scene(design.property, design.addition, design.findings, false)
+  live scene = Scene(design.property, design.addition, design.findings, [])
 
   camera = Orbit { ..view_of(design.wing.side), zoom: 1.0 }.camera(design.property)
 
@@ -26,11 +26,12 @@ pub view Portrait() {
 }
 
 pub view Drawings() {
-  live whole = Scene(design.property, design.addition, design.findings, true)
+  live setbacks = design.project.guidelines.filter(rule => rule.kind == :setback)
+  live whole = Scene(design.property, design.addition, design.findings, @setbacks)
 
   // A shed in the foreground would hide the wing.
   live house_alone =
-    Scene(Property { ..design.property, structures: [] }, design.addition, design.findings, false)
+    Scene(Property { ..design.property, structures: [] }, design.addition, design.findings, [])
 
   plan = site_plan(design.property, design.addition)
 

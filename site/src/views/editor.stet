@@ -24,7 +24,7 @@ pub view Editor() {
   <div class="editor">
     if design.has_example_house and design.has_example_guidelines {
       <p class="welcome">
-        "This is an example to play with. "
+        "This is an example. "
         <button class="link" on.click={start_own_project()}>"Enter your own house"</button>
       </p>
     }

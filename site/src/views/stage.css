@@ -16,10 +16,21 @@
   outline-offset: -3px;
 }
 
-.stage > :global(.legend) {
+.captions {
   position: absolute;
   inset: 0.75rem 1rem auto;
   pointer-events: none;
+}
+
+.headline {
+  color: var(--tone);
+}
+
+/* The review has its own headline, which is in sight on a wide screen. */
+@media (min-width: 1000px) {
+  .headline {
+    display: none;
+  }
 }
 
 .handle {

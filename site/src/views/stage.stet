@@ -24,7 +24,8 @@ pub view Stage() {
   var grip: Grip? = none
   var shows_limits = true
 
-  live scene = Scene(design.property, design.addition, design.findings, @shows_limits)
+  live shown_limits = design.project.guidelines.filter(_ => @shows_limits)
+  live scene = Scene(design.property, design.addition, design.findings, @shown_limits)
   live lens = viewpoint.orbit.camera(design.property)
   live grips = handles_of(design.addition, @lens)
 
@@ -96,7 +97,12 @@ pub view Stage() {
         <HandleMark handle={handle} is_held={@grip?.handle.facing == handle.facing}/>
       }
     </svg>
-    <Legend paints={@scene.breach_paints}/>
+    <div class="captions">
+      <strong class="headline" data-status={design.verdict.status().name} aria-hidden="true">
+        {design.verdict.headline()}
+      </strong>
+      <Legend paints={@scene.breach_paints}/>
+    </div>
     <Controls shows_limits={edit @shows_limits}/>
   </section>
 }

@@ -12,6 +12,10 @@
   pointer-events: auto;
 }
 
+.toggle input {
+  margin: 0;
+}
+
 .toggle {
   display: flex;
   gap: 0.5rem;
@@ -20,4 +24,11 @@
   border-radius: var(--radius);
   background: var(--muted);
   font-size: 0.8125rem;
+}
+
+/* A finger turns the model more easily than these do, and they'd cover it. */
+@media (max-width: 600px) {
+  .side {
+    display: none;
+  }
 }

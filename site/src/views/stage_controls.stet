@@ -11,7 +11,7 @@ pub view Controls(edit shows_limits: Bool) {
     <div class="segmented" role="group" aria-label="Viewpoint">
       for side in Side.all {
         <button
-          class="small"
+          class="small side"
           aria-label="View from the {side.name}"
           on.click={viewpoint.swing_to(Orbit { bearing: bearing_of(side), tilt: 5.0, zoom: 1.2 })}
         >

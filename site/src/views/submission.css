@@ -43,7 +43,7 @@ dd {
 header dl,
 footer dl {
   display: grid;
-  grid-template-columns: 1.3fr 2fr 1fr;
+  grid-template-columns: 1.3fr 2fr max-content;
   gap: 1rem;
 }
 
