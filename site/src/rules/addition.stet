@@ -19,7 +19,10 @@ pub type Addition {
   claim not @footprint.is_empty()
 
 pub fn Addition.new(house: House, wing: Wing) -> Addition {
-  claim result.wing == wing
+  // The wing is the size that was entered, and stands against the house's wall.
+  claim result.wing == wing, result.footprint.area() == wing.width * wing.depth
+  claim house.footprint().gap_to(result.footprint, wing.side) == wing.depth
+  claim result.footprint.overlap(house.footprint()).is_empty()
 
   existing = house.building()
   back = wing.side.opposite()
@@ -44,12 +47,13 @@ pub fn Addition.new(house: House, wing: Wing) -> Addition {
 }
 
 // How far the new roof runs back over the house before it meets the old one. It never passes the
-// old ridge, and it stops at the wall if there's no slope there to meet. It's rounded up, which
-// can only make a check stricter.
+// old ridge. It stops at the wall if there's no slope there to meet, or if the wing's walls are
+// already above the ridge. It's rounded up to an inch, so that the roofs never leave a gap.
 fn reach_over(house: Building, wing: Wing) -> Int {
   claim result >= 0
 
   if not house.slopes.has(wing.side) or house.pitch == 0 { return 0 }
+  if wing.wall_height() >= house.height() { return 0 }
   to_ridge = house.run_to(house.peak(house.walls)) / 2
 
   // These are heights above the house's wall, in parts of an inch, where the wing touches it.

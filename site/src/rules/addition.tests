@@ -35,9 +35,9 @@ test "a shallow hip meets the old roof before it reaches its own ridge" {
   expect joined(Wing { ..plain_wing, roof: :hip, depth: 36, pitch: 3 }) == (36, 138)
 }
 
-test "a roof that's above the whole house overhangs all round" {
+test "a roof that's above the whole house stays over its own walls, and overhangs all round" {
   addition = Addition(house, Wing { ..plain_wing, roof: :hip, stories: 2 })
-  expect addition.building.eaves == addition.building.walls.grown(18)
+  expect addition.building.eaves == addition.footprint.grown(18)
   expect addition.building.slopes == Slopes.where_true(_ => true)
 }
 
