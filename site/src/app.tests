@@ -81,3 +81,10 @@ test "every screen fits a phone" {
     expect not tab.overflows_horizontally(css("html"))
   }
 }
+
+test "clicking and typing at random breaks nothing" {
+  set_time_limit(240s)
+  tab = open_tab("/")
+  tab.click("Pause")
+  tab.run_random_steps(80)
+}

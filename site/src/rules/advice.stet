@@ -1,6 +1,6 @@
 // What to tell someone whose addition doesn't comply.
 import ./addition { Addition }
-import ./length { area_text, length_text }
+import ./length { area_text, foot, length_text }
 import ./limits
 import ./review { review, status_of, stays_on_lot }
 import ./suggestion { Proposal, nearest_size }
@@ -28,7 +28,9 @@ pub fn advice_for(proposal: Proposal) -> Advice {
 
 fn obstacles(proposal: Proposal) -> List<Text> {
   (width, depth) = (limits.wing_widths.least, limits.wing_depths.least)
-  offset = proposal.wing.offset + (proposal.wing.width - width) / 24 * 12
+
+  // This is the middle to within a foot, which makes it one of the sizes that the search refused.
+  offset = proposal.wing.offset + (proposal.wing.width - width) / 2 / foot * foot
   smallest =
     Addition(proposal.property.house, Wing { ..proposal.wing, offset, width, depth, stories: 1 })
   findings = review(proposal.property, smallest, proposal.guidelines)

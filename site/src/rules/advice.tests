@@ -1,5 +1,9 @@
 import ./fixtures { plain_property, plain_wing }
-import ./guideline { Guideline }
+import ./ground { Side }
+import ./guideline { Guideline, Kind }
+import ./limits { Stories }
+import ./verdict { Verdict }
+import ./wing { WingRoof }
 
 fn advise(guidelines: List<Guideline>, wing: Wing = plain_wing) -> Advice {
   advice_for(Proposal { property: plain_property, wing, guidelines })
@@ -25,4 +29,37 @@ test "each change names the wall that moves" {
     "Move its left wall in by 2'.",
     "Build 1 story, not 2.",
   ]
+}
+
+type Extra = Int where 0 <= it <= 60
+
+// This goes by the list that the page shows, and not by the search's own idea of complying.
+test "a suggested size shows nothing broken once it's used" (
+  rules: [(Kind, Side, Bool, u8); 3],
+  side: Side,
+  roof: WingRoof,
+  stories: Stories,
+  extra: (Extra, Extra),
+) {
+  set_time_limit(120s)
+  wing = Wing { ..plain_wing, side, roof, stories, width: 72 + extra.0, depth: 36 + extra.1 }
+  guidelines = rules.map(((kind, line, counts_overhang, limit)) => Guideline {
+    kind,
+    side: line,
+    counts_overhang,
+    limit: Int(limit),
+  })
+
+  advice = advise(guidelines, wing: wing)
+  expect (advice == :complies) == not verdict_on(wing, guidelines).needs_changes()
+  if advice is :no_size(names) { expect not names.is_empty() }
+  if advice is :smaller(smaller) {
+    expect not verdict_on(smaller.fitted_to(plain_property.house), guidelines).needs_changes()
+    expect smaller.floor_area() < wing.floor_area() and not changes(wing, smaller).is_empty()
+  }
+}
+
+fn verdict_on(wing: Wing, guidelines: [Guideline]) -> Verdict {
+  addition = Addition(plain_property.house, wing)
+  Verdict.of(review(plain_property, addition, guidelines), stays_on_lot(plain_property, addition))
 }

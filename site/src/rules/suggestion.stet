@@ -88,7 +88,20 @@ fn try_left_ends(proposal: Proposal, stories: Int, edit best: Wing?) {
   }
 }
 
-fn spare_feet(wing: Wing) -> Int { (wing.width - limits.wing_widths.least) / foot }
+fn spare_feet(wing: Wing) -> Int { (wing.width - limits.wing_widths.least).ceil_div(foot) }
+
+// The last step in each direction may be less than a foot, so that the smallest wing is always
+// tried.
+fn cut_in_feet(wing: Wing, stories: Int, left: Int, right: Int, depth: Int) -> Cut {
+  spare_width = wing.width - limits.wing_widths.least
+  left_inches = min(left * foot, spare_width)
+  Cut {
+    left: left_inches,
+    right: min(right * foot, spare_width - left_inches),
+    depth: min(depth * foot, wing.depth - limits.wing_depths.least),
+    stories,
+  }
+}
 
 // The deepest wing between two ends that complies, if that has more floor area than `to_beat`.
 fn deepest(proposal: Proposal, stories: Int, left: Int, right: Int, to_beat: Int) -> Wing? {
@@ -100,15 +113,12 @@ fn deepest(proposal: Proposal, stories: Int, left: Int, right: Int, to_beat: Int
     is_beaten(proposal, stories, left, right, depth, max(to_beat, area_of(result)))
   }
 
-  spare = proposal.wing.depth - limits.wing_depths.least
-  for depth in 0..=spare.ceil_div(foot) {
+  for depth in 0..=(proposal.wing.depth - limits.wing_depths.least).ceil_div(foot) {
     invariant every tried: Int {
       if tried < depth { is_beaten(proposal, stories, left, right, tried, to_beat) }
     }
 
-    // The last cut may be less than a foot, so that the shallowest wing is always tried.
-    cut = Cut { left: left * foot, right: right * foot, depth: min(depth * foot, spare), stories }
-    wing = try cut_from(proposal.wing, cut)
+    wing = try cut_from(proposal.wing, cut_in_feet(proposal.wing, stories, left, right, depth))
     proof shallower_is_smaller(wing)
     if wing.floor_area() <= to_beat { return none }
     if proposal.allows(wing) { return wing }

@@ -50,3 +50,9 @@ test "the smallest depth is tried even when it isn't a whole number of feet away
 test "a wing is brought back onto the lot" {
   expect suggest([], wing: Wing { ..plain_wing, side: :left }) == (48, 192, 102, 1)
 }
+
+test "the smallest width is tried too" {
+  // A 6' gable is 11' 6" tall, and an inch more of width would pass that.
+  expect suggest([Guideline { kind: :height, limit: 138 }], wing: Wing { ..plain_wing, width: 73 })
+    == (48, 72, 144, 1)
+}
