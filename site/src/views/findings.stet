@@ -4,7 +4,6 @@ import icons { Icon }
 import ../model/breaches { paint_for }
 import ../model/orbit { best_view }
 import ../rules/review { Finding, Status, worst_first }
-import ../rules/wing { Wing }
 import ../rules/wording { outcome_of, requirement_of, title_of }
 import ../state/design
 import ../state/saving
@@ -12,7 +11,10 @@ import ../state/viewpoint
 import ./shapes { Swatch }
 import ./suggestion { Suggestion }
 
-fn use_size(wing: Wing) { saving.change(it => it.wing = wing) }
+// This reads the advice afresh, since leaving a field for the button may just have changed it.
+fn use_suggested_size() {
+  if design.advice is :smaller(wing) { saving.change(it => it.wing = wing) }
+}
 
 pub view Findings() {
   <aside class="findings" aria-label="Review" tabindex="-1">
@@ -23,9 +25,7 @@ pub view Findings() {
     }
     <VerdictBanner/>
     <Suggestion>
-      view actions(wing) {
-        <button class="primary" on.click={use_size(wing)}>"Use this size"</button>
-      }
+      <button class="primary" on.click={use_suggested_size()}>"Use this size"</button>
     </Suggestion>
     if design.findings.is_empty() {
       <p class="muted">"Add your neighborhood's guidelines to have the addition checked."</p>

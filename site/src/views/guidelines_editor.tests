@@ -88,3 +88,11 @@ test "with no guidelines, the page doesn't call the addition a pass" {
   expect tab.count(css(".editor .alert")) == 0
   expect tab.count(css("[data-paint=covered]")) == 2
 }
+
+test "a limit that's still being typed is heeded by Use this size" {
+  tab = open_guidelines()
+  tab.click("Edit Rear setback")
+  tab.type("Least distance", "30")
+  tab.click("Use this size")
+  expect findings(tab).has("Rear setback, Met: 30' from the line")
+}

@@ -1,10 +1,9 @@
 // The nearest smaller size that complies, or why there's none.
 import ../rules/advice { area_kept_text, changes, size_text }
-import ../rules/wing { Wing }
 import ../state/design
 
-// `actions` is drawn under a suggested size.
-pub view Suggestion(actions: view(Wing) = view(_wing) {}) {
+// The children are drawn under a suggested size.
+pub view Suggestion(children: view() = view() {}) {
   match design.advice {
     :complies => {}
     :smaller(wing) => {
@@ -15,7 +14,7 @@ pub view Suggestion(actions: view(Wing) = view(_wing) {}) {
           for step in changes(design.wing, wing) { <li>{step}</li> }
         </ul>
         <p class="muted">{area_kept_text(design.wing, wing)}</p>
-        actions(wing)
+        children()
       </section>
     }
     :no_size(obstacles) => {
