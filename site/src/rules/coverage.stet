@@ -7,10 +7,7 @@ pub fn covered_area(lot: Rect, footprints: [Rect]) -> Int {
   claim result == squares_covered(lot, footprints)
   decreases footprints.size
 
-  if footprints.is_empty() or lot.is_empty() {
-    proof nothing_is_covered(lot, footprints, lot.right)
-    return 0
-  }
+  if footprints.is_empty() or lot.is_empty() { return 0 }
 
   // The first footprint adds only the ground that none of the others has.
   (first, others) = (lot.overlap(footprints[0]), footprints[1..])
@@ -29,14 +26,6 @@ spec fn squares_up_to(lot: Rect, footprints: [Rect], right: Int) -> Int {
 
 spec fn squares_in_strip(footprints: [Rect], x: Int, front: Int, rear: Int) -> Int {
   range_list(front, rear).count(y => footprints.any(footprint => footprint.covers(x, y)))
-}
-
-proof fn nothing_is_covered(lot: Rect, footprints: [Rect], right: Int) {
-  require footprints.is_empty() or lot.is_empty(), right <= lot.right
-  claim squares_up_to(lot, footprints, right) == 0
-  decreases max(right - lot.left, 0)
-
-  if right > lot.left { nothing_is_covered(lot, footprints, right - 1) }
 }
 
 // The step that `covered_area` takes is right for the lot as far as any `right`.

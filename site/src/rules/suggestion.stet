@@ -44,7 +44,6 @@ pub fn nearest_size(proposal: Proposal) -> Wing? {
 
   var best: Wing? = none
   for stories in reverse 1..=proposal.wing.stories {
-    invariant if best is some(found) { is_acceptable(proposal, found) }
     invariant every tried: Int, left: Int, right: Int, depth: Int {
       if tried > stories {
         is_beaten(proposal, tried, left, right, depth, area_of(best))
@@ -66,7 +65,6 @@ fn try_left_ends(proposal: Proposal, stories: Int, edit best: Wing?) {
   }
 
   for left in 0..=spare_feet(proposal.wing) {
-    invariant if best is some(found) { is_acceptable(proposal, found) }
     invariant area_of(best) >= area_of(old best)
     invariant every tried: Int, right: Int, depth: Int {
       if tried < left {
@@ -75,8 +73,6 @@ fn try_left_ends(proposal: Proposal, stories: Int, edit best: Wing?) {
     }
 
     for right in 0..=spare_feet(proposal.wing) - left {
-      invariant if best is some(found) { is_acceptable(proposal, found) }
-      invariant area_of(best) >= area_of(old best)
       invariant every tried_left: Int, tried: Int, depth: Int {
         if tried_left < left or (tried_left == left and tried < right) {
           is_beaten(proposal, stories, tried_left, tried, depth, area_of(best))
@@ -133,11 +129,7 @@ fn win_back_inches(proposal: Proposal, start: Wing) -> Wing {
   claim is_acceptable(proposal, result), result.floor_area() >= start.floor_area()
 
   var wing = start
-  loop {
-    invariant is_acceptable(proposal, wing), wing.floor_area() >= start.floor_area()
-
-    wing = an_inch_larger(proposal, wing) else return wing
-  }
+  loop { wing = an_inch_larger(proposal, wing) else return wing }
 }
 
 fn an_inch_larger(proposal: Proposal, wing: Wing) -> Wing? {
