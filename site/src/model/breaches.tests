@@ -112,3 +112,12 @@ test "the figure for a daylight plane is that of the worst corner in the model" 
 
   expect worst - 0.05 <= F64(measured) < worst + 1.05 + buried_inch
 }
+
+test "a window that only the overhang crosses is shown if a guideline counts overhangs" {
+  var property = plain_property
+  property.house.windows = [WallWindow { side: :rear, offset: 24, sill: 96, width: 24, height: 24 }]
+  (addition, counts_overhang) = (Addition(property.house, plain_wing), each(false, true))
+  findings = review(property, addition, [Guideline { kind: :windows, counts_overhang }])
+  expect covered_windows(property.house, addition, findings).size
+    == if counts_overhang { 1 } else { 0 }
+}

@@ -35,3 +35,11 @@ test "each story has the windows that were asked for" {
   expect panes.count(pane => pane.plane.normal == shell.outward(:right)) == 2 * 2
   expect panes.size == 12
 }
+
+test "an upstairs window is a story above the one below it" {
+  faces = addition_windows(Addition(house, Wing { ..plain_wing, stories: 2 }))
+  sills = faces
+    .filter(face => face.paint == :trim)
+    .map(frame => frame.polygon[0].z.round().to_int_clamped())
+  expect Set.of(sills) == Set.of([28, 148])
+}

@@ -82,3 +82,22 @@ test "a structure adds to coverage only where it's out in the open" {
 
   expect tab.is_disabled("Add a structure")
 }
+
+test "each field keeps its own entry" {
+  tab = open_property()
+  house = [("Wall height", "19'"), ("Overhang", "2'"), ("Pitch", "5")]
+  window = [
+    ("From left corner", "1'"), ("Sill above ground", "2'"), ("Window width", "5'"),
+    ("Window height", "3'"),
+  ]
+  shed = [("Width", "9'"), ("Depth", "7'"), ("Height of walls", "8'"), ("Roof overhang", "1'")]
+  tab.type("Roof shape", "Hip")
+  for (row, entries) in [("Window 1", house[..] + window), ("Shed", shed[..] + house)] {
+    tab.click("Edit {row}")
+    for (field, text) in entries { enter(tab, field, text) }
+
+    for (field, text) in entries { expect tab.value(field) == text }
+  }
+
+  expect tab.value("Roof shape") == "hip"
+}

@@ -1,4 +1,4 @@
-import test_tabs { BrowserTab, css, open_tab, wait }
+import test_tabs { BrowserTab, css, open_blank_tab, open_tab, wait }
 
 with test_tabs
 
@@ -6,11 +6,15 @@ const depth = "Depth out from the house"
 const stage = css(".stage")
 
 // From above, the rear wall's handle is at the top, and the street is at the bottom.
-fn drag_rear_wall_toward_street(tab: BrowserTab) {
+fn find_rear_handle(tab: BrowserTab) -> (F64, F64) {
   tab.click("View from above")
   wait(1s)
   (frame, knob) = (tab.bounding_box(stage), tab.bounding_box(css("[data-facing=rear] circle")))
-  (x, y) = (knob.x + knob.width / 2.0 - frame.x, knob.y + knob.height / 2.0 - frame.y)
+  (knob.x + knob.width / 2.0 - frame.x, knob.y + knob.height / 2.0 - frame.y)
+}
+
+fn drag_rear_wall_toward_street(tab: BrowserTab) {
+  (x, y) = find_rear_handle(tab)
 
   // The lawn is 95' deep, which gives the picture's scale.
   five_feet = tab.bounding_box(css("[data-paint=lawn]")).height / 19.0
@@ -53,4 +57,16 @@ test "a drag elsewhere, or an arrow key, turns the model and changes nothing" {
   tab.press_in(css(".model"), "left")
   expect at_first != dragged and dragged != tab.attribute(lawn, "d")
   expect tab.is_disabled("Undo")
+}
+
+test "a touch that the browser takes over gives up its drag" {
+  tab = open_blank_tab()
+  tab.add_touch_screen()
+  tab.visit("/")
+  (x, y) = find_rear_handle(tab)
+  tab.finger_down(stage, x, y)
+  tab.finger_move(stage, x, y + 30.0)
+  expect tab.value(depth) != "20'"
+  tab.cancel_touch()
+  expect tab.value(depth) == "20'" and tab.is_disabled("Undo")
 }
