@@ -1,0 +1,137 @@
+#!/usr/bin/env python3
+"""Prints the submission to a PDF, and reads back what's on the paper."""
+import os
+import sys
+import unittest
+
+sys.dont_write_bytecode = True
+
+from chromium import open_site
+from paper import read_pages, squeezed
+
+# These are the round numbers of site/src/rules/fixtures.tests, with a shed and a window.
+PROPERTY = {
+    "lot_width": 960,
+    "lot_depth": 1200,
+    "house": {
+        "from_left": 120, "from_front": 300, "width": 480, "depth": 360, "stories": 1,
+        "wall_height": 120, "roof": "side_gable", "pitch": 6, "overhang": 12,
+        "windows": [{"side": "front", "offset": 48, "sill": 36, "width": 36, "height": 48}],
+    },
+    "structures": [{
+        "name": "Shed", "from_left": 24, "from_front": 1020, "width": 120, "depth": 120,
+        "wall_height": 84, "overhang": 6,
+    }],
+}
+
+WING = {
+    "side": "rear", "offset": 48, "width": 192, "depth": 144, "stories": 1, "story_height": 120,
+    "roof": "gable", "pitch": 6, "overhang": 18,
+    "windows": {"style": "standard", "left": 1, "outer": 2, "right": 0},
+}
+
+MEASUREMENTS = [
+    """The addition
+    Place  Rear wall, 4' from the right corner
+    Width × depth  16' × 12'
+    Floor area  192 sq ft, 1 story
+    Height  14', walls 10'
+    Roof  Gable, 6 in 12, 1' 6" overhang
+    Windows  1 right, 2 rear, 0 left, each 3' × 4'""",
+    """Lot and house
+    Lot  80' × 100', 8,000 sq ft
+    House  40' × 30', 1 story
+    House to lines  25' front, 10' left
+    Height  17' 6", walls 10'
+    Roof  Gable, 6 in 12, 1' overhang
+    Other structures  Shed 10' × 10'""",
+    """Addition to lot lines
+    Front line  55' to wall, 47' to roof edge
+    Rear line  33' to wall, 31' 6" to roof edge
+    Left line  30' to wall, 28' 6" to roof edge
+    Right line  34' to wall, 32' 6" to roof edge""",
+    """Lot coverage
+    Now, to walls  1,300 sq ft, 16.3%
+    Proposed, to walls  1,492 sq ft, 18.7%
+    Now, with overhangs  1,465 sq ft, 18.4%
+    Proposed, with overhangs  1,702.5 sq ft, 21.3%""",
+]
+
+SUGGESTION = """Nearest smaller size that complies
+    16' wide × 11' 6" deep, 1 story
+    Move its rear wall in by 6".
+    Keeps 184 sq ft of the proposed 192 sq ft."""
+
+# Each guideline comes with the row that it should print as.
+MEASURED = [
+    (
+        {"kind": "setback", "side": "rear", "limit": 384, "note": "4.2"},
+        """Rear setback  At least 32' from the line, counting overhangs (4.2).
+        31' 6" from the line, 6" too near  Broken""",
+    ),
+    ({"kind": "height", "limit": 180}, "Height  At most 15' tall.  14' tall  Met"),
+    (
+        {"kind": "windows", "counts_overhang": False},
+        "Existing windows  No existing window is covered, not counting overhangs.  Covers none  Met",
+    ),
+    ({"kind": "stories"}, "Stories  No limit entered.  Needs a limit  Unchecked"),
+]
+
+LETTER, A4, LANDSCAPE = (8.5, 11), (8.27, 11.69), (11, 8.5)
+
+
+def open_project(guidelines, **window):
+    entered = [guideline for guideline, _ in guidelines]
+    project = {"property": PROPERTY, "wing": WING, "guidelines": entered}
+    tab.open({"owner": "Ada Okafor", "address": "12 Elm St", **project}, **window)
+
+
+def open_submission():
+    tab.click("Submission")
+    tab.wait_for(".sheet")
+
+
+class Printing(unittest.TestCase):
+    def expect_once(self, pages, text):
+        self.assertEqual(sum(page.count(squeezed(text)) for page in pages), 1, text)
+
+    def expect_submission(self, pages, guidelines):
+        """The four measured guidelines come first, and any others are matters of judgment."""
+        self.expect_once(pages, "Addition for design review  Homeowner Ada Okafor Address 12 Elm St")
+        self.expect_once(pages, f"Breaks 1 guideline  2 met, 1 broken, {len(guidelines) - 3} unchecked")
+        for text in [SUGGESTION, *MEASUREMENTS, "Site plan", "Rear elevation", "Left elevation"]:
+            self.expect_once(pages, text)
+        for number, (_, row) in enumerate(guidelines, 1):
+            self.expect_once(pages, f"{number}. {row}")
+
+        self.expect_once(pages, "Homeowner's signature")
+        for control in ["House Addition Preview", "Your name", "Use this size"]:
+            self.assertNotIn(squeezed(control), "".join(pages))
+
+    def test_the_submission_is_all_on_the_paper(self):
+        for paper in [LETTER, A4, LANDSCAPE]:
+            with self.subTest(paper=paper):
+                open_project(MEASURED)
+                open_submission()
+                self.expect_submission(read_pages(tab.print(*paper)), MEASURED)
+
+    def test_the_browsers_menu_prints_the_submission_from_the_design_screen(self):
+        for width in [1280, 390]:
+            with self.subTest(width=width):
+                open_project(MEASURED, width=width)
+                pages = read_pages(tab.print(*LETTER))
+                self.expect_submission(pages, MEASURED)
+                self.assertEqual(len(pages), 2)
+
+    def test_words_that_are_cut_off_are_not_taken_as_printed(self):
+        open_project(MEASURED)
+        open_submission()
+        tab.evaluate("""document.querySelector('.sheet h2').style.cssText =
+            'width: 5em; overflow: hidden; white-space: nowrap'""")
+        first_page = read_pages(tab.print(*LETTER))[0]
+        self.assertEqual(first_page[:8], "Addition")
+        self.assertNotIn(squeezed("design review"), first_page)
+
+
+with open_site(os.environ["SITE"]) as tab:
+    unittest.main()
