@@ -80,6 +80,10 @@ MEASURED = [
 LETTER, A4, LANDSCAPE = (8.5, 11), (8.27, 11.69), (11, 8.5)
 
 
+def judged(wording):
+    return {"kind": "judged", "note": wording}, f"Reviewer's judgment  {wording}  For a reviewer to judge  Unchecked"
+
+
 def open_project(guidelines, **window):
     entered = [guideline for guideline, _ in guidelines]
     project = {"property": PROPERTY, "wing": WING, "guidelines": entered}
@@ -122,6 +126,15 @@ class Printing(unittest.TestCase):
                 pages = read_pages(tab.print(*LETTER))
                 self.expect_submission(pages, MEASURED)
                 self.assertEqual(len(pages), 2)
+
+    def test_every_one_of_many_guidelines_is_printed_once(self):
+        guidelines = MEASURED + [judged(f"Section {number} is respected.") for number in range(200)]
+        for from_menu in [True, False]:
+            with self.subTest(from_menu=from_menu):
+                open_project(guidelines)
+                if not from_menu:
+                    open_submission()
+                self.expect_submission(read_pages(tab.print(*LETTER)), guidelines)
 
     def test_words_that_are_cut_off_are_not_taken_as_printed(self):
         open_project(MEASURED)

@@ -111,11 +111,20 @@ view Checklist() {
   <section class="checklist">
     <h3>"Guidelines"</h3>
     <data_table.Table table={@table} label="Guidelines" empty="No guidelines were entered.">
-      view cell(line, field) {
-        if field == "status" {
-          <StatusBadge status={line.status}/>
-        } else {
-          "{@table.cell_text(line, field)}"
+      // The table's own body draws only the rows in view, and none of a long list in time for a
+      // print that starts from the browser's menu.
+      view body() {
+        for index in @table.positions {
+          row = @table.row_at(index) else continue
+          <data_table.TableRow table={@table} index={index} row={row}>
+            view cell(line, field) {
+              if field == "status" {
+                <StatusBadge status={line.status}/>
+              } else {
+                "{@table.cell_text(line, field)}"
+              }
+            }
+          </data_table.TableRow>
         }
       }
     </data_table.Table>

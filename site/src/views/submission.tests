@@ -1,5 +1,9 @@
+import json
 import test_tabs { BrowserTab, css, open_tab, role }
 
+import ../rules/example { example }
+import ../rules/guideline { Guideline }
+import ../rules/project { Project }
 import ../steps { enter }
 
 with test_tabs
@@ -81,4 +85,22 @@ test "the drawings are dimensioned, and follow the wing to another side" {
     == ["Front line", "Rear line", "20'", `24' 8"`]
   expect tab.texts(css(".drawing:nth-child(3) [data-purpose] text"))
     == ["Left line", "Right line", "11'", `24' 8"`]
+}
+
+fn open_with(guidelines: List<Guideline>) -> BrowserTab {
+  tab = open_tab("/")
+  tab.store(:local, "project", json.encode(Project { ..example, guidelines }))
+  tab.click("Submission")
+  tab
+}
+
+test "a submission with no guidelines says so, and doesn't pass" {
+  tab = open_with([])
+  expect tab.texts(css(".checklist .table-message")) == ["No guidelines were entered."]
+  expect tab.texts(css(".verdict h2")) == ["No guideline was measured"]
+}
+
+test "a long list of guidelines is all on the sheet, and not only the part in view" {
+  tab = open_with(List.filled_by(120, index => Guideline { kind: :judged, note: "Rule {index}" }))
+  expect column(tab, 2) == List.filled_by(120, index => "Rule {index}")
 }
