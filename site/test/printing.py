@@ -1,6 +1,7 @@
 #!/usr/bin/env python3
 """Prints the submission to a PDF, and reads back what's on the paper."""
 import os
+import re
 import sys
 import unittest
 
@@ -135,6 +136,23 @@ class Printing(unittest.TestCase):
                 if not from_menu:
                     open_submission()
                 self.expect_submission(read_pages(tab.print(*LETTER)), guidelines)
+
+    def test_long_wording_wraps_and_leaves_the_results_on_the_paper(self):
+        link = "https://example.org/" + "guidelines" * 30
+        paragraph = " ".join(f"Clause {number} applies to all siding." for number in range(30))
+        guidelines = MEASURED + [judged(link), judged(paragraph), judged("Trim is white.")]
+        for paper in [LETTER, A4, LANDSCAPE]:
+            with self.subTest(paper=paper):
+                open_project(guidelines)
+                self.expect_submission(read_pages(tab.print(*paper)), guidelines)
+
+    def test_wording_that_is_longer_than_a_page_goes_on_to_the_next(self):
+        words = [f"[{number}]" for number in range(2000)]
+        open_project(MEASURED + [judged(" ".join(words)), judged("Trim is white.")])
+        pages = read_pages(tab.print(*LETTER))
+        self.assertEqual(re.findall(r"\[\d+\]", "".join(pages)), words)
+        self.expect_once(pages, f"6. {judged('Trim is white.')[1]}")
+        self.assertEqual("".join(pages).count("Unchecked"), 3)
 
     def test_words_that_are_cut_off_are_not_taken_as_printed(self):
         open_project(MEASURED)

@@ -115,6 +115,15 @@ footer dl {
   white-space: normal;
 }
 
+/* A web address in the wording would otherwise push the results off the paper. */
+.checklist :global(td[data-label="Requirement"]) {
+  overflow-wrap: anywhere;
+}
+
+.checklist :global(tr) {
+  break-inside: avoid;
+}
+
 @media screen {
   .desk {
     display: grid;
