@@ -1,3 +1,4 @@
+import browser
 import widgets/shortcuts { Command }
 import widgets/toasts
 import widgets/tooltips
@@ -24,6 +25,11 @@ view Page() {
   task follow_printing {
     loop {
       await Window.wait_for(["beforeprint"])
+
+      // An entry is used when its field is left, and the keys for Print don't leave it. The field
+      // has to stay on the page until it has been heard.
+      if document.query_selector("input:focus, textarea:focus") is some(field) { field.blur() }
+      await next_draw()
       @shows_submission = true
     }
   }

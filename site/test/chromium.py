@@ -77,6 +77,12 @@ class Tab:
         buttons = "[...document.querySelectorAll('button')]"
         self.evaluate(f"{buttons}.find(it => it.textContent.trim() == {json.dumps(label)}).click()")
 
+    def type(self, selector, text):
+        """Replaces what's in a field, and stays in it."""
+        field = f"document.querySelector({json.dumps(selector)})"
+        self.evaluate(f"{field}.focus(); {field}.select()")
+        self.call("Input.insertText", text=text)
+
     def print(self, width=8.5, height=11):
         """Returns a PDF. As with the browser's own menu, the page is told only by beforeprint."""
         reply = self.call("Page.printToPDF", paperWidth=width, paperHeight=height)

@@ -154,6 +154,21 @@ class Printing(unittest.TestCase):
         self.expect_once(pages, f"6. {judged('Trim is white.')[1]}")
         self.assertEqual("".join(pages).count("Unchecked"), 3)
 
+    # The keys for Print don't leave the field, which is when an entry is otherwise used.
+    def test_an_address_that_is_still_being_typed_is_printed(self):
+        open_project(MEASURED)
+        open_submission()
+        tab.type("[autocomplete=street-address]", "34 Oak Ave")
+        self.expect_once(read_pages(tab.print(*LETTER)), "Address 34 Oak Ave")
+
+    def test_a_size_that_is_still_being_typed_is_printed_and_reviewed(self):
+        open_project(MEASURED)
+        tab.type("[aria-label='Depth out from the house']", "11")
+        pages = read_pages(tab.print(*LETTER))
+        self.expect_once(pages, "Width × depth  16' × 11'")
+        self.expect_once(pages, "Meets every measured guideline")
+        self.assertNotIn(squeezed("Nearest smaller size"), "".join(pages))
+
     def test_words_that_are_cut_off_are_not_taken_as_printed(self):
         open_project(MEASURED)
         open_submission()
