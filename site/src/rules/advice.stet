@@ -4,6 +4,7 @@ import ./length { area_text, foot, length_text }
 import ./limits
 import ./review { review, status_of, stays_on_lot }
 import ./suggestion { Proposal, nearest_size }
+import ./trims { is_an_inch_larger, is_cut_from, is_trim_of_whole_feet }
 import ./wall { left_of }
 import ./wing { Wing }
 import ./wording { stories_text, title_of }
@@ -12,18 +13,53 @@ import ./wording { stories_text, title_of }
 pub type Advice = complies | smaller(Wing) | no_size(List<Text>)
 
 pub fn advice_for(proposal: Proposal) -> Advice {
-  claim (result == :complies) == proposal.allows(proposal.wing)
+  spec proposed = proposal.wing
+  claim (result == :complies) == passes(proposal, proposed)
 
-  // The size that the page offers passes every guideline that's measured, by the same review that
-  // the page lists.
-  claim if result is :smaller(wing) {
-    every rule in proposal.guidelines {
-      status_of(rule, proposal.property, Addition(proposal.property.house, wing)) != :broken
+  // The size that the page offers passes, and is the proposed wing made smaller.
+  claim if result is :smaller(offered) {
+    passes(proposal, offered)
+      and is_cut_from(proposed, offered)
+      and offered.floor_area() < proposed.floor_area()
+  }
+
+  // If any trim of whole feet would pass, a size is offered, and it keeps as much floor area.
+  claim every trimmed: Wing {
+    if is_trim_of_whole_feet(proposed, trimmed) and passes(proposal, trimmed) {
+      match result {
+        :complies => true
+        :smaller(offered) => offered.floor_area() >= trimmed.floor_area()
+        :no_size(_) => false
+      }
     }
   }
 
+  // No wall of the offered size could go back out by an inch, and still pass.
+  claim every larger: Wing {
+    if result is :smaller(offered)
+        and is_cut_from(proposed, larger)
+        and is_an_inch_larger(larger, offered) {
+      not passes(proposal, larger)
+    }
+  }
+
+  // Someone who is offered no size is told what's in the way.
+  claim if result is :no_size(names) { not names.is_empty() }
+
   if proposal.allows(proposal.wing) { return :complies }
   if nearest_size(proposal) is some(wing) { :smaller(wing) } else { :no_size(obstacles(proposal)) }
+}
+
+// The wing and its roof are on the lot, and no guideline is listed as broken.
+spec fn passes(proposal: Proposal, wing: Wing) -> Bool {
+  property = proposal.property
+  addition = Addition(property.house, wing)
+  roof = addition.building.eaves
+  roof.left >= 0
+    and roof.right <= property.lot_width
+    and roof.front >= 0
+    and roof.rear <= property.lot_depth
+    and every rule in proposal.guidelines { status_of(rule, property, addition) != :broken }
 }
 
 fn obstacles(proposal: Proposal) -> List<Text> {

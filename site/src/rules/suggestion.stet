@@ -9,6 +9,7 @@ import ./length { foot }
 import ./limits { Distance, Stories, WingDepth, WingWidth }
 import ./property { Property }
 import ./review { complies }
+import ./trims { is_an_inch_larger, is_cut_from, is_trim_of_whole_feet }
 import ./wing { Wing }
 
 pub data Proposal { property: Property, wing: Wing, guidelines: List<Guideline> }
@@ -38,9 +39,13 @@ pub fn nearest_size(proposal: Proposal) -> Wing? {
   claim if result is some(found) { is_acceptable(proposal, found) }
 
   // No cut of whole feet complies and keeps more floor area. If any complies, a size is suggested.
-  claim every stories: Int, left: Int, right: Int, depth: Int {
-    is_beaten(proposal, stories, left, right, depth, area_of(result))
+  claim every wing: Wing {
+    if is_trim_of_whole_feet(proposal.wing, wing) and proposal.allows(wing) {
+      wing.floor_area() <= area_of(result)
+    }
   }
+
+  claim if result is some(found) { has_no_inch_to_gain(proposal, found) }
 
   var best: Wing? = none
   for stories in reverse 1..=proposal.wing.stories {
@@ -51,6 +56,17 @@ pub fn nearest_size(proposal: Proposal) -> Wing? {
     }
 
     try_left_ends(proposal, stories, edit best)
+  }
+
+  prove every wing: Wing {
+    if is_trim_of_whole_feet(proposal.wing, wing) and proposal.allows(wing) {
+      wing.floor_area() <= area_of(best)
+    }
+  } by {
+    spec left = (wing.offset - proposal.wing.offset) / foot
+    spec right = (proposal.wing.width - wing.width).ceil_div(foot) - left
+    spec depth = (proposal.wing.depth - wing.depth).ceil_div(foot)
+    prove is_beaten(proposal, wing.stories, left, right, depth, area_of(best))
   }
 
   win_back_inches(proposal, try best)
@@ -127,6 +143,7 @@ fn deepest(proposal: Proposal, stories: Int, left: Int, right: Int, to_beat: Int
 fn win_back_inches(proposal: Proposal, start: Wing) -> Wing {
   proved require is_acceptable(proposal, start)
   claim is_acceptable(proposal, result), result.floor_area() >= start.floor_area()
+  claim has_no_inch_to_gain(proposal, result)
 
   var wing = start
   loop { wing = an_inch_larger(proposal, wing) else return wing }
@@ -136,6 +153,8 @@ fn an_inch_larger(proposal: Proposal, wing: Wing) -> Wing? {
   claim if result is some(larger) {
     is_acceptable(proposal, larger) and larger.floor_area() > wing.floor_area()
   }
+
+  claim if result is none { has_no_inch_to_gain(proposal, wing) }
 
   whole = proposal.wing
   cut = Cut {
@@ -161,17 +180,17 @@ fn area_of(wing: Wing?) -> Int { wing?.floor_area() else 0 }
 
 // The wing complies, stands inside the proposed one, and is otherwise the same.
 spec fn is_acceptable(proposal: Proposal, wing: Wing) -> Bool {
-  whole = proposal.wing
-  proposal.allows(wing)
-    and whole.offset <= wing.offset
-    and wing.end() <= whole.end()
-    and wing.depth <= whole.depth
-    and wing.stories <= whole.stories
-    and (wing.side, wing.story_height, wing.roof, wing.pitch, wing.overhang, wing.windows)
-      == (whole.side, whole.story_height, whole.roof, whole.pitch, whole.overhang, whole.windows)
+  proposal.allows(wing) and is_cut_from(proposal.wing, wing)
 }
 
-// Cutting these whole feet leaves nothing that complies and has more than this floor area.
+spec fn has_no_inch_to_gain(proposal: Proposal, wing: Wing) -> Bool {
+  every larger: Wing {
+    if is_an_inch_larger(larger, wing) { not is_acceptable(proposal, larger) }
+  }
+}
+
+// Cutting these whole feet, or as much of them as the smallest wing allows, leaves nothing that
+// complies and has more than this floor area.
 spec fn is_beaten(
   proposal: Proposal,
   stories: Int,
@@ -184,8 +203,10 @@ spec fn is_beaten(
     if is_acceptable(proposal, wing)
         and wing.stories == stories
         and wing.offset == proposal.wing.offset + left * foot
-        and wing.end() == proposal.wing.end() - right * foot
-        and wing.depth == proposal.wing.depth - depth * foot {
+        and wing.width == max(proposal.wing.width - (left + right) * foot, limits.wing_widths.least)
+        and wing.depth == max(proposal.wing.depth - depth * foot, limits.wing_depths.least)
+        and right >= 0
+        and depth >= 0 {
       wing.floor_area() <= area
     }
   }
