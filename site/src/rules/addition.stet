@@ -2,6 +2,9 @@
 import ./building { Building, Slopes, parts_per_inch, roof_thickness }
 import ./ground { Rect, Side }
 import ./property { House, WallWindow }
+import ./roof_join { has_met, is_join, is_on_slope, slope_goes_back }
+import ./roofline { fits_wall, has_slope }
+import ./wall { left_of }
 import ./wing { Wing }
 
 // `building` is larger than `footprint` when the new roof runs back over the house, by `reach`.
@@ -23,11 +26,12 @@ pub fn Addition.new(house: House, wing: Wing) -> Addition {
   claim result.wing == wing, result.footprint.area() == wing.width * wing.depth
   claim house.footprint().gap_to(result.footprint, wing.side) == wing.depth
   claim result.footprint.overlap(house.footprint()).is_empty()
+  claim if fits_wall(house, wing) { is_join(house, wing, result.reach) }
 
   existing = house.building()
   back = wing.side.opposite()
   footprint = house.wall(wing.side).ground(wing.offset, wing.end(), wing.depth)
-  reach = reach_over(existing, wing)
+  reach = reach_over(house, wing)
   walls = footprint.pushed(back, reach)
 
   // A roof that's wholly above the house has nothing to join, so it's finished on all four sides.
@@ -47,34 +51,84 @@ pub fn Addition.new(house: House, wing: Wing) -> Addition {
 }
 
 // How far the new roof runs back over the house before it meets the old one. It never passes the
-// old ridge. It stops at the wall if there's no slope there to meet, or if the wing's walls are
-// already above the ridge. It's rounded up to an inch, so that the roofs never leave a gap.
-fn reach_over(house: Building, wing: Wing) -> Int {
+// old ridge or a hip. It stops at the wall if there's no slope there to meet, or if the wing's
+// walls are already as high as the ridge. It's rounded up to an inch, so that roofs which meet
+// leave no gap.
+fn reach_over(house: House, wing: Wing) -> Int {
   claim result >= 0
+  claim if fits_wall(house, wing) { is_join(house, wing, result) }
 
-  if not house.slopes.has(wing.side) or house.pitch == 0 { return 0 }
-  if wing.wall_height() >= house.height() { return 0 }
-  to_ridge = house.run_to(house.peak(house.walls)) / 2
+  existing = house.building()
+  if not existing.slopes.has(wing.side) or wing.wall_height() >= existing.height() { return 0 }
+  to_crest = slope_length(house, wing)
 
   // These are heights above the house's wall, in parts of an inch, where the wing touches it.
   wall_top = parts_per_inch * (wing.wall_height() - house.wall_height)
   ridge = wall_top + wing.pitch * wing.width
   slope = wall_top + wing.pitch * 2 * wing.depth
-  ridge_meets = min(catch_up(ridge, house.pitch) else to_ridge, to_ridge)
+  ridge_meets = min(catch_up(ridge, house.pitch) else to_crest, to_crest)
   slope_meets = catch_up(slope, house.pitch - wing.pitch)
-  reach = match wing.roof {
-    :flat => min(catch_up(wall_top, house.pitch) else to_ridge, to_ridge)
-    :gable => ridge_meets
-    :hip => min(ridge_meets, slope_meets else to_ridge)
-    // A shed roof that can't meet the old one would only go on climbing.
-    :shed => if slope_meets is some(run) and run <= to_ridge { run } else { 0 }
+  prove every back: Int {
+    has_met(house, wing, back) == match wing.roof {
+      :flat => wall_top <= 2 * house.pitch * back
+      :gable => ridge <= 2 * house.pitch * back
+      :hip => ridge <= 2 * house.pitch * back or slope <= 2 * (house.pitch - wing.pitch) * back
+      :shed => slope <= 2 * (house.pitch - wing.pitch) * back
+    }
+  } by {
+    cases wing.roof
   }
 
+  reach = match wing.roof {
+    :flat => min(catch_up(wall_top, house.pitch) else to_crest, to_crest)
+    :gable => ridge_meets
+    :hip => min(ridge_meets, slope_meets else to_crest)
+    // A shed roof that can't meet the old one would only go on climbing.
+    :shed => if slope_meets is some(run) and run <= to_crest { run } else { 0 }
+  }
+
+  prove if fits_wall(house, wing) and reach > 0 { slope_goes_back(house, wing, reach) }
+  prove if wing.roof == :shed and reach > 0 { has_met(house, wing, reach) }
   max(reach, 0)
+}
+
+// How far back the old slope goes behind the top of the new roof. Near the corner of a hip roof,
+// that's only as far as the hip.
+fn slope_length(house: House, wing: Wing) -> Int {
+  claim if fits_wall(house, wing) and has_slope(house, wing.side) {
+    result >= 0 and every back: Int { slope_goes_back(house, wing, back) == (0 <= back <= result) }
+  }
+
+  to_ridge = house.wall(left_of(wing.side)).length() / 2
+  prove every back in 0..=to_ridge {
+    if house.roof != :hip and has_slope(house, wing.side) {
+      is_on_slope(house, wing, wing.offset + wing.end(), back)
+    }
+  }
+
+  if house.roof != :hip { return to_ridge }
+
+  // This is in half inches along the wall. A roof with no ridge is taken at the longest slope.
+  length = house.wall(wing.side).length()
+  top = match wing.roof {
+    :gable | :hip => wing.offset + wing.end()
+    :shed | :flat => length.clamp(2 * wing.offset, 2 * wing.end())
+  }
+
+  prove every back in 0..=min(to_ridge, min(top, 2 * length - top) / 2) {
+    if fits_wall(house, wing) { is_on_slope(house, wing, top, back) }
+  }
+
+  min(to_ridge, min(top, 2 * length - top) / 2)
 }
 
 // How many inches the old roof needs to make up a lead, when it's steeper by `gain`.
 fn catch_up(lead: Int, gain: Int) -> Int? {
+  claim if result is some(run) { run >= 0 and lead <= 2 * gain * run }
+  claim every back: Int {
+    if back >= 0 and (result is none or back < (result else 0)) { lead > 2 * gain * back }
+  }
+
   if lead <= 0 { return 0 }
   if gain > 0 { lead.ceil_div(2 * gain) } else { none }
 }

@@ -3,6 +3,7 @@ import json { Json }
 
 import ./guideline { Guideline }
 import ./property { Property }
+import ./roofline { fits_wall }
 import ./suggestion { Proposal }
 import ./wing { Wing }
 
@@ -19,5 +20,9 @@ pub Project is Json
 // The wing is fitted to its wall here, and not when the house is changed. So a slip while typing in
 // the house's size doesn't lose the wing's.
 pub fn Project.proposal(self) -> Proposal {
+  claim result.property == @property, result.guidelines == @guidelines
+  claim fits_wall(@property.house, result.wing)
+  claim if fits_wall(@property.house, @wing) { result.wing == @wing }
+
   Proposal { property: @property, wing: @wing.fitted_to(@property.house), guidelines: @guidelines }
 }

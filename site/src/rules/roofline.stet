@@ -27,8 +27,13 @@ pub spec fn out_from_wall(house: House, side: Side, spot: Spot) -> Int {
   }
 }
 
-pub spec fn wall_length(house: House, side: Side) -> Int {
+spec fn wall_length(house: House, side: Side) -> Int {
   if side is :front | :rear { house.width } else { house.depth }
+}
+
+// The page sees to this, by `Wing.fitted_to`.
+pub spec fn fits_wall(house: House, wing: Wing) -> Bool {
+  wing.offset + wing.width <= wall_length(house, wing.side)
 }
 
 // Whether the old roof slopes up from this wall, where the others have a gable end or a flat roof.
