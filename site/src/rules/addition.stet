@@ -1,5 +1,5 @@
 // The wing in its place on the lot, with its roof joined to the house's.
-import ./building { Building, Slopes, parts_per_inch, roof_thickness }
+import ./building { Building, Slopes, Spot, parts_per_inch, roof_thickness }
 import ./ground { Rect, Side }
 import ./property { House, WallWindow }
 import ./roof_join { has_met, is_join, is_on_slope, slope_goes_back }
@@ -153,5 +153,10 @@ pub fn Addition.covers(self, house: House, window: WallWindow, with_overhang: Bo
 }
 
 fn Addition.rises_past_sill(self, strip: Rect, window: WallWindow) -> Bool {
+  claim result
+    == (not strip.is_empty() and any spot: Spot {
+      spot.is_in(strip) and @building.height_at(spot) > window.sill * parts_per_inch
+    })
+
   not strip.is_empty() and @building.height_at(@building.peak(strip)) > window.sill * parts_per_inch
 }

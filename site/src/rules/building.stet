@@ -116,6 +116,12 @@ pub fn Building.height(self) -> Int {
 // The lowest that the roof is over a straight line. A roof never dips, so that's at one of its
 // ends.
 pub fn Building.lowest_along(self, line: Rect) -> Int {
+  claim every spot: Spot {
+    if spot.is_in(line) { result <= @height_at(spot) }
+  }
+
+  claim line.is_empty() or any spot: Spot { spot.is_in(line) and result == @height_at(spot) }
+
   min(
     @height_at(Spot { x: 2 * line.left, y: 2 * line.front }),
     @height_at(Spot { x: 2 * line.right, y: 2 * line.rear }),
