@@ -1,6 +1,7 @@
 // Holds an addition up to each guideline.
 import ./addition { Addition }
 import ./building { Spot }
+import ./built_on { is_built_on, is_built_on_now, squares_built_on }
 import ./coverage { covered_area, squares_covered }
 import ./ground { Rect }
 import ./guideline { Guideline }
@@ -96,12 +97,24 @@ pub fn looks_out_upstairs(guideline: Guideline, addition: Addition) -> Bool {
 
 // Everything that counts toward lot coverage, beginning with the addition.
 pub fn footprints(property: Property, addition: Addition, with_overhang: Bool) -> List<Rect> {
+  claim every x: Int, y: Int {
+    result.any(outline => outline.covers(x, y))
+      == is_built_on(property, addition, with_overhang, x, y)
+  }
+
+  claim squares_covered(property.lot(), result)
+    == squares_built_on(property, addition, with_overhang)
+
   var all: List<Rect> = [addition.outline(with_overhang)]
   all.append(existing_footprints(property, with_overhang))
   all
 }
 
 pub fn existing_footprints(property: Property, with_overhang: Bool) -> List<Rect> {
+  claim every x: Int, y: Int {
+    result.any(outline => outline.covers(x, y)) == is_built_on_now(property, with_overhang, x, y)
+  }
+
   var all: List<Rect> = [property.house.building().outline(with_overhang)]
   all.append(property.structures.map(structure => structure.outline(with_overhang)))
   all
@@ -161,7 +174,7 @@ pub proof fn daylight_verdict(
   }
 }
 
-// Coverage is judged by counting each square inch of the lot once.
+// Coverage is judged by counting once each square inch of the lot that anything stands on.
 pub proof fn coverage_verdict(
   guideline: Guideline,
   property: Property,
@@ -170,8 +183,7 @@ pub proof fn coverage_verdict(
 ) {
   require guideline.kind == :coverage, guideline.limit == percent
 
-  spec outlines = footprints(property, addition, guideline.counts_overhang)
   claim (status_of(guideline, property, addition) == :met)
-    == (100 * squares_covered(property.lot(), outlines)
+    == (100 * squares_built_on(property, addition, guideline.counts_overhang)
       <= percent * property.lot_width * property.lot_depth)
 }

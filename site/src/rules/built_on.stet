@@ -1,0 +1,43 @@
+// What counts toward lot coverage, taken from the entries one square inch at a time. The code that
+// gathers footprints uses none of this.
+import ./addition { Addition }
+import ./property { Property }
+
+spec fn is_within(at: Int, start: Int, size: Int, beyond: Int) -> Bool {
+  start - beyond <= at < start + size + beyond
+}
+
+// The square inch that begins at this point is under the house or another structure.
+pub spec fn is_built_on_now(property: Property, with_overhang: Bool, x: Int, y: Int) -> Bool {
+  house = property.house
+  eave = if with_overhang { house.overhang } else { 0 }
+  if is_within(x, house.from_left, house.width, eave)
+      and is_within(y, house.from_front, house.depth, eave) {
+    return true
+  }
+
+  any structure in property.structures {
+    beyond = if with_overhang { structure.overhang } else { 0 }
+    is_within(x, structure.from_left, structure.width, beyond)
+      and is_within(y, structure.from_front, structure.depth, beyond)
+  }
+}
+
+pub spec fn is_built_on(
+  property: Property,
+  addition: Addition,
+  with_overhang: Bool,
+  x: Int,
+  y: Int,
+) -> Bool {
+  wing = if with_overhang { addition.building.eaves } else { addition.footprint }
+  (wing.left <= x < wing.right and wing.front <= y < wing.rear)
+    or is_built_on_now(property, with_overhang, x, y)
+}
+
+pub spec fn squares_built_on(property: Property, addition: Addition, with_overhang: Bool) -> Int {
+  range_list(0, property.lot_width).sum(
+    x => range_list(0, property.lot_depth)
+      .count(y => is_built_on(property, addition, with_overhang, x, y))
+  )
+}
