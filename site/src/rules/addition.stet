@@ -20,6 +20,7 @@ pub type Addition {
   }
   claim @building.eaves.contains(@building.walls), @building.walls.contains(@footprint)
   claim not @footprint.is_empty()
+  claim @building.pitch == (if @wing.roof == :flat { 0 } else { @wing.pitch })
 
 pub fn Addition.new(house: House, wing: Wing) -> Addition {
   // The wing is the size that was entered, and stands against the house's wall.

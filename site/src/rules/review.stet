@@ -3,6 +3,7 @@ import ./addition { Addition }
 import ./building { Spot }
 import ./built_on { is_built_on, is_built_on_now, squares_built_on }
 import ./coverage { covered_area, squares_covered }
+import ./figures { breaks_limit, figure_for, is_left_unchecked }
 import ./ground { Rect }
 import ./guideline { Guideline }
 import ./limits
@@ -26,6 +27,20 @@ pub fn review(property: Property, addition: Addition, guidelines: [Guideline]) -
       and finding.status == status_of(guidelines[index], property, addition)
   }
 
+  // A finding has a figure unless it's unchecked. That's the true one, and the verdict goes by it.
+  claim every finding in result {
+    (finding.status == :unchecked) == is_left_unchecked(finding.guideline, property)
+      and (finding.status == :unchecked) == (finding.measured is none)
+  }
+
+  claim every finding in result {
+    if finding.measured is some(figure) {
+      figure == figure_for(finding.guideline, property, addition)
+        and (finding.status == :broken)
+          == breaks_limit(finding.guideline, property, addition.wing, figure)
+    }
+  }
+
   guidelines.map(guideline => Finding {
     guideline,
     status: status_of(guideline, property, addition),
@@ -40,6 +55,9 @@ pub fn review(property: Property, addition: Addition, guidelines: [Guideline]) -
 // Puts what's broken first, without losing or repeating any finding.
 pub fn worst_first(findings: [Finding]) -> List<Finding> {
   claim is_permutation(result, findings)
+  claim every index in 1..result.size {
+    if result[index].status == :broken { result[index - 1].status == :broken }
+  }
 
   findings.sorted_by(finding => Int(finding.status))
 }
@@ -71,6 +89,8 @@ pub fn status_of(guideline: Guideline, property: Property, addition: Addition) -
 }
 
 fn measure(guideline: Guideline, property: Property, addition: Addition) -> Int {
+  claim result == figure_for(guideline, property, addition)
+
   (lot, house, building) = (property.lot(), property.house, addition.building)
   with_overhang = guideline.counts_overhang
   match guideline.kind {
