@@ -1,10 +1,16 @@
 // The review as a whole.
-import ./review { Finding }
+import ./addition { Addition }
+import ./advice { advice_for }
+import ./review { Finding, Status, review, status_of, stays_on_lot }
+import ./suggestion { Proposal }
 
 pub data Verdict { met: Int, broken: Int, unchecked: Int, is_on_lot: Bool }
 
 pub fn Verdict.of(findings: [Finding], is_on_lot: Bool) -> Verdict {
   claim result.met + result.broken + result.unchecked == findings.size
+  claim result.met == findings.count(finding => finding.status == :met)
+  claim result.broken == findings.count(finding => finding.status == :broken)
+  claim result.is_on_lot == is_on_lot
 
   Verdict {
     met: findings.count(finding => finding.status == :met),
@@ -17,7 +23,7 @@ pub fn Verdict.of(findings: [Finding], is_on_lot: Bool) -> Verdict {
 pub fn Verdict.needs_changes(self) -> Bool { @broken > 0 or not @is_on_lot }
 
 // A review in which nothing was measured isn't a pass.
-pub fn Verdict.status(self) -> review.Status {
+pub fn Verdict.status(self) -> Status {
   if @needs_changes() { :broken } else if @met == 0 { :unchecked } else { :met }
 }
 
@@ -30,3 +36,31 @@ pub fn Verdict.headline(self) -> Text {
 }
 
 pub fn Verdict.tally(self) -> Text { "{@met} met, {@broken} broken, {@unchecked} unchecked" }
+
+// The banner never tells a reviewer that a wing passes while the list under it says otherwise.
+pub proof fn banner_matches_the_list(findings: [Finding], is_on_lot: Bool) {
+  spec verdict = Verdict.of(findings, is_on_lot)
+  spec has_fault = not is_on_lot or any finding in findings { finding.status == :broken }
+  spec passes = not has_fault and any finding in findings { finding.status == :met }
+  claim (verdict.status() == :broken) == has_fault
+  claim (verdict.status() == :met) == passes
+  claim (verdict.headline() == "Meets every measured guideline") == passes
+}
+
+// There's advice exactly when the banner shows a fault.
+pub proof fn banner_matches_the_advice(proposal: Proposal) {
+  spec property = proposal.property
+  spec addition = Addition(property.house, proposal.wing)
+  spec findings = review(property, addition, proposal.guidelines)
+  spec verdict = Verdict.of(findings, stays_on_lot(property, addition))
+  claim if advice_for(proposal) returns advice {
+    (verdict.status() == :broken) == (advice != :complies)
+  }
+
+  banner_matches_the_list(findings, stays_on_lot(property, addition))
+  prove every index, rule in proposal.guidelines {
+    findings[index].status == status_of(rule, property, addition)
+  }
+
+  prove (verdict.status() == :broken) == not proposal.allows(proposal.wing)
+}
