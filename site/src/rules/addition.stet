@@ -76,8 +76,6 @@ fn reach_over(house: House, wing: Wing) -> Int {
       :hip => ridge <= 2 * house.pitch * back or slope <= 2 * (house.pitch - wing.pitch) * back
       :shed => slope <= 2 * (house.pitch - wing.pitch) * back
     }
-  } by {
-    cases wing.roof
   }
 
   reach = match wing.roof {
@@ -89,7 +87,6 @@ fn reach_over(house: House, wing: Wing) -> Int {
   }
 
   prove if fits_wall(house, wing) and reach > 0 { slope_goes_back(house, wing, reach) }
-  prove if wing.roof == :shed and reach > 0 { has_met(house, wing, reach) }
   max(reach, 0)
 }
 

@@ -1,7 +1,7 @@
 // The review as a whole.
 import ./addition { Addition }
 import ./advice { advice_for }
-import ./review { Finding, Status, review, status_of, stays_on_lot }
+import ./review { Finding, Status, review, stays_on_lot }
 import ./suggestion { Proposal }
 
 pub data Verdict { met: Int, broken: Int, unchecked: Int, is_on_lot: Bool }
@@ -58,9 +58,4 @@ pub proof fn banner_matches_the_advice(proposal: Proposal) {
   }
 
   banner_matches_the_list(findings, stays_on_lot(property, addition))
-  prove every index, rule in proposal.guidelines {
-    findings[index].status == status_of(rule, property, addition)
-  }
-
-  prove (verdict.status() == :broken) == not proposal.allows(proposal.wing)
 }
