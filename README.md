@@ -30,6 +30,7 @@ The verdicts on stories, height, floor area, windows, privacy, ridge and pitch a
 - The lot is a level rectangle, and the house is one rectangle. The wing stands against one wall, and doesn't pass its corners. Lengths are whole inches, and left and right are as seen from the street.
 - The new roof runs back until it meets the old slope, and that part is checked too. If the slope ends first, at the old ridge or at a hip, the new roof stops there, and its end stands above the old roof as a wall.
 - It stops at the house's wall in three cases: against a gable end or a flat roof, if the wing's walls are as high as the old ridge, and if it's a shed roof that wouldn't meet the slope before the slope ends.
+- The run back is rounded up to an inch, and the bit that's buried in the old roof is measured too. So a height or a daylight figure there can be slightly strict, and a limit that's broken only by that bit has nothing to color.
 - Only the addition is held to distances, heights and daylight planes, so an old house that's too near a line doesn't count against it. Coverage includes everything, and floor area is the house and the wing.
 - Touching a limit meets it. Heights and shares are rounded up. A daylight plane that starts inside the lot goes on downward toward the line.
 - A guideline is unchecked if it's a matter of judgment, if it has no limit yet, or if it protects windows and none are entered.

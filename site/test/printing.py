@@ -154,6 +154,14 @@ class Printing(unittest.TestCase):
         self.expect_once(pages, f"6. {judged('Trim is white.')[1]}")
         self.assertEqual("".join(pages).count("Unchecked"), 3)
 
+    def test_the_paper_says_what_is_in_the_way_when_no_size_complies(self):
+        row = "Height  At most 8' tall.  14' tall, 6' too tall  Broken"
+        open_project([({"kind": "height", "limit": 96}, row)])
+        pages = read_pages(tab.print(*LETTER))
+        self.expect_once(pages, f"1. {row}")
+        self.expect_once(pages, """No smaller size was found that complies
+            Even the smallest wing in the middle of this one would break:  Height""")
+
     # The keys for Print don't leave the field, which is when an entry is otherwise used.
     def test_an_address_that_is_still_being_typed_is_printed(self):
         open_project(MEASURED)

@@ -83,15 +83,53 @@ data Case {
   counts_overhang: Bool,
 }
 
+fn Case.built(self) -> (Property, Wing) {
+  Case { side, stories, roof, pitch, overhang, .. } = self
+  var property = plain_property
+  (property.house.roof, property.house.pitch) = (@house_roof, @house_pitch)
+  (offset, width, depth) = (Int(@offset), 72 + Int(@extra_width), 36 + Int(@extra_depth))
+  wing = Wing { ..plain_wing, side, offset, width, depth, stories, roof, pitch, overhang }
+  (property, wing.fitted_to(property.house))
+}
+
+test "a wing that just meets a limit isn't colored, and one that's an inch past it is" (
+  case: Case,
+) {
+  var (property, wing) = case.built()
+
+  // The lot is large enough that no wall is colored for crossing its line.
+  (property.lot_width, property.lot_depth) = (1400, 1400)
+  (property.house.from_left, property.house.from_front) = (400, 400)
+  kind = each(guideline.Kind.setback, :height)
+  rule = Guideline { kind, side: case.line, limit: 0, counts_overhang: case.counts_overhang }
+  addition = Addition(property.house, wing)
+  limit = review(property, addition, [rule])[0].measured else panic("the rule has a limit")
+
+  // A roof that's still climbing as it joins the house is measured to the end of a buried inch.
+  is_climbing = addition.reach > 0 and wing.roof is :shed | :hip
+  buried_rise = if is_climbing { wing.pitch.ceil_div(12) } else { 0 }
+  stricter = if kind == :setback { limit + 1 } else { limit - 1 - buried_rise }
+
+  expect colored([Guideline { ..rule, limit }], wing: wing, property: property) == []
+  expect colored([Guideline { ..rule, limit: stricter }], wing: wing, property: property) != []
+}
+
+test "rounding the run back over the house errs on the neighbor's side" {
+  // The roofs meet 37.3" back and 172.9" up. At 38" back, the shed roof would be 173.3" up.
+  var property = plain_property
+  (property.house.roof, property.house.pitch) = (:front_gable, 17)
+  wing = Wing { ..plain_wing, side: :right, depth: 42, roof: :shed, pitch: 8 }
+  addition = Addition(property.house, wing)
+  expect (addition.reach, addition.building.height()) == (38, 174)
+  corners = addition_faces(property.house, addition).flat_map(face => face.polygon)
+  expect corners.map(corner => (corner.z * 10.0).round()).max() == 1729.0
+}
+
 // The faces are cut by planes in floating point, and share no arithmetic with the verdicts.
 test "the figure for a daylight plane is that of the worst corner in the model" (case: Case) {
-  Case { side, stories, roof, pitch, overhang, angle, counts_overhang, .. } = case
-  var property = plain_property
-  (property.house.roof, property.house.pitch) = (case.house_roof, case.house_pitch)
-  (offset, width, depth) =
-    (Int(case.offset), 72 + Int(case.extra_width), 36 + Int(case.extra_depth))
-  wing = Wing { ..plain_wing, side, offset, width, depth, stories, roof, pitch, overhang }
-  addition = Addition(property.house, wing.fitted_to(property.house))
+  Case { pitch, angle, counts_overhang, .. } = case
+  (property, wing) = case.built()
+  addition = Addition(property.house, wing)
   rule = Guideline { kind: :daylight, side: case.line, limit: 96, angle, counts_overhang }
 
   counted = column_over(addition.building.outline(counts_overhang))
