@@ -10,6 +10,7 @@ Design a new wing for your house, and see where it breaks your neighborhood's gu
 ```sh
 stet run --watch    # serves it at http://127.0.0.1:8080
 stet test           # some of the tests need Chromium
+stet test --scripts # also prints to PDF, which needs Python 3.10
 stet prove
 stet release        # writes the site to site/dist
 ```
@@ -18,12 +19,16 @@ stet release        # writes the site to site/dist
 
 | Rule | Proved | Only tested |
 |-|-|-|
-| Overhangs count wherever a guideline says so | For the three lot lines that the wing faces, a setback is met exactly when the wall's distance, less the overhang if that counts, is enough. A daylight guideline is met exactly when no point of the roof that it counts, on a half-inch grid, is above its plane. | Overhangs in coverage and across windows. The formulas for the roof and the plane, which the proof shares with the code, are compared with hand-worked cases and with the drawn model. |
-| Overlapping footprints count once | The covered area is the number of the lot's square inches that are under at least one footprint, and the verdict goes by that. | Gathering the footprints. |
-| Every guideline is listed exactly once, as met, broken or unchecked | The review has one finding for each guideline, and putting the broken ones first loses and repeats none. | What the screen and the submission show. |
-| A suggested size passes every measured guideline | It breaks none, by the same review that the page lists. It stays on the lot, fits inside the proposed wing, and is otherwise the same. No trim of whole feet that complies keeps more floor area, and if one complies the search finds a size. | Winning back the last inches, and the wording. |
+| The wing and roofs that are checked are the ones entered | The wing's outline, its eaves and the height of both roofs follow from the entries, at every point of a half-inch grid. | That the model and the drawings show the same shapes. |
+| The roofs join | The new roof ends just where the rules below say. It never passes the old ridge or a hip. If the wing's walls are below the ridge, and its roof can meet the old slope at some whole inch, it leaves no gap above that slope. | The valleys in the model. |
+| Overhangs count wherever a guideline says so | A setback is measured to the eaves if they count, and otherwise to the walls. A daylight guideline is met exactly when no point of the roof that it counts, on that grid, is above its plane. Coverage and windows count them as the next two rows say. | The formula for a daylight plane, which the proof shares with the code. It's compared with hand-worked cases and with the drawn model. |
+| Overlapping footprints count once | The covered area is the number of the lot's square inches that are under the house, another structure or the wing, with all of their overhangs or none. | The four coverage rows among the submission's measurements. |
+| A covered window is found | A window in the wing's wall is covered exactly when the wing rises past its sill in front of it, or an overhang that counts cuts across it. No point of a window that's called clear is behind the wing, or inside such an overhang. | Its color. |
+| Every guideline is listed exactly once, as met, broken or unchecked | The review has one finding for each guideline, and putting the broken ones first loses and repeats none. For every kind, a finding has a figure unless it's unchecked, that figure is the wing's own, and the verdict goes by it. The banner counts them rightly, and passes a wing exactly when it's on the lot, nothing is broken and something is met. | Putting figures into words, and what the screen shows. Which lot line each of the wing's side walls faces, which the proof for privacy shares with the code. |
+| A suggested size passes every measured guideline | The size that the page offers breaks none, by the same review that the page lists. It stays on the lot, fits inside the proposed wing, and is otherwise the same. If the wing doesn't comply and any trim of whole feet does, a size is offered, and it keeps at least as much floor area. No wall of it could go back out by an inch. If none is offered, an obstacle is named. | Which obstacles are named, the wording, and *Use this size*. |
+| The submission is all on the paper | Nothing. | A script prints PDFs in Chromium, and reads back the verdict, the suggested size, the measurements and each guideline. It tries three sizes of paper, 204 guidelines, long wording, an entry that's still being typed, and printing from the design screen as the browser's menu does. Of the drawings, it reads only the captions. |
 
-The verdicts on stories, height, floor area, windows, privacy, ridge and pitch are only tested, and so are the joining of the roofs, the model and its colors, saving and Undo. The printed pages were checked by eye. The proofs are about calls that return, and tests on generated projects look for panics.
+The proofs end at the functions in rules/. That the page gives them the right values is only tested, and so are reading what's typed, the model and its colors, saving, files and Undo. The proofs are about calls that return, and tests on generated projects look for panics. The range of each entry is also checked at run time, when it's typed or read from a file.
 
 ## What it decides where the brief is silent
 
@@ -34,16 +39,17 @@ The verdicts on stories, height, floor area, windows, privacy, ridge and pitch a
 - Only the addition is held to distances, heights and daylight planes, so an old house that's too near a line doesn't count against it. Coverage includes everything, and floor area is the house and the wing.
 - Touching a limit meets it. Heights and shares are rounded up. A daylight plane that starts inside the lot goes on downward toward the line.
 - A guideline is unchecked if it's a matter of judgment, if it has no limit yet, or if it protects windows and none are entered.
+- Only a window in the wall that the wing stands against can be covered, even if an eave runs back round the corner.
 - A covered window, and a wall or roof over the lot line, are colored even where no guideline forbids them.
 - *Nearest* means the most floor area. The search trims either end and the depth, and drops stories, but never moves the wing or changes its roof. It goes by the foot before it goes by the inch, so it can miss a size that complies only between those steps, such as one in a tight gap between two windows.
 
 ## The code
 
-Everything is in site/src.
+The page is in site/src, and the script that prints it is in site/test.
 
 | Folder | What it has |
 |-|-|
-| rules/ | The measuring, the review and the search, in whole numbers, with their claims |
+| rules/ | The measuring, the review and the search, in whole numbers, with their claims. What the claims mean is spelled out apart from that code, in roofline, roof_join, covering, built_on, figures and trims |
 | model/ | Solids, cuts and the order to draw them in. No verdict comes from here |
 | state/ | The saved project, what follows from it, and the viewpoint |
 | views/ | The editors, the model, the findings and the submission |
