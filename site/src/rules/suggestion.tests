@@ -56,3 +56,25 @@ test "the smallest width is tried too" {
   expect suggest([Guideline { kind: :height, limit: 138 }], wing: Wing { ..plain_wing, width: 73 })
     == (48, 72, 144, 1)
 }
+
+fn with_windows_at(offsets: [Int]) -> Property {
+  var property = plain_property
+  property.house.windows =
+    offsets.map(offset => WallWindow { side: :rear, offset, sill: 36, width: 36, height: 48 })
+  property
+}
+
+test "a gap between windows is found even if no trim of whole feet fits in it" {
+  // The gap is 6' 6" wide, and starts 2' 5" along the wing.
+  property = with_windows_at([41, 155])
+  wing = Wing { ..plain_wing, width: 150 }
+  expect suggest([Guideline { kind: :windows }], wing: wing, property: property) == (77, 78, 144, 1)
+}
+
+test "the wider of two gaps is chosen, though whole feet fit the other better" {
+  // The first gap is 8' wide. The second is 9' 8", but holds only 8' of whole feet.
+  property = with_windows_at([144, 158, 310])
+  wing = Wing { ..plain_wing, width: 288 }
+  expect suggest([Guideline { kind: :windows }], wing: wing, property: property)
+    == (194, 116, 144, 1)
+}
