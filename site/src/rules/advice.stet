@@ -26,11 +26,14 @@ pub fn advice_for(proposal: Proposal) -> Advice {
   // If any trim of whole feet would pass, a size is offered, and it keeps as much floor area.
   claim every trimmed: Wing {
     if is_trim_of_whole_feet(proposed, trimmed) and passes(proposal, trimmed) {
-      match result {
-        :complies => true
-        :smaller(offered) => offered.floor_area() >= trimmed.floor_area()
-        :no_size(_) => false
-      }
+      keeps_as_much(result, trimmed)
+    }
+  }
+
+  // So it does for any trim at all, if trimming that further would break nothing either.
+  claim every trimmed: Wing {
+    if is_cut_from(proposed, trimmed) and passes_however_trimmed(proposal, trimmed) {
+      keeps_as_much(result, trimmed)
     }
   }
 
@@ -60,6 +63,20 @@ spec fn passes(proposal: Proposal, wing: Wing) -> Bool {
     and roof.front >= 0
     and roof.rear <= property.lot_depth
     and every rule in proposal.guidelines { status_of(rule, property, addition) != :broken }
+}
+
+spec fn passes_however_trimmed(proposal: Proposal, wing: Wing) -> Bool {
+  every part: Wing {
+    if is_cut_from(wing, part) and part.stories == wing.stories { passes(proposal, part) }
+  }
+}
+
+spec fn keeps_as_much(advice: Advice, wing: Wing) -> Bool {
+  match advice {
+    :complies => true
+    :smaller(offered) => offered.floor_area() >= wing.floor_area()
+    :no_size(_) => false
+  }
 }
 
 fn obstacles(proposal: Proposal) -> List<Text> {

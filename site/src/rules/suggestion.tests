@@ -1,5 +1,6 @@
 import ./fixtures { plain_property, plain_wing }
 import ./property { WallWindow }
+import ./wing { WingRoof }
 
 fn suggest(
   guidelines: List<Guideline>,
@@ -77,4 +78,49 @@ test "the wider of two gaps is chosen, though whole feet fit the other better" {
   wing = Wing { ..plain_wing, width: 288 }
   expect suggest([Guideline { kind: :windows }], wing: wing, property: property)
     == (194, 116, 144, 1)
+}
+
+type Spare = Int where 0 <= it <= 26
+
+// Every wing that can be cut from this one, to the inch.
+fn all_trims(wing: Wing) -> List<Wing> {
+  var trims = List<Wing>()
+  for stories in 1..=wing.stories {
+    for width in 72..=wing.width {
+      for offset in wing.offset..=wing.end() - width {
+        for depth in 36..=wing.depth { trims.push(Wing { ..wing, offset, width, depth, stories }) }
+      }
+    }
+  }
+
+  trims
+}
+
+test "no size that complies has more floor area than the one that's suggested" (
+  roof: WingRoof,
+  is_tall: Bool,
+  spare: (Spare, Spare),
+  windows_reach_in: (Spare, Spare),
+  too_deep: Spare,
+  too_tall: Spare,
+  too_large: Spare,
+) {
+  set_time_limit(120s)
+  (width, depth, stories) = (72 + spare.0, 36 + spare.1, if is_tall { 2 } else { 1 })
+  wing = Wing { ..plain_wing, roof, width, depth, stories }
+  var property = with_windows_at([12 + windows_reach_in.0 / 2, wing.end() - windows_reach_in.1 / 2])
+
+  // On these lots, the limit on floor area leaves the wing from 21 to 42 sq ft.
+  (property.lot_width, property.lot_depth) = (750 - too_large / 2, 795)
+  addition = Addition(property.house, wing)
+  guidelines: List<Guideline> = [
+    Guideline { kind: :windows },
+    Guideline { kind: :setback, side: :rear, limit: 117 - depth + too_deep / 2 },
+    Guideline { kind: :height, limit: addition.building.height() - too_tall / 8 },
+    Guideline { kind: :floor_area, limit: 30 },
+  ]
+
+  proposal = Proposal { property, wing, guidelines }
+  most = all_trims(wing).filter(it => proposal.allows(it)).map(it => it.floor_area()).max()
+  expect nearest_size(proposal).map(it => it.floor_area()) == most
 }
