@@ -2,7 +2,8 @@
 // from the proposed one, by trimming its ends or its depth, or by dropping a story.
 //
 // A smaller wing isn't always a better one, since its roof may join the house differently. So the
-// search assumes nothing. It tries every cut of whole feet, and then wins back what inches it can.
+// search first tries every cut of whole feet, which assumes nothing. There are too many cuts of
+// inches to try them all, so among those it passes over any wing that has a part which fails.
 import ./addition { Addition }
 import ./guideline { Guideline }
 import ./length { foot }
@@ -45,7 +46,32 @@ pub fn nearest_size(proposal: Proposal) -> Wing? {
     }
   }
 
+  // Nor does any cut at all, of those that would still comply if they were cut further.
+  claim every wing: Wing {
+    if is_acceptable_throughout(proposal, wing) { wing.floor_area() <= area_of(result) }
+  }
+
   claim if result is some(found) { has_no_inch_to_gain(proposal, found) }
+
+  var best = best_in_feet(proposal)
+  for stories in reverse 1..=proposal.wing.stories {
+    invariant every wing: Wing {
+      if wing.stories > stories { is_outdone(proposal, wing, best) }
+    }
+
+    try_every_inch(proposal, stories, edit best)
+  }
+
+  win_back_inches(proposal, try best)
+}
+
+fn best_in_feet(proposal: Proposal) -> Wing? {
+  claim if result is some(found) { is_acceptable(proposal, found) }
+  claim every wing: Wing {
+    if is_trim_of_whole_feet(proposal.wing, wing) and proposal.allows(wing) {
+      wing.floor_area() <= area_of(result)
+    }
+  }
 
   var best: Wing? = none
   for stories in reverse 1..=proposal.wing.stories {
@@ -69,7 +95,7 @@ pub fn nearest_size(proposal: Proposal) -> Wing? {
     prove is_beaten(proposal, wing.stories, left, right, depth, area_of(best))
   }
 
-  win_back_inches(proposal, try best)
+  best
 }
 
 fn try_left_ends(proposal: Proposal, stories: Int, edit best: Wing?) {
@@ -139,6 +165,64 @@ fn deepest(proposal: Proposal, stories: Int, left: Int, right: Int, to_beat: Int
   none
 }
 
+fn try_every_inch(proposal: Proposal, stories: Stories, edit best: Wing?) {
+  proved require if best is some(found) { is_acceptable(proposal, found) }
+  claim if best is some(found) { is_acceptable(proposal, found) }
+  claim area_of(best) >= area_of(old best)
+  claim every wing: Wing {
+    if wing.stories == stories { is_outdone(proposal, wing, best) }
+  }
+
+  whole = proposal.wing
+  for left in 0..=whole.width - limits.wing_widths.least {
+    invariant area_of(best) >= area_of(old best)
+    invariant every wing: Wing {
+      if wing.stories == stories and wing.offset < whole.offset + left {
+        is_outdone(proposal, wing, best)
+      }
+    }
+
+    try_depths(proposal, stories, left, limits.wing_depths.least, whole.depth, edit best)
+  }
+}
+
+// Looks for a better wing with this left end, and a depth from `least` to `most`.
+fn try_depths(
+  proposal: Proposal,
+  stories: Stories,
+  left: Int,
+  least: WingDepth,
+  most: WingDepth,
+  edit best: Wing?,
+) {
+  proved require if best is some(found) { is_acceptable(proposal, found) }
+  claim if best is some(found) { is_acceptable(proposal, found) }
+  claim area_of(best) >= area_of(old best)
+  claim every wing: Wing {
+    if wing.stories == stories
+        and wing.offset == proposal.wing.offset + left
+        and least <= wing.depth <= most {
+      is_outdone(proposal, wing, best)
+    }
+  }
+
+  // Any better wing is at least this wide, so this is a part of them all.
+  whole = proposal.wing
+  width = max(area_of(best) / (most * stories) + 1, limits.wing_widths.least)
+  cut = Cut { left, right: whole.width - left - width, depth: whole.depth - least, stories }
+  shared_part = cut_from(whole, cut) else return
+  if not proposal.allows(shared_part) { return }
+
+  if least < most {
+    middle = (least + most) / 2
+    try_depths(proposal, stories, left, middle + 1, most, edit best)
+    try_depths(proposal, stories, left, least, middle, edit best)
+  } else {
+    best = shared_part
+    try_depths(proposal, stories, left, least, most, edit best)
+  }
+}
+
 // Moves each of the three outside walls back out, for as long as the wing still complies.
 fn win_back_inches(proposal: Proposal, start: Wing) -> Wing {
   proved require is_acceptable(proposal, start)
@@ -181,6 +265,16 @@ fn area_of(wing: Wing?) -> Int { wing?.floor_area() else 0 }
 // The wing complies, stands inside the proposed one, and is otherwise the same.
 spec fn is_acceptable(proposal: Proposal, wing: Wing) -> Bool {
   proposal.allows(wing) and is_cut_from(proposal.wing, wing)
+}
+
+spec fn is_acceptable_throughout(proposal: Proposal, wing: Wing) -> Bool {
+  is_cut_from(proposal.wing, wing) and every part: Wing {
+    if is_cut_from(wing, part) and part.stories == wing.stories { proposal.allows(part) }
+  }
+}
+
+spec fn is_outdone(proposal: Proposal, wing: Wing, best: Wing?) -> Bool {
+  if is_acceptable_throughout(proposal, wing) { wing.floor_area() <= area_of(best) }
 }
 
 spec fn has_no_inch_to_gain(proposal: Proposal, wing: Wing) -> Bool {
