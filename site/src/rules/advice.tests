@@ -63,3 +63,13 @@ fn verdict_on(wing: Wing, guidelines: [Guideline]) -> Verdict {
   addition = Addition(plain_property.house, wing)
   Verdict.of(review(plain_property, addition, guidelines), stays_on_lot(plain_property, addition))
 }
+
+test "a size that complies by losing its windows says so" {
+  // At 4' 11" deep, the wall that faces the neighbor has no room for its window.
+  wing = Wing { ..plain_wing, stories: 2, width: 96, depth: 96 }
+  smaller = Wing { ..wing, depth: 59 }
+  expect advise([Guideline { kind: :privacy, side: :right, limit: 480 }], wing: wing)
+    == :smaller(smaller)
+  expect changes(wing, smaller)
+    == [`Move its rear wall in by 3' 1".`, "Leave out 1 window facing right on each story."]
+}
