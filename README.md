@@ -41,7 +41,7 @@ The proofs end at the functions in rules/. That the page gives them the right va
 - A guideline is unchecked if it's a matter of judgment, if it has no limit yet, or if it protects windows and none are entered.
 - Only a window in the wall that the wing stands against can be covered, even if an eave runs back round the corner.
 - A covered window, and a wall or roof over the lot line, are colored even where no guideline forbids them.
-- *Nearest* means the most floor area. The search trims either end and the depth, and drops stories, but never moves the wing or changes its roof. Where making a wing smaller would break a guideline, as when a shallower shed roof runs back up the old one, it's only sure to find trims of whole feet.
+- *Nearest* means the most floor area. The search trims either end and the depth, and drops stories, but never moves the wing or changes its roof. A shorter wall may have room for fewer windows, and the steps say so. Where making a wing smaller would break a guideline, as when a shallower shed roof runs back up the old one, it's only sure to find trims of whole feet.
 
 ## The code
 

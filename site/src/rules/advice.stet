@@ -120,5 +120,14 @@ pub fn changes(proposed: Wing, smaller: Wing) -> List<Text> {
     steps.push("Build {stories_text(smaller.stories)}, not {proposed.stories}.")
   }
 
+  // A shorter wall has room for fewer windows, which may be the very reason that it complies.
+  for facing in proposed.facings() {
+    lost = proposed.window_count(facing) - smaller.window_count(facing)
+    if lost > 0 {
+      windows = lost.with_noun("window", "windows")
+      steps.push("Leave out {windows} facing {facing.name} on each story.")
+    }
+  }
+
   steps
 }
