@@ -43,3 +43,12 @@ test "an upstairs window is a story above the one below it" {
     .map(frame => frame.polygon[0].z.round().to_int_clamped())
   expect Set.of(sills) == Set.of([28, 148])
 }
+
+test "an eave at the house's corner stops there, and doesn't run on across the side windows" {
+  // The eave is 7' to 9' up, and the ridge runs back 10' 6" over walls that are 18' high.
+  tall_house = House { ..house, wall_height: 216, pitch: 4, overhang: each(0, 12) }
+  wing = Wing { ..plain_wing, offset: 0, width: 300, story_height: 108, pitch: 12, overhang: 24 }
+  corners = addition_faces(tall_house, Addition(tall_house, wing)).flat_map(face => face.polygon)
+  beside_house = corners.filter(corner => corner.x > 600.01)
+  expect beside_house.map(corner => corner.y.round()).min() == 660.0
+}
