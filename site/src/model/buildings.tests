@@ -1,4 +1,5 @@
 import ../rules/fixtures { plain_property, plain_wing }
+import ../rules/limits
 import ../rules/wing { Wing, WingRoof }
 import ./space { area }
 
@@ -51,4 +52,33 @@ test "an eave at the house's corner stops there, and doesn't run on across the s
   corners = addition_faces(tall_house, Addition(tall_house, wing)).flat_map(face => face.polygon)
   beside_house = corners.filter(corner => corner.x > 600.01)
   expect beside_house.map(corner => corner.y.round()).min() == 660.0
+}
+
+// The height of the old roof over a point, or of the top of the wall that the point is beside.
+fn skyline(existing: Building, point: space.Vector) -> F64 {
+  is_over_roof = column_over(existing.eaves).all(edge => edge.distance_to(point) < 0.01)
+  area = existing.outline(is_over_roof)
+  spot = building.Spot {
+    x: (2.0 * point.x).round().to_int_clamped(2 * area.left, 2 * area.right),
+    y: (2.0 * point.y).round().to_int_clamped(2 * area.front, 2 * area.rear),
+  }
+
+  F64(existing.height_at(spot)) / F64(building.parts_per_inch)
+}
+
+// The review relies on this when it looks only at the windows in the wing's own wall.
+test "behind the wall that it stands against, all of the addition is above the house" (
+  any_house: House,
+  any_wing: Wing,
+  near_corner: limits.Overhang?,
+) {
+  set_time_limit(120s)
+  wing = Wing { ..any_wing, offset: near_corner else any_wing.offset }.fitted_to(any_house)
+  wall = side_plane(any_house.footprint(), wing.side)
+  for face in addition_faces(any_house, Addition(any_house, wing)) {
+    for corner in face.polygon.filter(it => wall.distance_to(it) < -0.01) {
+      // The skyline is taken at the nearest half inch, where the steepest roof is 3/8" higher.
+      expect corner.z > skyline(any_house.building(), corner) - 0.4
+    }
+  }
 }
