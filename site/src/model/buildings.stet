@@ -2,9 +2,10 @@
 import ../rules/addition { Addition }
 import ../rules/building { Building, Slopes }
 import ../rules/property { House, Structure }
+import ../rules/wall { left_of }
 import ./glazing { front_door, house_windows, wing_windows }
 import ./paint { Face, Paint }
-import ./shell { coat, column_over, cut_away, faces_of, level, side_plane, under_roof }
+import ./shell { coat, column_over, cut_away, faces_of, level, side_plane, slope_from, under_roof }
 import ./space { Plane }
 
 // Anything lower than this is drawn as a deck, with no roof.
@@ -31,9 +32,18 @@ pub fn structure_faces(structure: Structure) -> List<Face> {
 // What runs back into the house is cut away, which leaves the valleys where the roofs meet.
 pub fn addition_faces(house: House, addition: Addition) -> List<Face> {
   (existing, wing) = (house.building(), addition.wing)
-  in_house =
-    [side_plane(existing.walls, wing.side)] + under_roof(existing) + column_over(existing.eaves)
-  cut_away(faces_of(addition.building, :new_wall, :new_roof), in_house)
+  behind_wall = side_plane(existing.walls, wing.side)
+  in_house = [behind_wall] + under_roof(existing) + column_over(existing.eaves)
+  var faces = cut_away(faces_of(addition.building, :new_wall, :new_roof), in_house)
+  if addition.reach == 0 { return faces }
+
+  // An eave that sticks out past the old roof's end runs back only while it's above the old slope.
+  slope = slope_from(existing.walls, wing.side, house.wall_height, F64(house.pitch) / 12.0)
+  for end in [left_of(wing.side), left_of(wing.side).opposite()] {
+    faces = cut_away(faces, [behind_wall, slope, side_plane(existing.eaves, end).flipped()])
+  }
+
+  faces
 }
 
 pub fn addition_windows(addition: Addition) -> List<Face> {
