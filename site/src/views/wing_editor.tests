@@ -56,3 +56,14 @@ test "a wall that's too short for its windows says so" {
   tab.click("Wide")
   expect tab.is_visible("Room for 3")
 }
+
+test "a wing that's moved to a wall whose windows weren't entered isn't said to cover none" {
+  tab = open_tab("/")
+  tab.click("Enter your own house")
+  tab.click("Add a window")
+  expect findings(tab).has("Existing windows, Met: Covers none")
+  tab.click(role(:tab, "Addition"))
+  tab.click(role(:button, "Right"))
+  expect findings(tab).has("Existing windows, Unchecked: No windows are entered for the right wall")
+  expect headline(tab) == "No guideline was measured"
+}
