@@ -41,6 +41,13 @@ pub fn review(property: Property, addition: Addition, guidelines: [Guideline]) -
     }
   }
 
+  // A reviewer is never told that a wall's windows are clear, when none of them was looked at.
+  claim every finding in result {
+    if finding.guideline.kind == :windows and finding.status == :met {
+      any window in property.house.windows { window.side == addition.wing.side }
+    }
+  }
+
   guidelines.map(guideline => Finding {
     guideline,
     status: status_of(guideline, property, addition),
