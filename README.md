@@ -38,7 +38,7 @@ The proofs end at the functions in rules/. That the page gives them the right va
 - The run back is rounded up to an inch, and the bit that's buried in the old roof is measured too. So a height or a daylight figure there can be slightly strict, and a limit that's broken only by that bit has nothing to color.
 - Only the addition is held to distances, heights and daylight planes, so an old house that's too near a line doesn't count against it. Coverage includes everything, and floor area is the house and the wing.
 - Touching a limit meets it. Heights and shares are rounded up. A daylight plane that starts inside the lot goes on downward toward the line.
-- A guideline is unchecked if it's a matter of judgment, if it has no limit yet, or if it protects windows and none are entered.
+- A guideline is unchecked if it's a matter of judgment, if it has no limit yet, or if it protects windows and none are entered for the wing's wall. So a wall that really has none is left to the reviewer.
 - Only a window in the wall that the wing stands against can be covered. An eave that sticks out past the house's corner runs back only while it's above the old slope, so it never crosses a window there.
 - Coverage with overhangs takes the new roof as a rectangle, so it counts such an eave as far back as the rest of the roof. That's 10.5 sq ft too much for an eave that sticks out 1' further than the old one, on a roof that runs back 10' 6".
 - A covered window, and a wall or roof over the lot line, are colored even where no guideline forbids them.

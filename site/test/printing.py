@@ -17,7 +17,7 @@ PROPERTY = {
     "house": {
         "from_left": 120, "from_front": 300, "width": 480, "depth": 360, "stories": 1,
         "wall_height": 120, "roof": "side_gable", "pitch": 6, "overhang": 12,
-        "windows": [{"side": "front", "offset": 48, "sill": 36, "width": 36, "height": 48}],
+        "windows": [{"side": "rear", "offset": 360, "sill": 36, "width": 36, "height": 48}],
     },
     "structures": [{
         "name": "Shed", "from_left": 24, "from_front": 1020, "width": 120, "depth": 120,

@@ -11,9 +11,9 @@ import ./property { Property }
 import ./wall { left_of }
 import ./wing { Wing }
 
-pub spec fn is_left_unchecked(rule: Guideline, property: Property) -> Bool {
-  rule.kind == :judged
-    or (if rule.kind == :windows { property.house.windows.size == 0 } else { rule.limit is none })
+pub spec fn is_left_unchecked(rule: Guideline, property: Property, wing: Wing) -> Bool {
+  wall_is_blank = every window in property.house.windows { window.side != wing.side }
+  rule.kind == :judged or (if rule.kind == :windows { wall_is_blank } else { rule.limit is none })
 }
 
 pub spec fn figure_for(rule: Guideline, property: Property, addition: Addition) -> Int {

@@ -29,7 +29,7 @@ pub fn review(property: Property, addition: Addition, guidelines: [Guideline]) -
 
   // A finding has a figure unless it's unchecked. That's the true one, and the verdict goes by it.
   claim every finding in result {
-    (finding.status == :unchecked) == is_left_unchecked(finding.guideline, property)
+    (finding.status == :unchecked) == is_left_unchecked(finding.guideline, property, addition.wing)
       and (finding.status == :unchecked) == (finding.measured is none)
   }
 
@@ -51,7 +51,7 @@ pub fn review(property: Property, addition: Addition, guidelines: [Guideline]) -
   guidelines.map(guideline => Finding {
     guideline,
     status: status_of(guideline, property, addition),
-    measured: if is_measurable(guideline, property) {
+    measured: if is_measurable(guideline, property, addition) {
       measure(guideline, property, addition)
     } else {
       none
@@ -69,19 +69,19 @@ pub fn worst_first(findings: [Finding]) -> List<Finding> {
   findings.sorted_by(finding => Int(finding.status))
 }
 
-// With no windows entered, the page can't know that none is covered.
-pub fn is_measurable(guideline: Guideline, property: Property) -> Bool {
+// With no windows entered for the wing's wall, the page can't know that none is covered.
+pub fn is_measurable(guideline: Guideline, property: Property, addition: Addition) -> Bool {
   match guideline.kind {
     :judged => false
-    :windows => not property.house.windows.is_empty()
+    :windows => property.house.windows.any(window => window.side == addition.wing.side)
     else => guideline.limit is not none
   }
 }
 
 pub fn status_of(guideline: Guideline, property: Property, addition: Addition) -> Status {
-  claim (result == :unchecked) == not is_measurable(guideline, property)
+  claim (result == :unchecked) == not is_measurable(guideline, property, addition)
 
-  if not is_measurable(guideline, property) { return :unchecked }
+  if not is_measurable(guideline, property, addition) { return :unchecked }
   measured = measure(guideline, property, addition)
   limit = guideline.limit else 0
   is_met = match guideline.kind {

@@ -76,7 +76,7 @@ fn demand_of(rule: Guideline) -> Text? {
 // What was measured, or why nothing was.
 pub fn outcome_of(finding: Finding, lot: Rect, addition: Addition) -> Text {
   rule = finding.guideline
-  measured = finding.measured else return reason_unchecked(rule.kind)
+  measured = finding.measured else return reason_unchecked(rule.kind, addition)
   (length, limit) = (length_text(measured.abs()), rule.limit else 0)
   fault = if finding.status == :broken { length_text((measured - limit).abs()) } else { "" }
   match rule.kind {
@@ -96,7 +96,7 @@ pub fn outcome_of(finding: Finding, lot: Rect, addition: Addition) -> Text {
     :privacy => "No upstairs window faces it"
     :ridge => compared(measured, "lower", "Level with the house", "taller")
     :pitch => if measured == 0 { "The same pitch" } else { "Differs by {measured} in 12" }
-    :judged => reason_unchecked(rule.kind)
+    :judged => reason_unchecked(rule.kind, addition)
   }
 }
 
@@ -109,8 +109,10 @@ fn compared(inches: Int, if_positive: Str, if_zero: Str, if_negative: Str) -> Te
   "{length_text(inches.abs())} {if inches > 0 { if_positive } else { if_negative }}"
 }
 
-table reason_unchecked(kind: Kind) -> Str {
-  :judged  => "For a reviewer to judge"
-  :windows => "The house's windows aren't entered"
-  else     => "Needs a limit"
+fn reason_unchecked(kind: Kind, addition: Addition) -> Text {
+  match kind {
+    :judged => "For a reviewer to judge"
+    :windows => "No windows are entered for the {addition.wing.side.name} wall"
+    else => "Needs a limit"
+  }
 }

@@ -41,7 +41,7 @@ test "the other kinds each give their own figure" {
 
 test "an unchecked guideline says why" {
   expect worded(Guideline { kind: :height }) == "Height: No limit entered. Needs a limit"
-  expect worded(Guideline { kind: :windows }).ends_with("The house's windows aren't entered")
+  expect worded(Guideline { kind: :windows }).ends_with("No windows are entered for the rear wall")
   expect worded(Guideline { kind: :judged, note: "Be nice." })
     .ends_with("Be nice. For a reviewer to judge")
 }
