@@ -50,3 +50,18 @@ test "a file that's damaged or isn't ours changes nothing" {
   expect tab.has_text(css(".toast"), "That isn't a project or guidelines")
   expect tab.is_disabled("Undo")
 }
+
+fn open_as_guidelines(tab: BrowserTab, bytes: [u8]) {
+  tab.click("Guidelines")
+  tab.add_file("saved.json", "application/json", bytes)
+  tab.type(css(".editor input[type=file]"), "saved.json")
+  wait(100ms)
+}
+
+test "Open guidelines takes only the guidelines from a neighbor's whole project" {
+  tab = open_tab("/")
+  enter(tab, "Pitch", "6")
+  neighbors = Project { ..blank, guidelines: [Guideline { kind: :height, limit: 240 }] }
+  open_as_guidelines(tab, json.encode(neighbors))
+  expect findings(tab) == ["Height, Broken: 23' tall, 3' too tall"]
+}
