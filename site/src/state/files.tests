@@ -65,3 +65,18 @@ test "Open guidelines takes only the guidelines from a neighbor's whole project"
   open_as_guidelines(tab, json.encode(neighbors))
   expect findings(tab) == ["Height, Broken: 23' tall, 3' too tall"]
 }
+
+fn stored_project(tab: BrowserTab) -> Project? {
+  json.try_decode<Project>(try tab.stored(:local, "project"))
+}
+
+test "whatever file is opened as guidelines, nothing but the guidelines changes" (theirs: Project) {
+  set_time_limit(120s)
+  tab = open_tab("/")
+  tab.click("Pause")
+  ours = Project { ..blank, owner: "Ada Okafor", address: "12 Elm St" }
+  tab.store(:local, "project", json.encode(ours))
+  guidelines = theirs.guidelines
+  open_as_guidelines(tab, each(json.encode(theirs), json.encode(GuidelinesFile { guidelines })))
+  expect stored_project(tab) == Project { ..ours, guidelines }
+}
