@@ -3,7 +3,7 @@
 Design a new wing for your house, and see where it breaks your neighborhood's guidelines before a reviewer does. It runs in the browser, with no server, and keeps your project on your device. It's written in Stet, whose pages are experimental, and it has been tried only in Chromium.
 
 1. **Lot & house.** The page opens with a made-up example. Choose *Enter your own house*, and type lengths such as `12' 6"` or `12.5`.
-2. **Guidelines.** Enter setbacks, daylight planes, coverage and the rest, and say which of them count roof overhangs. A reviewer can do this once, and hand out the file.
+2. **Guidelines.** Enter setbacks, daylight planes, coverage and the rest, and say which of them count roof overhangs. A reviewer can do this once, and hand out the file. *Open guidelines* also takes them from a whole project.
 3. **Addition.** Choose its side, size, stories, roof and windows. Drag the model to turn it, or drag a handle to move a wall. Whatever breaks a limit is colored, and *Use this size* takes the nearest smaller size that complies.
 4. **Submission.** Print the drawings, the measurements and the result for each guideline.
 

@@ -32,19 +32,40 @@ fn download(text: Str, name: Str) {
   Files.download(Files.from_bytes(name, "application/json", text))
 }
 
+// Opens a whole project, or a file of guidelines.
 pub action open_file(file: File) {
   queue if running
 
-  text = if Files.size(file) <= largest_file { await Files.read_text(file) else "" } else { "" }
-  if json.try_decode<Project>(text) is some(project) {
-    return replace_project(project, "Opened the project.")
-  }
+  text = await text_of(file)
+  project = json.try_decode<Project>(text) else return use_guidelines_in(text)
+  replace_project(project, "Opened the project.")
+}
+
+// Takes only the guidelines, even from someone's whole project.
+pub action open_guidelines(file: File) {
+  queue if running
+
+  use_guidelines_in(await text_of(file))
+}
+
+fn text_of(file: File) -> Text {
+  if Files.size(file) <= largest_file { await Files.read_text(file) else "" } else { "" }
+}
+
+fn use_guidelines_in(text: Str) {
+  guidelines = guidelines_in(text) else return toasts.show(
+    "That isn't a project or guidelines saved from this page.",
+    kind: :error,
+  )
+
+  count = guidelines.size.with_noun("guideline", "guidelines")
+  replace_project(Project { ..saving.project, guidelines }, "Opened {count}.")
+}
+
+fn guidelines_in(text: Str) -> List<Guideline>? {
+  if json.try_decode<Project>(text) is some(project) { return project.guidelines }
 
   // This is strict, or a damaged project would be taken for a file of guidelines.
-  found = json.decode_strict<GuidelinesFile>(text) catch _ {
-    return toasts.show("That isn't a project or guidelines saved from this page.", kind: :error)
-  }
-
-  count = found.guidelines.size.with_noun("guideline", "guidelines")
-  replace_project(Project { ..saving.project, guidelines: found.guidelines }, "Opened {count}.")
+  found = json.decode_strict<GuidelinesFile>(text) catch _ { return none }
+  found.guidelines
 }

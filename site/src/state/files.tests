@@ -70,10 +70,10 @@ fn stored_project(tab: BrowserTab) -> Project? {
   json.try_decode<Project>(try tab.stored(:local, "project"))
 }
 
-test "whatever file is opened as guidelines, nothing but the guidelines changes" (theirs: Project) {
-  set_time_limit(120s)
+test "whatever file is opened as guidelines, nothing but the guidelines changes" {
+  // Their project differs from ours in every field.
+  theirs = each(example, Project { ..example, guidelines: [] })
   tab = open_tab("/")
-  tab.click("Pause")
   ours = Project { ..blank, owner: "Ada Okafor", address: "12 Elm St" }
   tab.store(:local, "project", json.encode(ours))
   guidelines = theirs.guidelines

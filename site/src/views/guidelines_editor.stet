@@ -66,7 +66,7 @@ view Sharing() {
       <uploads.FileButton
         accept=".json"
         multiple={false}
-        on.files={for file in value { files.open_file(file) }}
+        on.files={for file in value { files.open_guidelines(file) }}
       >
         "Open guidelines"
       </uploads.FileButton>
