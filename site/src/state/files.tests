@@ -80,3 +80,15 @@ test "whatever file is opened as guidelines, nothing but the guidelines changes"
   open_as_guidelines(tab, each(json.encode(theirs), json.encode(GuidelinesFile { guidelines })))
   expect stored_project(tab) == Project { ..ours, guidelines }
 }
+
+test "guidelines with the neighborhood's full wording open again once they're saved" {
+  wording = "Siding and trim match the existing house. ".repeat(60)
+  guidelines = List.filled(40, Guideline { kind: :judged, note: wording })
+  reviewer = open_tab("/")
+  reviewer.store(:local, "project", json.encode(Project { ..example, guidelines }))
+  reviewer.click("Guidelines")
+  reviewer.click("Save guidelines")
+  owner = open_tab("/", browser: "owner")
+  open_as_guidelines(owner, reviewer.downloads()[0].body)
+  expect owner.has_text(css(".toast"), "Opened 40 guidelines.")
+}
