@@ -92,3 +92,20 @@ test "guidelines with the neighborhood's full wording open again once they're sa
   open_as_guidelines(owner, reviewer.downloads()[0].body)
   expect owner.has_text(css(".toast"), "Opened 40 guidelines.")
 }
+
+test "the largest project that a browser keeps opens again from either kind of file" {
+  set_time_limit(120s)
+
+  // A browser keeps about five million bytes for a site.
+  guidelines: List<Guideline> = [Guideline { kind: :judged, note: "屋".repeat(1_600_000) }]
+  tab = open_tab("/")
+  tab.click("Pause")
+  tab.store(:local, "project", json.encode(Project { ..example, guidelines }))
+  for button in each(["Project", "Save the project as a file"], ["Guidelines", "Save guidelines"]) {
+    tab.click(button)
+  }
+
+  other = open_tab("/", browser: "other")
+  open_text(other, tab.downloads()[0].body)
+  expect findings(other) == ["Reviewer's judgment, Unchecked: For a reviewer to judge"]
+}
