@@ -11,8 +11,8 @@ data GuidelinesFile { guidelines: List<Guideline> }
 
 GuidelinesFile is Json { is_saved = true }
 
-// A real project is a few kilobytes.
-const largest_file = 100_000
+// This is more than a browser will keep of a project, so whatever was saved can be opened.
+const largest_file = 20_000_000
 
 fn replace_project(project: Project, notice: Str) {
   change(it => it = project)
