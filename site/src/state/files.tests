@@ -109,3 +109,22 @@ test "the largest project that a browser keeps opens again from either kind of f
   open_text(other, tab.downloads()[0].body)
   expect findings(other) == ["Reviewer's judgment, Unchecked: For a reviewer to judge"]
 }
+
+fn choose(tab: BrowserTab, item: Str) {
+  tab.click("Project")
+  tab.click(item)
+}
+
+const bring_back = "Bring back the replaced project"
+
+test "a look at the example doesn't lose the project when the page is reloaded" {
+  tab = open_tab("/")
+  tab.click("Enter your own house")
+  enter(tab, "Lot width", "71")
+  choose(tab, "Load the example")
+  tab.reload()
+  expect tab.is_disabled("Undo")
+  choose(tab, bring_back)
+  tab.click("Lot & house")
+  expect tab.value("Lot width") == "71'"
+}
