@@ -128,3 +128,36 @@ test "a look at the example doesn't lose the project when the page is reloaded" 
   tab.click("Lot & house")
   expect tab.value("Lot width") == "71'"
 }
+
+type Replacement = new_project | the_example | project_file | guidelines_file
+
+test "however a project is replaced, it can be brought back when Undo no longer can" {
+  set_time_limit(120s)
+  ours = Project { ..blank, owner: "Ada Okafor" }
+  theirs = Project { ..example, owner: "Bo Lind" }
+  tab = open_tab("/")
+  tab.click("Pause")
+  tab.store(:local, "project", json.encode(ours))
+  match each(Replacement.all) {
+    :new_project => choose(tab, "Start a new project")
+    :the_example => {
+      // The example is nobody's work, so replacing that in turn mustn't push ours out.
+      choose(tab, "Load the example")
+      tab.click("Enter your own house")
+    }
+    :project_file => open_text(tab, json.encode(theirs))
+    :guidelines_file => open_as_guidelines(tab, json.encode(theirs))
+  }
+
+  tab.reload()
+  replacement = stored_project(tab)
+  choose(tab, bring_back)
+  expect stored_project(tab) == ours
+
+  // Bringing it back loses nothing either.
+  tab.reload()
+  if replacement != blank {
+    choose(tab, bring_back)
+    expect stored_project(tab) == replacement
+  }
+}
