@@ -55,4 +55,4 @@ The page is in site/src, and the script that prints it is in site/test.
 | state/ | The saved project, what follows from it, and the viewpoint |
 | views/ | The editors, the model, the findings and the submission |
 
-It uses Stet's look, icons, tabs, menus, toasts, tooltips and shortcuts, the file button from uploads, and extra/data_table, gestures and undo. It leaves out extra/zoomable, which pans a flat picture and can't turn a model, and extra/panes, since the columns have to stack on a phone. There's no dialog, because Undo reverses whatever replaces a project.
+It uses Stet's look, icons, tabs, menus, toasts, tooltips and shortcuts, the file button from uploads, and extra/data_table, gestures and undo. It leaves out extra/zoomable, which pans a flat picture and can't turn a model, and extra/panes, since the columns have to stack on a phone. There's no dialog, because Undo reverses whatever replaces a project, and the Project menu brings back the last one that was replaced, even after a reload.

@@ -1,5 +1,6 @@
 // Starting over, and passing a project or a neighborhood's guidelines to someone else as a file.
 import json { Json }
+import storage
 import widgets/toasts
 
 import ../rules/example { blank, example }
@@ -14,13 +15,26 @@ GuidelinesFile is Json { is_saved = true }
 // This is more than a browser will keep of a project, so whatever was saved can be opened.
 const largest_file = 20_000_000
 
+// Undo doesn't outlast the page, so the last project that was replaced is saved too.
+live replaced = storage.slot("replaced project", blank)
+
+pub live can_bring_back = @replaced.found is not none
+
 fn replace_project(project: Project, notice: Str) {
+  // The example and the blank project are nobody's work.
+  if not [project, example, blank].has(saving.project) { @replaced.set(saving.project) }
   change(it => it = project)
   toasts.show("{notice} Undo brings back what you had.")
 }
 
 pub fn start_blank() { replace_project(blank, "Started a new project.") }
 pub fn load_example() { replace_project(example, "Loaded the example.") }
+
+pub fn bring_back_replaced() {
+  // This is a copy, since the project that it replaces takes its place in the slot.
+  project = copy @replaced.value
+  replace_project(project, "Brought back the project.")
+}
 
 pub fn save_project() { download(json.encode(saving.project), "house-addition.json") }
 
