@@ -96,3 +96,12 @@ test "a limit that's still being typed is heeded by Use this size" {
   tab.click("Use this size")
   expect findings(tab).has("Rear setback, Met: 30' from the line")
 }
+
+test "a limit that's refused on the way to the submission is still pointed out" {
+  tab = open_guidelines()
+  tab.click("Edit Lot coverage")
+  tab.type("Greatest share of the lot", "32.5")
+  tab.click("Submission")
+  expect tab.is_visible("Print")
+  expect tab.has_text(css("body"), "Greatest share of the lot: “32.5” wasn't used.")
+}
