@@ -88,3 +88,21 @@ test "clicking and typing at random breaks nothing" {
   tab.click("Pause")
   tab.run_random_steps(80)
 }
+
+test "whichever way a field is left, an entry that wasn't used is pointed out" {
+  set_time_limit(120s)
+  (screen, row, field) = each(
+    ("Lot & house", "Window 1", "Sill above ground"),
+    ("Lot & house", "Shed", "Height of walls"),
+    ("Guidelines", "Height", "Greatest height"),
+  )
+
+  tab = open_tab("/")
+  tab.click("Pause")
+  tab.click(screen)
+  tab.click("Edit {row}")
+  tab.type(field, "9 m")
+  tab.click(each("Edit {row}", "Addition", "Submission"))
+  expect not tab.is_visible(field)
+  expect tab.has_text(css("body"), "{field}: “9 m” wasn't used.")
+}
