@@ -103,6 +103,6 @@ test "whichever way a field is left, an entry that wasn't used is pointed out" {
   tab.click("Edit {row}")
   tab.type(field, "9 m")
   tab.click(each("Edit {row}", "Addition", "Submission"))
-  expect not tab.is_visible(field)
+  expect tab.count(css(".entry input")) == 0
   expect tab.has_text(css("body"), "{field}: “9 m” wasn't used.")
 }

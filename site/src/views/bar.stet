@@ -69,7 +69,9 @@ view ProjectButtons(on.start) {
     </menus.MenuItem>
     <menus.MenuItem on.click={files.load_example()}>"Load the example"</menus.MenuItem>
     if files.can_bring_back {
-      <menus.MenuItem on.click={files.bring_back_replaced()}>"Bring back the replaced project"</menus.MenuItem>
+      <menus.MenuItem on.click={files.bring_back_replaced()}>
+        "Bring back the replaced project"
+      </menus.MenuItem>
     }
   </menus.Menu>
 }

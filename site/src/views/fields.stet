@@ -1,4 +1,6 @@
 // The controls that the editors are made of.
+import widgets/toasts
+
 import ../rules/entry { Unit }
 import ../rules/limits { Limits }
 import ../state/saving
@@ -29,7 +31,11 @@ pub view Field(
     @refusal = none
     if may_be_blank and typed.is_blank() { return on.clear() }
     if unit.read(typed, limits) is some(entered) { return on.enter(entered) }
-    @refusal = Refusal { message: unit.refusal(typed, limits), while_showing: amount }
+    message = unit.refusal(typed, limits)
+    @refusal = Refusal { message, while_showing: amount }
+
+    // The click that left the field may also be taking it, and its line, off the screen.
+    toasts.show("{label}: {message}", kind: :warning, duration: 10s)
   }
 
   <div class="field">
@@ -47,7 +53,7 @@ pub view Field(
         if not unit.suffix.is_empty() { <span>{unit.suffix}</span> }
       </span>
     </label>
-    if @complaint is some(message) { <small class="refusal" role="alert">{message}</small> }
+    if @complaint is some(message) { <small class="refusal">{message}</small> }
   </div>
 }
 
