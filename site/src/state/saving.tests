@@ -65,3 +65,12 @@ test "a save that can't be read is reported" {
   tab.reload()
   expect tab.has_text(css(".findings"), "couldn't be read, so this is the example")
 }
+
+test "wording that's still being typed is there after a reload" {
+  tab = open_tab("/")
+  tab.click("Guidelines")
+  tab.click("Edit Reviewer's judgment")
+  tab.type(css("textarea"), "Roofs are slate.")
+  tab.reload()
+  expect tab.texts(css(".finding .requirement")).has("Roofs are slate.")
+}
