@@ -74,3 +74,23 @@ test "wording that's still being typed is there after a reload" {
   tab.reload()
   expect tab.texts(css(".finding .requirement")).has("Roofs are slate.")
 }
+
+test "any kind of entry that's still being typed outlasts the page" {
+  set_time_limit(120s)
+  (clicks, field, typed) = each(
+    (["Addition"][..], depth, "11'"),
+    (["Lot & house", "Edit Deck"][..], "Name", "Porch"),
+    (["Guidelines", "Edit Height"][..], "Section or note", "4.2"),
+    (["Submission"][..], "Address", "12 Elm St"),
+  )
+
+  tab = open_tab("/")
+  for button in clicks { tab.click(button) }
+
+  tab.type(field, typed)
+  tab.close()
+  next_day = open_tab("/")
+  for button in clicks { next_day.click(button) }
+
+  expect next_day.value(field) == typed
+}
