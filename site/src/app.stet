@@ -17,6 +17,11 @@ const commands = [
   Command { id: Shortcut.redo, label: "Redo", keys: "mod+shift+z" },
 ]
 
+// An entry is used when its field is left, which neither printing nor closing the page does.
+fn finish_typing() {
+  if document.query_selector("input:focus, textarea:focus") is some(field) { field.blur() }
+}
+
 view Page() {
   var listener = shortcuts.Listener()
   var shows_submission = false
@@ -26,11 +31,17 @@ view Page() {
     loop {
       await Window.wait_for(["beforeprint"])
 
-      // An entry is used when its field is left, and the keys for Print don't leave it. The field
-      // has to stay on the page until it has been heard.
-      if document.query_selector("input:focus, textarea:focus") is some(field) { field.blur() }
+      // The field has to stay on the page until it has been heard.
+      finish_typing()
       await next_draw()
       @shows_submission = true
+    }
+  }
+
+  task save_before_leaving {
+    loop {
+      await Window.wait_for(["beforeunload", "pagehide"])
+      finish_typing()
     }
   }
 

@@ -84,13 +84,15 @@ test "any kind of entry that's still being typed outlasts the page" {
     (["Submission"][..], "Address", "12 Elm St"),
   )
 
-  tab = open_tab("/")
-  for button in clicks { tab.click(button) }
+  (hasty, careful) = (open_tab("/"), open_tab("/", browser: "careful"))
+  for tab in [hasty, careful] {
+    for button in clicks { tab.click(button) }
 
-  tab.type(field, typed)
-  tab.close()
-  next_day = open_tab("/")
-  for button in clicks { next_day.click(button) }
+    tab.type(field, typed)
+  }
 
-  expect next_day.value(field) == typed
+  hasty.close()
+  careful.press("tab")
+  finished = careful.stored(:local, "project") else panic("leaving a field saves it")
+  expect open_tab("/").stored(:local, "project") == finished
 }
