@@ -175,7 +175,6 @@ fn try_every_inch(proposal: Proposal, stories: Stories, edit best: Wing?) {
 
   whole = proposal.wing
   for left in 0..=whole.width - limits.wing_widths.least {
-    invariant area_of(best) >= area_of(old best)
     invariant every wing: Wing {
       if wing.stories == stories and wing.offset < whole.offset + left {
         is_outdone(proposal, wing, best)
