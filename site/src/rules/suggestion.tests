@@ -124,3 +124,13 @@ test "no size that complies has more floor area than the one that's suggested" (
   most = all_trims(wing).filter(it => proposal.allows(it)).map(it => it.floor_area()).max()
   expect nearest_size(proposal).map(it => it.floor_area()) == most
 }
+
+test "a shed is kept deep enough to stop at the wall, where a shallower one would be too tall" {
+  // At 15' deep or less, its roof runs back up the old one. The setback leaves 15' 5".
+  shed = Wing { ..plain_wing, roof: :shed, pitch: 3, depth: 200 }
+  rules: List<Guideline> = [
+    Guideline { kind: :setback, side: :rear, limit: 337 },
+    Guideline { kind: :height, limit: 180 },
+  ]
+  expect suggest(rules, wing: shed) == (48, 192, 185, 1)
+}
