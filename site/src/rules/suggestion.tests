@@ -98,6 +98,7 @@ fn all_trims(wing: Wing) -> List<Wing> {
 
 test "no size that complies has more floor area than the one that's suggested" (
   roof: WingRoof,
+  is_shallow: Bool,
   is_tall: Bool,
   spare: (Spare, Spare),
   windows_reach_in: (Spare, Spare),
@@ -107,7 +108,9 @@ test "no size that complies has more floor area than the one that's suggested" (
 ) {
   set_time_limit(120s)
   (width, depth, stories) = (72 + spare.0, 36 + spare.1, if is_tall { 2 } else { 1 })
-  wing = Wing { ..plain_wing, roof, width, depth, stories }
+
+  // A shed at 5 in 12 joins the old roof if it's 3' deep, and otherwise stops at the wall.
+  wing = Wing { ..plain_wing, roof, width, depth, stories, pitch: if is_shallow { 5 } else { 6 } }
   var property = with_windows_at([12 + windows_reach_in.0 / 2, wing.end() - windows_reach_in.1 / 2])
 
   // On these lots, the limit on floor area leaves the wing from 21 to 42 sq ft.
