@@ -25,7 +25,7 @@ stet release        # writes the site to site/dist
 | Overlapping footprints count once | The covered area is the number of the lot's square inches that are under the house, another structure or the wing, with all of their overhangs or none. | The four coverage rows among the submission's measurements. |
 | A covered window is found | A window in the wing's wall is covered exactly when the wing rises past its sill in front of it, or an overhang that counts cuts across it. No point of a window that's called clear is behind the wing, or inside such an overhang. | Its color. |
 | Every guideline is listed exactly once, as met, broken or unchecked | The review has one finding for each guideline, and putting the broken ones first loses and repeats none. For every kind, a finding has a figure unless it's unchecked, that figure is the wing's own, and the verdict goes by it. The banner counts them rightly, and passes a wing exactly when it's on the lot, nothing is broken and something is met. | Putting figures into words, and what the screen shows. Which lot line each of the wing's side walls faces, which the proof for privacy shares with the code. |
-| A suggested size passes every measured guideline | The size that the page offers breaks none, by the same review that the page lists. It stays on the lot, fits inside the proposed wing, and is otherwise the same. If the wing doesn't comply and a trim of it does, a size is offered, and it keeps at least as much floor area. That's proved for every trim of whole feet, and for any other that would still comply if it were trimmed further. No wall of it could go back out by an inch. If none is offered, an obstacle is named. | Which obstacles are named, the wording, and *Use this size*. |
+| A suggested size passes every measured guideline | The size that the page offers breaks none, by the same review that the page lists. It stays on the lot, fits inside the proposed wing, and is otherwise the same. If the wing doesn't comply and a trim of it does, a size is offered, and it keeps at least as much floor area. That's proved for every trim of whole feet, and for any other that would still comply if it were trimmed further. No wall of it could go back out by an inch. If none is offered, an obstacle is named. | The remaining trims, which a test tries one by one on small wings. Which obstacles are named, the steps that lead to the size, and *Use this size*. |
 | The submission is all on the paper | Nothing. | A script prints PDFs in Chromium, and reads back the verdict, the suggested size, the measurements and each guideline. It tries three sizes of paper, 204 guidelines, long wording, an entry that's still being typed, and printing from the design screen as the browser's menu does. Of the drawings, it reads only the captions. |
 
 The proofs end at the functions in rules/. That the page gives them the right values is only tested, and so are reading what's typed, the model and its colors, saving, files and Undo. The proofs are about calls that return, and tests on generated projects look for panics. The range of each entry is also checked at run time, when it's typed or read from a file.
@@ -42,7 +42,7 @@ The proofs end at the functions in rules/. That the page gives them the right va
 - Only a window in the wall that the wing stands against can be covered. An eave that sticks out past the house's corner runs back only while it's above the old slope, so it never crosses a window there.
 - Coverage with overhangs takes the new roof as a rectangle, so it counts such an eave as far back as the rest of the roof. That's 10.5 sq ft too much for an eave that sticks out 1' further than the old one, on a roof that runs back 10' 6".
 - A covered window, and a wall or roof over the lot line, are colored even where no guideline forbids them.
-- *Nearest* means the most floor area. The search trims either end and the depth, and drops stories, but never moves the wing or changes its roof. A shorter wall may have room for fewer windows, and the steps say so. Where making a wing smaller would break a guideline, as when a shallower shed roof runs back up the old one, it's only sure to find trims of whole feet.
+- *Nearest* means the most floor area. The search trims either end and the depth, and drops stories, but never moves the wing or changes its roof. A shorter wall may have room for fewer windows, and the steps say so. Where making a wing smaller would break a guideline, it's only sure to find trims of whole feet. So it can miss a shed whose overhang clears the top of a window only while the wing is deep.
 
 ## The code
 

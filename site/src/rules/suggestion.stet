@@ -3,7 +3,7 @@
 //
 // A smaller wing isn't always a better one, since its roof may join the house differently. So the
 // search first tries every cut of whole feet, which assumes nothing. There are too many cuts of
-// inches to try them all, so among those it passes over any wing that has a part which fails.
+// inches to try them all, so among those it passes over a wing if a part of it fails.
 import ./addition { Addition }
 import ./guideline { Guideline }
 import ./length { foot }
@@ -210,7 +210,9 @@ fn try_depths(
   width = max(area_of(best) / (most * stories) + 1, limits.wing_widths.least)
   cut = Cut { left, right: whole.width - left - width, depth: whole.depth - least, stories }
   shared_part = cut_from(whole, cut) else return
-  if not proposal.allows(shared_part) { return }
+  if not proposal.allows(shared_part) and not is_lower_when_deeper(proposal, shared_part, most) {
+    return
+  }
 
   if least < most {
     middle = (least + most) / 2
@@ -220,6 +222,16 @@ fn try_depths(
     best = shared_part
     try_depths(proposal, stories, left, least, most, edit best)
   }
+}
+
+// A shed roof that's too deep to meet the old slope stops at the wall, and climbs no further. So it
+// may comply where a part of it fails.
+fn is_lower_when_deeper(proposal: Proposal, wing: Wing, depth: WingDepth) -> Bool {
+  house = proposal.property.house
+  wing.roof == :shed
+    and wing.depth < depth
+    and Addition(house, wing).reach > 0
+    and Addition(house, Wing { ..wing, depth }).reach == 0
 }
 
 // Moves each of the three outside walls back out, for as long as the wing still complies.
