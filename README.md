@@ -19,16 +19,16 @@ stet release        # writes the site to site/dist
 
 | Rule | Proved | Only tested |
 |-|-|-|
-| The wing and roofs that are checked are the ones entered | The wing's outline, its eaves and the height of both roofs follow from the entries, at every point of a half-inch grid. | That the model and the drawings show the same shapes. |
+| The wing and roofs that are checked are the ones entered | The wing's outline, its eaves and the height of both roofs follow from the entries, at every point of a half-inch grid. A wing that would pass a corner is first slid or narrowed to fit. | That the model and the drawings show the same shapes. |
 | The roofs join | The new roof ends just where the rules below say. It never passes the old ridge or a hip. If the wing's walls are below the ridge, and its roof can meet the old slope at some whole inch, it leaves no gap above that slope. | The valleys in the model. |
 | Overhangs count wherever a guideline says so | A setback is measured to the eaves if they count, and otherwise to the walls. A daylight guideline is met exactly when no point of the roof that it counts, on that grid, is above its plane. Coverage and windows count them as the next two rows say. | The formula for a daylight plane, which the proof shares with the code. It's compared with hand-worked cases and with the drawn model. |
 | Overlapping footprints count once | The covered area is the number of the lot's square inches that are under the house, another structure or the wing, with all of their overhangs or none. | The four coverage rows among the submission's measurements. |
-| A covered window is found | A window in the wing's wall is covered exactly when the wing rises past its sill in front of it, or an overhang that counts cuts across it. No point of a window that's called clear is behind the wing, or inside such an overhang. | Its color. |
+| A covered window is found | A window in the wing's wall is covered exactly when the wing rises past its sill in front of it, or an overhang that counts cuts across it. No point of a window that's called clear is behind the wing, or inside such an overhang. The guideline is never met unless a window is entered for that wall. | Its color, and that nothing is built in front of the other walls' windows. |
 | Every guideline is listed exactly once, as met, broken or unchecked | The review has one finding for each guideline, and putting the broken ones first loses and repeats none. For every kind, a finding has a figure unless it's unchecked, that figure is the wing's own, and the verdict goes by it. The banner counts them rightly, and passes a wing exactly when it's on the lot, nothing is broken and something is met. | Putting figures into words, and what the screen shows. Which lot line each of the wing's side walls faces, which the proof for privacy shares with the code. |
-| A suggested size passes every measured guideline | The size that the page offers breaks none, by the same review that the page lists. It stays on the lot, fits inside the proposed wing, and is otherwise the same. If the wing doesn't comply and a trim of it does, a size is offered, and it keeps at least as much floor area. That's proved for every trim of whole feet, and for any other that would still comply if it were trimmed further. No wall of it could go back out by an inch. If none is offered, an obstacle is named. | The remaining trims, which a test tries one by one on small wings. Which obstacles are named, the steps that lead to the size, and *Use this size*. |
+| A suggested size passes every measured guideline | The size that the page offers breaks none, by the same review that the page lists. It stays on the lot, fits inside the proposed wing, and is otherwise the same, apart from windows that no longer fit. If the wing doesn't comply and a trim of it does, a size is offered, and it keeps at least as much floor area. That's proved for every trim of whole feet, and for any other that would still comply if it were trimmed further. No wall of it could go back out by an inch. If none is offered, an obstacle is named. | The remaining trims, which a test tries one by one on small wings. Which obstacles are named, the steps that lead to the size, and *Use this size*. |
 | The submission is all on the paper | Nothing. | A script prints PDFs in Chromium, and reads back the verdict, the suggested size, the measurements and each guideline. It tries three sizes of paper, 204 guidelines, long wording, an entry that's still being typed, and printing from the design screen as the browser's menu does. Of the drawings, it reads only the captions. |
 
-The proofs end at the functions in rules/. That the page gives them the right values is only tested, and so are reading what's typed, the model and its colors, saving, files and Undo. The proofs are about calls that return, and tests on generated projects look for panics. The range of each entry is also checked at run time, when it's typed or read from a file.
+The proofs end at the functions in rules/. That the page gives them the right values is only tested, and so are reading what's typed, the model and its colors, saving, files and Undo. The proofs are about calls that return, and tests on generated projects look for panics. The range of each entry is also checked at run time, when it's typed or read from a file, though a file that's edited by hand can give a guideline a larger limit than its field would take.
 
 ## What it decides where the brief is silent
 
@@ -37,12 +37,23 @@ The proofs end at the functions in rules/. That the page gives them the right va
 - It stops at the house's wall in three cases: against a gable end or a flat roof, if the wing's walls are as high as the old ridge, and if it's a shed roof that wouldn't meet the slope before the slope ends.
 - The run back is rounded up to an inch, and the bit that's buried in the old roof is measured too. So a height or a daylight figure there can be slightly strict, and a limit that's broken only by that bit has nothing to color.
 - Only the addition is held to distances, heights and daylight planes, so an old house that's too near a line doesn't count against it. Coverage includes everything, and floor area is the house and the wing.
+- Shares, angles and pitches are whole numbers. An entry that can't be used is put back, and a notice says so.
 - Touching a limit meets it. Heights and shares are rounded up. A daylight plane that starts inside the lot goes on downward toward the line.
 - A guideline is unchecked if it's a matter of judgment, if it has no limit yet, or if it protects windows and none are entered for the wing's wall. So a wall that really has none is left to the reviewer.
 - Only a window in the wall that the wing stands against can be covered. An eave that sticks out past the house's corner runs back only while it's above the old slope, so it never crosses a window there.
 - Coverage with overhangs takes the new roof as a rectangle, so it counts such an eave as far back as the rest of the roof. That's 10.5 sq ft too much for an eave that sticks out 1' further than the old one, on a roof that runs back 10' 6".
 - A covered window, and a wall or roof over the lot line, are colored even where no guideline forbids them.
 - *Nearest* means the most floor area. The search trims either end and the depth, and drops stories, but never moves the wing or changes its roof. A shorter wall may have room for fewer windows, and the steps say so. Where making a wing smaller would break a guideline, it's only sure to find trims of whole feet. So it can miss a shed whose overhang clears the top of a window only while the wing is deep.
+
+## Questions for the owner
+
+- **Should a shed roof that can't meet the old slope be allowed?** It stops at the wall, so an inch of depth can change the verdict: the same shed is 17' 6" tall at 15' deep, and 13' 10" at 15' 1". It could be refused, or run back to the ridge. The same goes for a wing that's as tall as the old ridge, or stops at a hip.
+- **Are two strict figures acceptable?** A shed or hip roof can read up to 2" too tall, and coverage can count a strip of eave at a corner, both as described above. Neither passes a bad wing, but either can fail one that just complies. Exact figures need a roof outline that isn't a rectangle of whole inches.
+- **Do neighborhoods need limits such as 37.5% or 63.4°?** They have to be rounded today.
+- **Should a wall with no windows be able to pass?** That needs a way to say that it has none.
+- **Is the most floor area always the nearest size?** Under a limit on area, it can be a long, thin wing that's only a little larger than a square one.
+- **Should trying a shorter wall keep the wing's width and place?** It's narrowed and slid to fit, and stays so when it's moved back, unless that's done by Undo.
+- **When should the submission warn of example guidelines?** It stops as soon as one is changed, even if the rest are still made up.
 
 ## The code
 
