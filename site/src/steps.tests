@@ -1,5 +1,23 @@
 // Helpers that fill the page in, and read it back.
-import test_tabs { BrowserTab, css }
+import json
+import test_tabs { BrowserTab, css, open_tab }
+
+import ./rules/fixtures { ranch, ranch_wing }
+import ./rules/guideline { Guideline }
+import ./rules/project { Project }
+import ./rules/property { House, Property }
+import ./rules/wing { Wing }
+
+pub fn open_ranch(
+  guidelines: List<Guideline>,
+  house: House = ranch.house,
+  wing: Wing = ranch_wing,
+) -> BrowserTab {
+  project = Project { property: Property { ..ranch, house }, wing, guidelines }
+  tab = open_tab("/")
+  tab.store(:local, "project", json.encode(project))
+  tab
+}
 
 pub fn findings(tab: BrowserTab) -> List<Text> {
   titles = tab.texts(css(".finding h3"))

@@ -36,3 +36,21 @@ pub const plain_wing = Wing {
   overhang: 18,
   windows: WingWindows { style: :standard, left: 1, outer: 2, right: 0 },
 }
+
+// The owner's worked cases start from this house. It's the plain one with 9' walls, so its ridge is
+// 16' 6" up, on a lot that's 60' by 100'. It's 10' from each side line and 50' from the rear.
+pub const ranch = Property {
+  ..plain_property,
+  lot_width: 720,
+  house: House { ..plain_property.house, from_front: 240, wall_height: 108 },
+}
+
+// It's 20' square, in the middle of the rear wall.
+pub const ranch_wing = Wing {
+  ..plain_wing,
+  offset: 120,
+  width: 240,
+  depth: 240,
+  story_height: 108,
+  overhang: 12,
+}

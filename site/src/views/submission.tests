@@ -2,9 +2,12 @@ import json
 import test_tabs { BrowserTab, css, open_tab, role }
 
 import ../rules/example { example }
+import ../rules/fixtures { ranch, ranch_wing }
 import ../rules/guideline { Guideline }
 import ../rules/project { Project }
-import ../steps { enter }
+import ../rules/property { House }
+import ../rules/wing { Wing }
+import ../steps { enter, findings, open_ranch }
 
 with test_tabs
 
@@ -103,4 +106,24 @@ test "a submission with no guidelines says so, and doesn't pass" {
 test "a long list of guidelines is all on the sheet, and not only the part in view" {
   tab = open_with(List.filled_by(120, index => Guideline { kind: :judged, note: "Rule {index}" }))
   expect column(tab, 2) == List.filled_by(120, index => "Rule {index}")
+}
+
+test "a shed is as tall as where it meets the old slope, wherever its height is given" {
+  // The roofs meet 7' 7.2" back and 15' 4" up. The old ridge is 21' 6" up.
+  tab = open_ranch(
+    [Guideline { kind: :height, limit: 184 }, Guideline { kind: :ridge, limit: 74 }],
+    house: House { ..ranch.house, pitch: 10 },
+    wing: Wing { ..ranch_wing, depth: 120, story_height: 96, roof: :shed, pitch: 5 },
+  )
+
+  expect findings(tab) == [`Height, Met: 15' 4" tall`, `Ridge below the house, Met: 6' 2" lower`]
+  expect tab.count(css(".suggestion, [data-paint=too_tall]")) == 0
+  tab.click("Guidelines")
+  tab.click("Edit Height")
+  enter(tab, "Greatest height", `15' 3"`)
+  expect findings(tab)[0] == `Height, Broken: 15' 4" tall, 1" too tall`
+  expect tab.count(css("[data-paint=too_tall]")) > 0
+  tab.click("Submission")
+  expect figures(tab).has(`Height: 15' 4", walls 8'`)
+  expect tab.texts(css(".drawing [data-purpose] text")).count(label => label == `15' 4"`) == 2
 }
