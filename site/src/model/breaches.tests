@@ -104,11 +104,7 @@ test "a wing that just meets a limit isn't colored, and one that's an inch past 
   rule = Guideline { kind, side: case.line, limit: 0, counts_overhang: case.counts_overhang }
   addition = Addition(property.house, wing)
   limit = review(property, addition, [rule])[0].measured else panic("the rule has a limit")
-
-  // A roof that's still climbing as it joins the house is measured to the end of a buried inch.
-  is_climbing = addition.reach > 0 and wing.roof is :shed | :hip
-  buried_rise = if is_climbing { wing.pitch.ceil_div(12) } else { 0 }
-  stricter = if kind == :setback { limit + 1 } else { limit - 1 - buried_rise }
+  stricter = if kind == :setback { limit + 1 } else { limit - 1 }
 
   expect colored([Guideline { ..rule, limit }], wing: wing, property: property) == []
   expect colored([Guideline { ..rule, limit: stricter }], wing: wing, property: property) != []

@@ -1,5 +1,9 @@
 import ../rules/fixtures { plain_property, plain_wing }
+import ../rules/ground { Side }
+import ../rules/guideline { Guideline }
 import ../rules/limits
+import ../rules/property { HouseRoof, Property }
+import ../rules/review { review }
 import ../rules/wing { Wing, WingRoof }
 import ./space { area }
 
@@ -79,6 +83,52 @@ test "behind the wall that it stands against, all of the addition is above the h
     for corner in face.polygon.filter(it => wall.distance_to(it) < -0.01) {
       // The skyline is taken at the nearest half inch, where the steepest roof is 3/8" higher.
       expect corner.z > skyline(any_house.building(), corner) - 0.4
+    }
+  }
+}
+
+// A wing near a corner, and not much taller than the house's walls, so that the roofs often join.
+data Join {
+  house_roof: HouseRoof,
+  pitches: (limits.RoofPitch, limits.RoofPitch),
+  overhangs: (limits.Overhang, limits.Overhang),
+  side: Side,
+  from_corner: limits.Overhang,
+  is_at_right_end: Bool,
+  extra_width: u8,
+  extra_depth: limits.Overhang,
+  story_height: limits.StoryHeight,
+}
+
+fn Join.built(self, roof: WingRoof) -> (Property, Addition) {
+  Join { side, story_height, .. } = self
+  existing = House { ..house, roof: @house_roof, pitch: @pitches.0, overhang: @overhangs.0 }
+  (width, depth) = (72 + Int(@extra_width), 36 + @extra_depth)
+  spare = existing.wall(side).length() - width
+  offset = if @is_at_right_end { max(spare - @from_corner, 0) } else { min(@from_corner, spare) }
+  (pitch, overhang) = (@pitches.1, @overhangs.1)
+  wing = Wing { ..plain_wing, side, offset, width, depth, story_height, roof, pitch, overhang }
+  (Property { ..plain_property, house: existing }, Addition(existing, wing))
+}
+
+fn figure(rule: Guideline, property: Property, addition: Addition) -> Int {
+  review(property, addition, [rule])[0].measured else panic("the rule has a limit")
+}
+
+// The model's corners are only within a thousandth of an inch.
+fn rounded_up(inches: F64) -> Int { (inches - 0.001).ceil().to_int_clamped() }
+
+// The faces are cut by planes in floating point, and share no arithmetic with the verdicts.
+test "a height is the top of the model, rounded up to an inch" (joins: [Join; 8]) {
+  set_time_limit(120s)
+  for join in joins {
+    for roof in WingRoof.all {
+      (property, addition) = join.built(roof)
+      corners = addition_faces(property.house, addition).flat_map(face => face.polygon)
+      top = corners.map(corner => rounded_up(corner.z)).max() else panic("the wing has corners")
+      expect figure(Guideline { kind: :height, limit: 0 }, property, addition) == top
+      expect figure(Guideline { kind: :ridge, limit: 0 }, property, addition)
+        == property.house.building().height() - top
     }
   }
 }
