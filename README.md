@@ -35,7 +35,8 @@ The proofs end at the functions in rules/. That the page gives them the right va
 - The lot is a level rectangle, and the house is one rectangle. The wing stands against one wall, and doesn't pass its corners. Lengths are whole inches, and left and right are as seen from the street.
 - The new roof runs back until it meets the old slope, and that part is checked too. If the slope ends first, at the old ridge or at a hip, the new roof stops there, and its end stands above the old roof as a wall.
 - It stops at the house's wall in three cases: against a gable end or a flat roof, if the wing's walls are as high as the old ridge, and if it's a shed roof that wouldn't meet the slope before the slope ends.
-- The run back is rounded up to an inch, and the bit that's buried in the old roof is measured too. So a height or a daylight figure there can be slightly strict, and a limit that's broken only by that bit has nothing to color.
+- The run back is rounded up to an inch. A height is the top of the roof that's built, rounded up to an inch, so the bit that's buried in the old roof doesn't count. Where a shed's top edge comes out past a hip, that bit isn't buried, and does count.
+- A daylight figure still counts the buried bit, so it can be too strict by as much as the new roof and the plane each climb in an inch. That's up to 1.5" for a 45° plane and a pitch of 6, and 7.2" for the steepest of both, before the figure is rounded up. A plane that's broken only by that bit has nothing to color.
 - Only the addition is held to distances, heights and daylight planes, so an old house that's too near a line doesn't count against it. Coverage includes everything, and floor area is the house and the wing.
 - Shares, angles and pitches are whole numbers. An entry that can't be used is put back, and a notice says so.
 - Touching a limit meets it. Heights and shares are rounded up. A daylight plane that starts inside the lot goes on downward toward the line.

@@ -110,13 +110,13 @@ test "a wing that just meets a limit isn't colored, and one that's an inch past 
   expect colored([Guideline { ..rule, limit: stricter }], wing: wing, property: property) != []
 }
 
-test "rounding the run back over the house errs on the neighbor's side" {
+test "the inch of roof that's buried in the house adds nothing to its height" {
   // The roofs meet 37.3" back and 172.9" up. At 38" back, the shed roof would be 173.3" up.
   var property = plain_property
   (property.house.roof, property.house.pitch) = (:front_gable, 17)
   wing = Wing { ..plain_wing, side: :right, depth: 42, roof: :shed, pitch: 8 }
   addition = Addition(property.house, wing)
-  expect (addition.reach, addition.building.height()) == (38, 174)
+  expect (addition.reach, addition.height(property.house)) == (38, 173)
   corners = addition_faces(property.house, addition).flat_map(face => face.polygon)
   expect corners.map(corner => (corner.z * 10.0).round()).max() == 1729.0
 }

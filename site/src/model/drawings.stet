@@ -3,7 +3,7 @@ import ../rules/addition { Addition }
 import ../rules/ground { Rect, Side }
 import ../rules/guideline { Guideline }
 import ../rules/length { foot, length_text }
-import ../rules/property { Property }
+import ../rules/property { House, Property }
 import ../rules/wall { left_of }
 import ./camera { Camera, Pixel, bearing_of, far_away }
 import ./shell { center_of, middle_of, outward }
@@ -117,7 +117,7 @@ fn elevation(
     width,
     height,
     camera,
-    marks: marks + wing_dimensions(camera, addition, from),
+    marks: marks + wing_dimensions(camera, property.house, addition, from),
   }
 }
 
@@ -132,7 +132,7 @@ fn daylight_marks(camera: Camera, rule: Guideline, lot: Rect, top: F64) -> List<
 }
 
 // The wing's length under it, and its height beside it.
-fn wing_dimensions(camera: Camera, addition: Addition, from: Side) -> List<Mark> {
+fn wing_dimensions(camera: Camera, house: House, addition: Addition, from: Side) -> List<Mark> {
   (start, end) = (left_of(from), left_of(from).opposite())
   footprint = addition.footprint
   under = middle_of(footprint, start).moved(up, -20.0 / camera.scale)
@@ -141,6 +141,6 @@ fn wing_dimensions(camera: Camera, addition: Addition, from: Side) -> List<Mark>
     middle_of(addition.building.eaves, clear_side).moved(outward(clear_side), 16.0 / camera.scale)
   [
     dimension(camera, under, middle_of(footprint, end).minus(middle_of(footprint, start))),
-    dimension(camera, beside, up.times(F64(addition.building.height()))),
+    dimension(camera, beside, up.times(F64(addition.height(house)))),
   ]
 }

@@ -131,6 +131,27 @@ fn catch_up(lead: Int, gain: Int) -> Int? {
   if gain > 0 { lead.ceil_div(2 * gain) } else { none }
 }
 
+// The top of the roof that's built, rounded up to an inch. `building` can be taller, since a shed
+// or a hip goes on climbing inside the old roof, to the end of the inch in which they meet.
+pub fn Addition.height(self, house: House) -> Int {
+  gain = house.pitch - @wing.pitch
+  is_climbing = @reach > 0 and @wing.roof is :shed | :hip
+  if not is_climbing or gain <= 0 or @ends_above_hip(house) { return @building.height() }
+
+  // The lead is in twelfths of an inch, at the house's wall.
+  lead = 12 * (@wing.wall_height() - house.wall_height) + @wing.pitch * @wing.depth
+  min(@building.height(), house.wall_height + (lead * house.pitch).ceil_div(12 * gain))
+}
+
+// The old roof falls away beyond a hip, so it may not bury the whole of a shed's top edge.
+fn Addition.ends_above_hip(self, house: House) -> Bool {
+  from_corner = min(@wing.offset, house.wall(@wing.side).length() - @wing.end()) - @wing.overhang
+  top_edge = 12 * @wing.wall_height() + @wing.pitch * (@wing.depth + @reach)
+  house.roof == :hip
+    and @wing.roof == :shed
+    and top_edge > 12 * house.wall_height + house.pitch * from_corner
+}
+
 // What a boundary distance or lot coverage is measured to.
 pub fn Addition.outline(self, with_overhang: Bool) -> Rect {
   if with_overhang { @building.eaves } else { @footprint }

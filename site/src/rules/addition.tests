@@ -4,7 +4,7 @@ const house = plain_property.house
 
 fn joined(wing: Wing) -> (Int, Int) {
   addition = Addition(house, wing)
-  (addition.reach, addition.building.height())
+  (addition.reach, addition.height(house))
 }
 
 test "a gable runs back until its ridge meets the old roof" {
@@ -87,4 +87,14 @@ test "a roof that's above the whole house stays over its own walls, and overhang
 test "a roof that's level with the old one has no overhang buried in it" {
   addition = Addition(House { ..house, roof: :flat }, Wing { ..plain_wing, roof: :flat })
   expect addition.building.eaves.front == addition.footprint.front
+}
+
+test "a shed's last inch counts toward its height only where it comes out past a hip" {
+  // The roofs meet 91.2" back and 184" up. At 92" back the shed is 184.3" up, as the old roof is
+  // 91.6" from its corner.
+  steep = House { ..hip_house, pitch: 10 }
+  shed = Wing { ..plain_wing, depth: 120, story_height: 96, roof: :shed, pitch: 5, overhang: 12 }
+  heights =
+    [103, 104, 184, 185].map(offset => Addition(steep, Wing { ..shed, offset }).height(steep))
+  expect heights == [185, 184, 184, 185]
 }

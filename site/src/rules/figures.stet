@@ -30,8 +30,8 @@ pub spec fn figure_for(rule: Guideline, property: Property, addition: Addition) 
         if counts_overhang { building.eaves } else { building.walls },
       )
     }
-    :height => building.height()
-    :ridge => house.building().height() - building.height()
+    :height => addition.height(house)
+    :ridge => house.building().height() - addition.height(house)
     :stories => wing.stories
     :coverage => squares_built_on(property, addition, counts_overhang)
     :floor_area =>

@@ -3,7 +3,7 @@ import ./addition { Addition }
 import ./coverage { covered_area }
 import ./ground { Rect, Side }
 import ./length { area_text, length_text }
-import ./property { Property }
+import ./property { House, Property }
 import ./review { existing_footprints, footprints }
 import ./wall { left_of }
 import ./wording { percent_text, stories_text }
@@ -13,7 +13,7 @@ pub data Group { key title: Text, rows: List<Measurement> }
 
 pub fn measurements(property: Property, addition: Addition) -> List<Group> {
   [
-    Group { title: "The addition", rows: addition_rows(addition) },
+    Group { title: "The addition", rows: addition_rows(property.house, addition) },
     Group { title: "Lot and house", rows: property_rows(property) },
     Group { title: "Addition to lot lines", rows: distance_rows(property.lot(), addition) },
     Group { title: "Lot coverage", rows: coverage_rows(property, addition) },
@@ -29,7 +29,7 @@ fn roof_text(shape: Str, pitch: Int, overhang: Int) -> Text {
   "{shape}{slope}, {length_text(overhang)} overhang"
 }
 
-fn addition_rows(addition: Addition) -> List<Measurement> {
+fn addition_rows(house: House, addition: Addition) -> List<Measurement> {
   (wing, style) = (addition.wing, addition.wing.windows.style)
   counts = wing.facings().map(side => "{wing.window_count(side) * wing.stories} {side.name}")
   [
@@ -41,7 +41,7 @@ fn addition_rows(addition: Addition) -> List<Measurement> {
     row("Floor area", "{area_text(wing.floor_area())}, {stories_text(wing.stories)}"),
     row(
       "Height",
-      "{length_text(addition.building.height())}, walls {length_text(wing.wall_height())}",
+      "{length_text(addition.height(house))}, walls {length_text(wing.wall_height())}",
     ),
     row("Roof", roof_text(wing.roof.label, addition.building.pitch, wing.overhang)),
     row("Windows", "{counts.join(", ")}, each {size_of(style.width, style.height)}"),

@@ -106,13 +106,13 @@ fn measure(guideline: Guideline, property: Property, addition: Addition) -> Int 
       plane = guideline.plane(guideline.limit else 0)
       plane.intrusion(lot, building, building.outline(with_overhang))
     }
-    :height => building.height()
+    :height => addition.height(house)
     :stories => addition.wing.stories
     :coverage => covered_area(lot, footprints(property, addition, with_overhang))
     :floor_area => house.floor_area() + addition.wing.floor_area()
     :windows => house.windows.count(window => addition.covers(house, window, with_overhang))
     :privacy => addition.footprint.gap_to(lot, guideline.side)
-    :ridge => house.building().height() - building.height()
+    :ridge => house.building().height() - addition.height(house)
     :pitch => (building.pitch - house.roof_pitch()).abs()
     :judged => 0
   }
