@@ -102,7 +102,16 @@ data Join {
 
 fn Join.built(self, roof: WingRoof) -> (Property, Addition) {
   Join { side, story_height, .. } = self
-  existing = House { ..house, roof: @house_roof, pitch: @pitches.0, overhang: @overhangs.0 }
+
+  // Every wing stays on the lot, with the house this far from the left line.
+  existing = House {
+    ..house,
+    from_left: 240,
+    roof: @house_roof,
+    pitch: @pitches.0,
+    overhang: @overhangs.0,
+  }
+
   (width, depth) = (72 + Int(@extra_width), 36 + @extra_depth)
   spare = existing.wall(side).length() - width
   offset = if @is_at_right_end { max(spare - @from_corner, 0) } else { min(@from_corner, spare) }
@@ -129,6 +138,37 @@ test "a height is the top of the model, rounded up to an inch" (joins: [Join; 8]
       expect figure(Guideline { kind: :height, limit: 0 }, property, addition) == top
       expect figure(Guideline { kind: :ridge, limit: 0 }, property, addition)
         == property.house.building().height() - top
+    }
+  }
+}
+
+// The ground that the model's new roof adds to the old one's. An eave beside the house counts as a
+// rectangle, as far back as any of it goes.
+fn added_ground(existing: Building, side: Side, faces: [Face]) -> F64 {
+  roof = faces.filter(face => face.paint == :new_roof)
+  wall = side_plane(existing.walls, side)
+  in_front = cut_away(coat(roof, [wall.flipped()], :new_roof), column_over(existing.eaves))
+  var ground = in_front.sum(face => area(face.polygon) * face.plane.normal.z)
+  for end in [left_of(side), left_of(side).opposite()] {
+    edge = side_plane(existing.eaves, end)
+    corners = coat(roof, [edge.flipped()], :new_roof).flat_map(face => face.polygon)
+    width = corners.map(corner => rounded_up(edge.distance_to(corner))).max() else continue
+    back = corners.map(corner => rounded_up(-wall.distance_to(corner))).max() else continue
+    ground += F64(width * back)
+  }
+
+  ground
+}
+
+test "coverage with overhangs is the ground under the model's roofs" (joins: [Join; 8]) {
+  set_time_limit(120s)
+  for join in joins {
+    for roof in WingRoof.all {
+      (property, addition) = join.built(roof)
+      existing = property.house.building()
+      added = added_ground(existing, join.side, addition_faces(property.house, addition))
+      expect figure(Guideline { kind: :coverage, limit: 0 }, property, addition)
+        == existing.eaves.area() + added.round().to_int_clamped()
     }
   }
 }
