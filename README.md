@@ -42,7 +42,7 @@ The proofs end at the functions in rules/. That the page gives them the right va
 - Touching a limit meets it. Heights and shares are rounded up. A daylight plane that starts inside the lot goes on downward toward the line.
 - A guideline is unchecked if it's a matter of judgment, if it has no limit yet, or if it protects windows and none are entered for the wing's wall. So a wall that really has none is left to the reviewer.
 - Only a window in the wall that the wing stands against can be covered. An eave that sticks out past the house's corner runs back only while it's above the old slope, so it never crosses a window there.
-- Coverage with overhangs takes the new roof as a rectangle, so it counts such an eave as far back as the rest of the roof. That's 10.5 sq ft too much for an eave that sticks out 1' further than the old one, on a roof that runs back 10' 6".
+- An eave that sticks out past the end of the old roof counts toward coverage behind the house's wall only as far back as any of it is built, rounded up to an inch.
 - A covered window, and a wall or roof over the lot line, are colored even where no guideline forbids them.
 - *Nearest* means the most floor area. The search trims either end and the depth, and drops stories, but never moves the wing or changes its roof. A shorter wall may have room for fewer windows, and the steps say so. Where making a wing smaller would break a guideline, it's only sure to find trims of whole feet. So it can miss a shed whose overhang clears the top of a window only while the wing is deep.
 

@@ -152,9 +152,40 @@ fn Addition.ends_above_hip(self, house: House) -> Bool {
     and top_edge > 12 * house.wall_height + house.pitch * from_corner
 }
 
-// What a boundary distance or lot coverage is measured to.
+// What a boundary distance is measured to.
 pub fn Addition.outline(self, with_overhang: Bool) -> Rect {
   if with_overhang { @building.eaves } else { @footprint }
+}
+
+// What counts toward lot coverage. Where the roof runs back, the house already covers the ground,
+// apart from that under an eave which sticks out past either end of the old roof.
+pub fn Addition.ground(self, house: House, with_overhang: Bool) -> List<Rect> {
+  if not with_overhang or @reach == 0 { return [@outline(with_overhang)] }
+
+  (wall, back) = (house.wall(@wing.side), @wing.side.opposite())
+  (start, end) = (@wing.offset - @wing.overhang, @wing.end() + @wing.overhang)
+  var ground: List<Rect> = [wall.ground(start, end, @wing.depth + @wing.overhang)]
+  if start < -house.overhang {
+    run = @eave_reach(house, @wing.offset)
+    ground.push(wall.ground(start, -house.overhang, 0).pushed(back, run))
+  }
+
+  if end > wall.length() + house.overhang {
+    run = @eave_reach(house, wall.length() - @wing.end())
+    ground.push(wall.ground(wall.length() + house.overhang, end, 0).pushed(back, run))
+  }
+
+  ground
+}
+
+// How far such an eave runs back before all of it is under the old slope, rounded up to an inch.
+fn Addition.eave_reach(self, house: House, from_corner: Int) -> Int {
+  if @wing.roof is :shed | :flat { return @reach }
+
+  // It falls away from the wing, so it's highest where the old roof ends.
+  wall_top = parts_per_inch * (@wing.wall_height() - house.wall_height)
+  lead = wall_top - 2 * @wing.pitch * (from_corner + house.overhang)
+  min(catch_up(lead, house.pitch) else @reach, @reach)
 }
 
 // Whether the wing stands in front of any part of one of the house's windows.

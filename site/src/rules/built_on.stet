@@ -30,8 +30,7 @@ pub spec fn is_built_on(
   x: Int,
   y: Int,
 ) -> Bool {
-  wing = if with_overhang { addition.building.eaves } else { addition.footprint }
-  (wing.left <= x < wing.right and wing.front <= y < wing.rear)
+  addition.ground(property.house, with_overhang).any(part => part.covers(x, y))
     or is_built_on_now(property, with_overhang, x, y)
 }
 

@@ -132,7 +132,7 @@ pub fn footprints(property: Property, addition: Addition, with_overhang: Bool) -
   claim squares_covered(property.lot(), result)
     == squares_built_on(property, addition, with_overhang)
 
-  var all: List<Rect> = [addition.outline(with_overhang)]
+  var all = addition.ground(property.house, with_overhang)
   all.append(existing_footprints(property, with_overhang))
   all
 }

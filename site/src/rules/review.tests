@@ -1,4 +1,4 @@
-import ./fixtures { plain_property, plain_wing }
+import ./fixtures { plain_property, plain_wing, ranch, ranch_wing }
 import ./ground { Side }
 import ./guideline { Kind }
 import ./property { Structure, WallWindow }
@@ -54,6 +54,19 @@ test "a deck that the wing is built over counts once toward coverage" {
   // With eaves the house is 42' by 32', the wing adds 19' by 12.5', and the deck 8.5' by 9'.
   with_eaves = Guideline { ..coverage, counts_overhang: true }
   expect judge(with_eaves, property: property) == (:broken, 1658 * 144)
+}
+
+test "an eave that does run back beside the old roof counts, to the next inch" {
+  // It sticks out 1' past the old roof, and the rest of the two roofs is 1,849 sq ft.
+  coverage = Guideline { kind: :coverage, limit: 100 }
+  gable = Wing { ..ranch_wing, offset: each(0, 240), story_height: 144, overhang: 24 }
+  flat = Wing { ..gable, roof: :flat }
+  expect judge(coverage, wing: flat, property: ranch).1 == 1855 * 144
+
+  // The gable's eave is 30" above the old walls, which a pitch of 7 climbs in 51.4".
+  var steeper = ranch
+  steeper.house.pitch = 7
+  expect judge(coverage, wing: gable, property: steeper).1 == 1849 * 144 + 52 * 12
 }
 
 test "height, stories and floor area may reach their limits, and not pass them" {
