@@ -50,3 +50,10 @@ test "a share that's barely over a limit doesn't look equal to it" {
   expect percent_text(350_000, 1_000_000) == "35.0%"
   expect percent_text(350_001, 1_000_000) == "35.1%"
 }
+
+test "coverage that's barely over its limit isn't written as the area that's allowed" {
+  // The limit allows 1,280 sq ft, and the house and this wing cover 1,280.03.
+  rule = Guideline { kind: :coverage, limit: 16, counts_overhang: false }
+  expect worded(rule, wing: Wing { ..plain_wing, width: 268, depth: 43 })
+    .ends_with("1,280.1 sq ft, 16.1% of the lot")
+}
