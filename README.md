@@ -39,7 +39,7 @@ The proofs end at the functions in rules/. That the page gives them the right va
 - A daylight figure still counts the buried bit, so it can be too strict by as much as the new roof and the plane each climb in an inch. That's up to 1.5" for a 45° plane and a pitch of 6, and 7.2" for the steepest of both, before the figure is rounded up. A plane that's broken only by that bit has nothing to color.
 - Only the addition is held to distances, heights and daylight planes, so an old house that's too near a line doesn't count against it. Coverage includes everything, and floor area is the house and the wing.
 - Shares, angles and pitches are whole numbers. An entry that can't be used is put back, and a notice says so.
-- Touching a limit meets it. Heights and shares are rounded up. A daylight plane that starts inside the lot goes on downward toward the line.
+- Touching a limit meets it. Heights, coverage and shares are rounded up. A daylight plane that starts inside the lot goes on downward toward the line.
 - A guideline is unchecked if it's a matter of judgment, if it has no limit yet, or if it protects windows and none are entered for the wing's wall. So a wall that really has none is left to the reviewer.
 - Only a window in the wall that the wing stands against can be covered. An eave that sticks out past the house's corner runs back only while it's above the old slope, so it never crosses a window there.
 - An eave that sticks out past the end of the old roof counts toward coverage behind the house's wall only as far back as any of it is built, rounded up to an inch.

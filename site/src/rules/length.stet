@@ -17,8 +17,14 @@ pub fn length_text(inches: Int) -> Text {
 }
 
 // Writes an area to the nearest tenth of a square foot.
-pub fn area_text(square_inches: Int) -> Text {
-  tenths = (square_inches * 10 + 72) / 144
+pub fn area_text(square_inches: Int) -> Text { square_feet_text((square_inches * 10 + 72) / 144) }
+
+// This rounds up, so that coverage is never shown as less than what's built.
+pub fn coverage_text(square_inches: Int) -> Text {
+  square_feet_text((square_inches * 10).ceil_div(144))
+}
+
+fn square_feet_text(tenths: Int) -> Text {
   fraction = if tenths % 10 == 0 { "" } else { ".{tenths % 10}" }
   "{(tenths / 10).with_commas()}{fraction} sq ft"
 }

@@ -2,7 +2,7 @@
 import ./addition { Addition }
 import ./coverage { covered_area }
 import ./ground { Rect, Side }
-import ./length { area_text, length_text }
+import ./length { area_text, coverage_text, length_text }
 import ./property { House, Property }
 import ./review { existing_footprints, footprints }
 import ./wall { left_of }
@@ -39,10 +39,7 @@ fn addition_rows(house: House, addition: Addition) -> List<Measurement> {
     ),
     row("Width × depth", size_of(wing.width, wing.depth)),
     row("Floor area", "{area_text(wing.floor_area())}, {stories_text(wing.stories)}"),
-    row(
-      "Height",
-      "{length_text(addition.height(house))}, walls {length_text(wing.wall_height())}",
-    ),
+    row("Height", "{length_text(addition.height(house))}, walls {length_text(wing.wall_height())}"),
     row("Roof", roof_text(wing.roof.label, addition.building.pitch, wing.overhang)),
     row("Windows", "{counts.join(", ")}, each {size_of(style.width, style.height)}"),
   ]
@@ -91,5 +88,5 @@ fn coverage_rows(property: Property, addition: Addition) -> List<Measurement> {
 
 fn share_text(lot: Rect, outlines: [Rect]) -> Text {
   area = covered_area(lot, outlines)
-  "{area_text(area)}, {percent_text(area, lot.area())}"
+  "{coverage_text(area)}, {percent_text(area, lot.area())}"
 }

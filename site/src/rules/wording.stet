@@ -1,7 +1,7 @@
 // Puts guidelines and findings into words, for the screen and for the submission alike.
 import ./addition { Addition }
 import ./guideline { Guideline, Kind }
-import ./length { area_text, length_text }
+import ./length { area_text, coverage_text, length_text }
 import ./review { Finding, looks_out_upstairs }
 import ./ground { Rect }
 
@@ -85,8 +85,8 @@ pub fn outcome_of(finding: Finding, lot: Rect, addition: Addition) -> Text {
       compared(measured, "through the plane", "Just touches the plane", "under the plane")
     :height => "{length} tall{if fault.is_empty() { "" } else { ", {fault} too tall" }}"
     :stories => stories_text(measured)
-    :coverage | :floor_area =>
-      "{area_text(measured)}, {percent_text(measured, lot.area())} of the lot"
+    :coverage => "{coverage_text(measured)}, {percent_text(measured, lot.area())} of the lot"
+    :floor_area => "{area_text(measured)}, {percent_text(measured, lot.area())} of the lot"
     :windows => if measured == 0 {
       "Covers none"
     } else {
