@@ -30,31 +30,26 @@ stet release        # writes the site to site/dist
 
 The proofs end at the functions in rules/. That the page gives them the right values is only tested, and so are reading what's typed, the model and its colors, saving, files and Undo. The proofs are about calls that return, and tests on generated projects look for panics. The range of each entry is also checked at run time, when it's typed or read from a file, though a file that's edited by hand can give a guideline a larger limit than its field would take.
 
-## What it decides where the brief is silent
+## The rules beyond the brief
 
 - The lot is a level rectangle, and the house is one rectangle. The wing stands against one wall, and doesn't pass its corners. Lengths are whole inches, and left and right are as seen from the street.
 - The new roof runs back until it meets the old slope, and that part is checked too. If the slope ends first, at the old ridge or at a hip, the new roof stops there, and its end stands above the old roof as a wall.
 - It stops at the house's wall in three cases: against a gable end or a flat roof, if the wing's walls are as high as the old ridge, and if it's a shed roof that wouldn't meet the slope before the slope ends.
+- Roofs that don't meet are allowed, and keep those shapes. Where the old roof slopes down to the wing's wall and the top of the new roof ends above that slope, a note under the verdict says so, on the screen and the submission: that rain will collect, if it stops at the wall, or that its end stands above the old roof, if it runs back to the ridge or a hip. There's no note against a gable end or a flat roof, or for a shed or flat roof that meets the slope and only comes out past a hip at its side. A suggested size carries its own note. The note isn't a guideline, and changes no verdict, count or suggestion.
 - The run back is rounded up to an inch. A height is the top of the roof that's built, rounded up to an inch, so the bit that's buried in the old roof doesn't count. Where a shed's top edge comes out past a hip, that bit isn't buried, and does count.
 - A daylight figure still counts the buried bit, so it can be too strict by as much as the new roof and the plane each climb in an inch. That's up to 1.5" for a 45° plane and a pitch of 6, and 7.2" for the steepest of both, before the figure is rounded up. A plane that's broken only by that bit has nothing to color.
 - Only the addition is held to distances, heights and daylight planes, so an old house that's too near a line doesn't count against it. Coverage includes everything, and floor area is the house and the wing.
-- Shares, angles and pitches are whole numbers. An entry that can't be used is put back, and a notice says so.
+- Limits on lot coverage and floor area, and daylight angles, take tenths, and are judged, drawn and printed as entered. A whole one is shown without ".0". Pitches are whole numbers. An entry that can't be used, such as 26.65%, is put back and never rounded, and a notice says so.
 - Touching a limit meets it. Heights, coverage and shares are rounded up. A daylight plane that starts inside the lot goes on downward toward the line.
-- A guideline is unchecked if it's a matter of judgment, if it has no limit yet, or if it protects windows and none are entered for the wing's wall. So a wall that really has none is left to the reviewer.
+- A guideline is unchecked if it's a matter of judgment, if it has no limit yet, or if it protects windows and the wing's wall has none entered and isn't marked.
+- Any wall with no windows entered can be marked as having none. With the wing on that wall, the windows guideline is met, and says that the wall is marked. Adding a window to it, or moving one there, clears the mark, and removing the window doesn't bring it back. Marks are saved with the project, and Undo covers them.
+- A project or a guidelines file from before limits took tenths opens with the same limits, and with no wall marked.
 - Only a window in the wall that the wing stands against can be covered. An eave that sticks out past the house's corner runs back only while it's above the old slope, so it never crosses a window there.
 - An eave that sticks out past the end of the old roof counts toward coverage behind the house's wall only as far back as any of it is built, rounded up to an inch.
 - A covered window, and a wall or roof over the lot line, are colored even where no guideline forbids them.
-- *Nearest* means the most floor area. The search trims either end and the depth, and drops stories, but never moves the wing or changes its roof. A shorter wall may have room for fewer windows, and the steps say so. Where making a wing smaller would break a guideline, it's only sure to find trims of whole feet. So it can miss a shed whose overhang clears the top of a window only while the wing is deep.
-
-## Questions for the owner
-
-- **Should a shed roof that can't meet the old slope be allowed?** It stops at the wall, so an inch of depth can change the verdict: the same shed is 17' 6" tall at 15' deep, and 13' 10" at 15' 1". It could be refused, or run back to the ridge. The same goes for a wing that's as tall as the old ridge, or stops at a hip.
-- **Are two strict figures acceptable?** A shed or hip roof can read up to 2" too tall, and coverage can count a strip of eave at a corner, both as described above. Neither passes a bad wing, but either can fail one that just complies. Exact figures need a roof outline that isn't a rectangle of whole inches.
-- **Do neighborhoods need limits such as 37.5% or 63.4°?** They have to be rounded today.
-- **Should a wall with no windows be able to pass?** That needs a way to say that it has none.
-- **Is the most floor area always the nearest size?** Under a limit on area, it can be a long, thin wing that's only a little larger than a square one.
-- **Should trying a shorter wall keep the wing's width and place?** It's narrowed and slid to fit, and stays so when it's moved back, unless that's done by Undo.
-- **When should the submission warn of example guidelines?** It stops as soon as one is changed, even if the rest are still made up.
+- A wing that's moved to a shorter wall is slid and narrowed to fit, and stays so when it's moved back, unless that's done by Undo.
+- The submission warns of example guidelines only until one of them is changed.
+- *Nearest* means the most floor area, even if that's a long, thin wing. The search trims either end and the depth, and drops stories, but never moves the wing or changes its roof. A shorter wall may have room for fewer windows, and the steps say so. Where making a wing smaller would break a guideline, it's only sure to find trims of whole feet. So it can miss a shed whose overhang clears the top of a window only while the wing is deep.
 
 ## The code
 
