@@ -1,5 +1,6 @@
 // Colors the parts of the addition that break a guideline.
 import ../rules/addition { Addition }
+import ../rules/daylight { gradient_at }
 import ../rules/ground { Rect, Side }
 import ../rules/guideline { Guideline }
 import ../rules/property { House, Property, WallWindow }
@@ -69,7 +70,7 @@ fn coat_above(faces: [Face], height: Int) -> List<Face> {
 }
 
 pub fn daylight_surface(rule: Guideline, start_height: Int, lot: Rect) -> Plane {
-  gradient = F64(rule.angle).to_radians().tan()
+  gradient = gradient_at(rule.angle)
   slope_from(lot.pushed(rule.side, -rule.inset), rule.side, start_height, gradient)
 }
 

@@ -138,11 +138,7 @@ test "the figure for a daylight plane is that of the worst corner in the model" 
   measured = review(property, addition, [rule])[0].measured else panic("the rule has a limit")
 
   // The figure is rounded up. So is the reach, which can bury the last inch of roof in the house.
-  buried_inch = if addition.reach > 0 {
-    F64(pitch) / 12.0 + F64(angle).to_radians().tan()
-  } else {
-    0.0
-  }
+  buried_inch = if addition.reach > 0 { F64(pitch) / 12.0 + gradient_at(angle) } else { 0.0 }
 
   expect worst - 0.05 <= F64(measured) < worst + 1.05 + buried_inch
 }

@@ -1,5 +1,6 @@
 // The measured drawings of a submission. They're the model itself, seen without perspective.
 import ../rules/addition { Addition }
+import ../rules/daylight { gradient_at }
 import ../rules/ground { Rect, Side }
 import ../rules/guideline { Guideline }
 import ../rules/length { foot, length_text }
@@ -127,7 +128,7 @@ fn daylight_marks(camera: Camera, rule: Guideline, lot: Rect, top: F64) -> List<
   base = middle_of(lot.pushed(rule.side, -rule.inset), rule.side)
   start = base.moved(up, start_height)
   rise = max(top - start_height, 0.0)
-  end = start.moved(up, rise).moved(outward(rule.side), -rise / F64(rule.angle).to_radians().tan())
+  end = start.moved(up, rise).moved(outward(rule.side), -rise / gradient_at(rule.angle))
   [mark(camera, :daylight, base, start, ""), mark(camera, :daylight, start, end, "")]
 }
 

@@ -47,7 +47,7 @@ test "a suggested size shows nothing broken once it's used" (
     kind,
     side: line,
     counts_overhang,
-    limit: Int(limit),
+    limit: Int(limit) * (if kind.is_share() { limits.percent } else { 1 }),
   })
 
   advice = advise(guidelines, wing: wing)

@@ -2,18 +2,20 @@
 // over the lot. Whatever is above it shades the neighbors.
 import ./building { Building, Spot, parts_per_inch }
 import ./ground { Rect, Side }
-import ./limits { Angle, Distance }
+import ./limits { Angle, Distance, Limit, degree }
 
-// The angle is in degrees, up from level.
-pub data DaylightPlane { side: Side, start_height: Distance, inset: Distance, angle: Angle }
+// The angle is in tenths of a degree, up from level.
+pub data DaylightPlane { side: Side, start_height: Limit, inset: Distance, angle: Angle }
 
 // A plane's slope is kept in thousandths of a roof's pitch. Over 100 feet, that puts it within a
 // twentieth of an inch of the true angle.
 const fine = 1000
-const rises: List<u32> = List.filled_by(limits.angles.most + 1, degrees => rise_at(degrees))
+const rises: List<u32> = List.filled_by(limits.angles.most + 1, angle => rise_at(angle))
 
-fn rise_at(degrees: Int) -> u32 {
-  u32((F64(degrees).to_radians().tan() * F64(12 * fine)).round().to_int_clamped())
+pub fn gradient_at(angle: Int) -> F64 { (F64(angle) / F64(degree)).to_radians().tan() }
+
+fn rise_at(angle: Int) -> u32 {
+  u32((gradient_at(angle) * F64(12 * fine)).round().to_int_clamped())
 }
 
 // How far the roof is above the plane at one spot, in thousandths of a part.

@@ -1,7 +1,7 @@
 import ./building { Pitch, Slopes }
 
 const lot = Rect { left: 0, front: 0, right: 720, rear: 1200 }
-const left_plane = DaylightPlane { side: :left, start_height: 120, inset: 0, angle: 45 }
+const left_plane = DaylightPlane { side: :left, start_height: 120, inset: 0, angle: 45 * degree }
 
 // It's 20 feet square and 6 feet from the left line, with 18-foot walls and a 2-foot overhang.
 fn barn(pitch: Pitch, sloping: [Side]) -> Building {
@@ -31,7 +31,7 @@ test "a gable end brings the whole ridge to the line, and a hip doesn't" {
 
 test "a plane may start inside the lot, and at another angle" {
   // At 60 degrees the plane climbs 41.57" in the 2' between its start and the wall.
-  plane = DaylightPlane { ..left_plane, inset: 48, angle: 60 }
+  plane = DaylightPlane { ..left_plane, inset: 48, angle: 60 * degree }
   expect intrusions(plane, barn(0, [])) == [55, 96]
 }
 
@@ -40,7 +40,8 @@ test "a roof that just touches the plane is under it" {
 }
 
 test "the slopes are the tangents of their angles" {
-  expect [30, 45, 60].map(degrees => Int(rises[degrees])) == [6928, 12000, 20785]
+  expect [300, 450, 600, 634, 800].map(angle => Int(rises[angle]))
+    == [6928, 12000, 20785, 23963, 68055]
 }
 
 test "a ridge on a half inch is measured there" {

@@ -3,6 +3,7 @@
 import ./ground { Side }
 import ./guideline { Guideline }
 import ./length { foot }
+import ./limits { percent }
 import ./project { Project }
 import ./property { House, Property, Structure, WallWindow }
 import ./wing { Wing, WingWindows }
@@ -89,7 +90,7 @@ const guidelines: List<Guideline> = [
   Guideline { kind: :daylight, side: :left, limit: 8 * foot },
   Guideline { kind: :daylight, side: :right, limit: 8 * foot },
   Guideline { kind: :height, limit: 28 * foot },
-  Guideline { kind: :coverage, limit: 35 },
+  Guideline { kind: :coverage, limit: 35 * percent },
   Guideline { kind: :windows },
   Guideline { kind: :judged, note: "Siding and trim match the existing house." },
 ]

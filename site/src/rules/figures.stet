@@ -46,14 +46,14 @@ pub spec fn figure_for(rule: Guideline, property: Property, addition: Addition) 
   }
 }
 
-// Touching a limit meets it.
+// Touching a limit meets it. A share is in tenths of a percent.
 pub spec fn breaks_limit(rule: Guideline, property: Property, wing: Wing, figure: Int) -> Bool {
   limit = rule.limit else 0
   match rule.kind {
     :setback | :ridge => figure < limit
     :privacy => figure < limit and has_upstairs_window(wing, rule.side)
     :height | :stories | :pitch => figure > limit
-    :coverage | :floor_area => 100 * figure > limit * property.lot_width * property.lot_depth
+    :coverage | :floor_area => 1000 * figure > limit * property.lot_width * property.lot_depth
     :daylight => figure > 0
     :windows => figure != 0
     :judged => false

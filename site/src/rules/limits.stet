@@ -1,5 +1,9 @@
 // The ranges of what can be entered. Each is both a type, so that a saved file can't hold anything
-// else, and a value, so that a field can say what it accepts. Lengths are in inches.
+// else, and a value, so that a field can say what it accepts. Lengths are in inches, and shares
+// and angles are in tenths.
+
+pub const percent = 10
+pub const degree = 10
 
 pub data Limits { least: Int, most: Int }
 
@@ -19,7 +23,7 @@ pub const story_heights = Limits { least: 84, most: 168 }
 pub const story_counts = Limits { least: 1, most: 3 }
 pub const pitches = Limits { least: 1, most: 18 }
 pub const window_counts = Limits { least: 0, most: 6 }
-pub const angles = Limits { least: 10, most: 80 }
+pub const angles = Limits { least: 10 * degree, most: 80 * degree }
 
 pub type LotSize = Int where lot_sizes.least <= it <= lot_sizes.most
 pub type Distance = Int where distances.least <= it <= distances.most
@@ -36,3 +40,7 @@ pub type Stories = Int where story_counts.least <= it <= story_counts.most
 pub type RoofPitch = Int where pitches.least <= it <= pitches.most
 pub type WindowCount = Int where window_counts.least <= it <= window_counts.most
 pub type Angle = Int where angles.least <= it <= angles.most
+
+// A guideline's limit is a length, a count, a pitch or a share. This has room for any share that
+// was saved in whole percents.
+pub type Limit = Int where 0 <= it <= distances.most * percent

@@ -15,7 +15,7 @@ pub data Project {
   guidelines: List<Guideline>,
 }
 
-pub Project is Json
+pub Project is Json { is_saved = true }
 
 // The wing is fitted to its wall here, and not when the house is changed. So a slip while typing in
 // the house's size doesn't lose the wing's.

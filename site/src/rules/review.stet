@@ -6,7 +6,7 @@ import ./coverage { covered_area, squares_covered }
 import ./figures { breaks_limit, figure_for, is_left_unchecked }
 import ./ground { Rect }
 import ./guideline { Guideline }
-import ./limits
+import ./limits { Limit, percent }
 import ./property { Property }
 
 pub table Status | label: Str {
@@ -87,7 +87,7 @@ pub fn status_of(guideline: Guideline, property: Property, addition: Addition) -
   is_met = match guideline.kind {
     :setback | :ridge => measured >= limit
     :height | :stories | :pitch => measured <= limit
-    :coverage | :floor_area => measured * 100 <= limit * property.lot().area()
+    :coverage | :floor_area => measured * 100 * percent <= limit * property.lot().area()
     :privacy => measured >= limit or not looks_out_upstairs(guideline, addition)
     :daylight | :windows | :judged => measured <= 0
   }
@@ -188,7 +188,7 @@ pub proof fn daylight_verdict(
   guideline: Guideline,
   property: Property,
   addition: Addition,
-  start: limits.Distance,
+  start: Limit,
 ) {
   require guideline.kind == :daylight, guideline.limit == start
 
@@ -206,11 +206,11 @@ pub proof fn coverage_verdict(
   guideline: Guideline,
   property: Property,
   addition: Addition,
-  percent: Int,
+  tenths: Int,
 ) {
-  require guideline.kind == :coverage, guideline.limit == percent
+  require guideline.kind == :coverage, guideline.limit == tenths
 
   claim (status_of(guideline, property, addition) == :met)
-    == (100 * squares_built_on(property, addition, guideline.counts_overhang)
-      <= percent * property.lot_width * property.lot_depth)
+    == (1000 * squares_built_on(property, addition, guideline.counts_overhang)
+      <= tenths * property.lot_width * property.lot_depth)
 }

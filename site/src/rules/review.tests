@@ -48,7 +48,7 @@ test "a deck that the wing is built over counts once toward coverage" {
   }
 
   property = Property { ..plain_property, structures: [deck] }
-  coverage = Guideline { kind: :coverage, limit: 19, counts_overhang: false }
+  coverage = Guideline { kind: :coverage, limit: 19 * percent, counts_overhang: false }
   expect judge(coverage, property: property) == (:met, 1492 * 144)
 
   // With eaves the house is 42' by 32', the wing adds 19' by 12.5', and the deck 8.5' by 9'.
@@ -58,7 +58,7 @@ test "a deck that the wing is built over counts once toward coverage" {
 
 test "an eave that does run back beside the old roof counts, to the next inch" {
   // It sticks out 1' past the old roof, and the rest of the two roofs is 1,849 sq ft.
-  coverage = Guideline { kind: :coverage, limit: 100 }
+  coverage = Guideline { kind: :coverage, limit: 100 * percent }
   gable = Wing { ..ranch_wing, offset: each(0, 240), story_height: 144, overhang: 24 }
   flat = Wing { ..gable, roof: :flat }
   expect judge(coverage, wing: flat, property: ranch).1 == 1855 * 144
@@ -75,8 +75,9 @@ test "height, stories and floor area may reach their limits, and not pass them" 
   expect judge(Guideline { kind: :stories, limit: 1 }) == (:met, 1)
   two_stories = Wing { ..plain_wing, stories: 2, width: 240, depth: 120 }
   expect judge(Guideline { kind: :stories, limit: 1 }, wing: two_stories) == (:broken, 2)
-  expect judge(Guideline { kind: :floor_area, limit: 20 }, wing: two_stories) == (:met, 1600 * 144)
-  expect judge(Guideline { kind: :floor_area, limit: 19 }, wing: two_stories).0 == :broken
+  expect judge(Guideline { kind: :floor_area, limit: 20 * percent }, wing: two_stories)
+    == (:met, 1600 * 144)
+  expect judge(Guideline { kind: :floor_area, limit: 19 * percent }, wing: two_stories).0 == :broken
 }
 
 test "the new roof is compared with the old one" {

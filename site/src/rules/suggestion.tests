@@ -120,7 +120,7 @@ test "no size that complies has more floor area than the one that's suggested" (
     Guideline { kind: :windows },
     Guideline { kind: :setback, side: :rear, limit: 117 - depth + too_deep / 2 },
     Guideline { kind: :height, limit: addition.height(property.house) - too_tall / 8 },
-    Guideline { kind: :floor_area, limit: 30 },
+    Guideline { kind: :floor_area, limit: 30 * limits.percent },
   ]
 
   proposal = Proposal { property, wing, guidelines }

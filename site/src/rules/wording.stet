@@ -1,5 +1,6 @@
 // Puts guidelines and findings into words, for the screen and for the submission alike.
 import ./addition { Addition }
+import ./entry { Unit }
 import ./guideline { Guideline, Kind }
 import ./length { area_text, coverage_text, length_text }
 import ./review { Finding, looks_out_upstairs }
@@ -52,12 +53,13 @@ fn demand_of(rule: Guideline) -> Text? {
         "a point {length_text(rule.inset)} inside the line"
       }
 
-      "Under a {rule.angle}° plane from {length} above {start}"
+      "Under a {Unit.degrees.written(rule.angle)}° plane from {length} above {start}"
     }
     :height => "At most {length} tall"
     :stories => "At most {stories_text(limit)}"
-    :coverage => "At most {limit}% of the lot is built on"
-    :floor_area => "The house and addition total at most {limit}% of the lot's area"
+    :coverage => "At most {Unit.percent.written(limit)}% of the lot is built on"
+    :floor_area =>
+      "The house and addition total at most {Unit.percent.written(limit)}% of the lot's area"
     :privacy => "No upstairs window faces the line from less than {length}"
     :ridge => if limit == 0 {
       "No taller than the house"

@@ -1,4 +1,5 @@
 import ./fixtures { plain_property, plain_wing }
+import ./limits { percent }
 import ./review { review }
 import ./wing { Wing }
 
@@ -28,7 +29,7 @@ test "the other kinds each give their own figure" {
   expect worded(Guideline { kind: :height, limit: 156 })
     == "Height: At most 13' tall. 14' tall, 1' too tall"
   expect worded(Guideline { kind: :stories, limit: 2 }) == "Stories: At most 2 stories. 1 story"
-  expect worded(Guideline { kind: :floor_area, limit: 17 })
+  expect worded(Guideline { kind: :floor_area, limit: 17 * percent })
     .ends_with("1,392 sq ft, 17.4% of the lot")
   expect worded(Guideline { kind: :ridge, limit: 0 })
     .ends_with(`No taller than the house. 3' 6" lower`)
@@ -53,7 +54,7 @@ test "a share that's barely over a limit doesn't look equal to it" {
 
 test "coverage that's barely over its limit isn't written as the area that's allowed" {
   // The limit allows 1,280 sq ft, and the house and this wing cover 1,280.03.
-  rule = Guideline { kind: :coverage, limit: 16, counts_overhang: false }
+  rule = Guideline { kind: :coverage, limit: 16 * percent, counts_overhang: false }
   expect worded(rule, wing: Wing { ..plain_wing, width: 268, depth: 43 })
     .ends_with("1,280.1 sq ft, 16.1% of the lot")
 }

@@ -45,7 +45,7 @@ pub view Field(
         <input
           aria-label={label}
           autocomplete="off"
-          inputmode={if unit == :inches { "text" } else { "numeric" }}
+          inputmode={unit.keyboard}
           aria-invalid={@complaint is not none}
           value={@shown}
           on.change={enter(value)}

@@ -6,7 +6,7 @@ import widgets/menus
 import ../rules/entry { Unit }
 import ../rules/ground { Side }
 import ../rules/guideline { Guideline, Kind }
-import ../rules/limits { Limits }
+import ../rules/limits { Limits, percent }
 import ../rules/wording { requirement_of, title_of }
 import ../state/design
 import ../state/files
@@ -82,8 +82,8 @@ table question_for(kind: Kind) -> Question? {
   :daylight            => Question { label: "Starting height", unit: :inches, most: limits.heights.most }
   :height              => Question { label: "Greatest height", unit: :inches, most: 1200 }
   :stories             => Question { label: "Most stories", unit: :count, most: 10 }
-  :coverage            => Question { label: "Greatest share of the lot", unit: :percent, most: 100 }
-  :floor_area          => Question { label: "Greatest share of the lot", unit: :percent, most: 500 }
+  :coverage            => Question { label: "Greatest share of the lot", unit: :percent, most: 100 * percent }
+  :floor_area          => Question { label: "Greatest share of the lot", unit: :percent, most: 500 * percent }
   :ridge               => Question { label: "Least drop", unit: :inches, most: limits.heights.most }
   :pitch               => Question { label: "Greatest difference", unit: :pitch, most: limits.pitches.most }
   :windows or :judged  => none

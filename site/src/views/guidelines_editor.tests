@@ -1,6 +1,8 @@
 import test_tabs { BrowserTab, css, open_tab, role }
 
-import ../steps { enter, findings }
+import ../rules/fixtures { ranch_wing }
+import ../rules/wing { Wing }
+import ../steps { enter, findings, open_ranch }
 
 with test_tabs
 
@@ -100,8 +102,51 @@ test "a limit that's still being typed is heeded by Use this size" {
 test "a limit that's refused on the way to the submission is still pointed out" {
   tab = open_guidelines()
   tab.click("Edit Lot coverage")
-  tab.type("Greatest share of the lot", "32.5")
+  tab.type("Greatest share of the lot", "32.55")
   tab.click("Submission")
   expect tab.is_visible("Print")
-  expect tab.has_text(css("body"), "Greatest share of the lot: “32.5” wasn't used.")
+  expect tab.has_text(css("body"), "Greatest share of the lot: “32.55” wasn't used.")
+}
+
+const share = "Greatest share of the lot"
+
+test "a share is judged and printed to the tenth that was entered, and is never rounded" {
+  // The house and the wing are 1,600 sq ft, which is 26.67% of the lot.
+  kind = each(Kind.coverage, :floor_area)
+  tab = open_ranch([Guideline { kind, counts_overhang: false }])
+  tab.click("Guidelines")
+  tab.click("Edit {kind.label}")
+  expect tab.attribute(share, "inputmode") == "decimal"
+  enter(tab, share, "27.0")
+  expect tab.value(share) == "27" and tab.has_text(css(".requirement"), "t most 27% of the lot")
+  enter(tab, share, "26.7")
+  expect findings(tab) == ["{kind.label}, Met: 1,600 sq ft, 26.7% of the lot"]
+  enter(tab, share, "26.6")
+  enter(tab, share, "26.65")
+  most = if kind == :coverage { 100 } else { 500 }
+  expect tab.has_text(
+    css(".toast"),
+    "“26.65” wasn't used. Enter a number with at most one decimal place, from 0 to {most}.",
+  )
+  expect tab.value(share) == "26.6"
+  tab.reload()
+  expect findings(tab) == ["{kind.label}, Broken: 1,600 sq ft, 26.7% of the lot"]
+  tab.click("Submission")
+  expect tab.has_text(css(".checklist"), "t most 26.6% of the lot")
+}
+
+test "a tenth of a degree decides a daylight plane, and its color" {
+  // The 18' wall is 5' past the start, where the plane is 215.8" up at 63.4° and 216.3" at 63.5°.
+  plane = Guideline { kind: :daylight, side: :left, limit: 96, inset: 60, counts_overhang: false }
+  tab = open_ranch([plane], wing: Wing { ..ranch_wing, stories: 2, offset: 240 })
+  tab.click("Guidelines")
+  tab.click("Edit Left daylight plane")
+  enter(tab, "Angle from level", "63.5")
+  expect findings(tab) == ["Left daylight plane, Met: Just touches the plane"]
+  expect tab.count(css("[data-paint=too_shady]")) == 0
+  enter(tab, "Angle from level", "63.4")
+  expect findings(tab) == [`Left daylight plane, Broken: 1" through the plane`]
+  expect tab.count(css("[data-paint=too_shady]")) > 0
+  tab.click("Submission")
+  expect tab.has_text(css(".checklist"), "Under a 63.4° plane from 8'")
 }

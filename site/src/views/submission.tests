@@ -131,7 +131,7 @@ test "a shed is as tall as where it meets the old slope, wherever its height is 
 test "an eave at the corner counts only as far back as it's built, wherever coverage is given" {
   // The old roof is 42' by 32', and the new one adds 29' by 14', less 28' by 1' under the old eave.
   tab = open_ranch(
-    [Guideline { kind: :coverage, limit: 29 }],
+    [Guideline { kind: :coverage, limit: 287 }],
     house: House { ..ranch.house, stories: 2, wall_height: 216, pitch: 4 },
     wing: Wing { ..ranch_wing, offset: 0, width: 300, depth: 144, pitch: 12, overhang: 24 },
   )
