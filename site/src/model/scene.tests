@@ -14,7 +14,7 @@ test "any project can be reviewed, worded and drawn" (project: Project, bearing:
   findings = review(property, addition, guidelines)
   for finding in findings {
     expect not requirement_of(finding.guideline).is_empty()
-    expect not outcome_of(finding, property.lot(), addition).is_empty()
+    expect not outcome_of(finding, property, addition).is_empty()
   }
 
   expect measurements(property, addition).sum(group => group.rows.size) == 20

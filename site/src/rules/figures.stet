@@ -12,7 +12,8 @@ import ./wall { left_of }
 import ./wing { Wing }
 
 pub spec fn is_left_unchecked(rule: Guideline, property: Property, wing: Wing) -> Bool {
-  wall_is_blank = every window in property.house.windows { window.side != wing.side }
+  wall_is_blank = not property.house.windowless.has(wing.side)
+    and every window in property.house.windows { window.side != wing.side }
   rule.kind == :judged or (if rule.kind == :windows { wall_is_blank } else { rule.limit is none })
 }
 

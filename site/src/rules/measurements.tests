@@ -28,7 +28,7 @@ test "wherever coverage is written, it's rounded up to a tenth of a square foot"
   for (written, square_inches) in [
     (rows[0].value, now),
     (rows[1].value, proposed),
-    (outcome_of(finding, property.lot(), addition), proposed),
+    (outcome_of(finding, property, addition), proposed),
   ] {
     expect 0 <= 144 * tenths_of_a_square_foot(written) - 10 * square_inches < 144
   }

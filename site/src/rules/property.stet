@@ -28,6 +28,8 @@ pub data WallWindow {
   height: WindowSize,
 }
 
+// `windowless` has the walls that are marked as having no windows. A wall with a window is never
+// marked, so no mark is left to come back when the window goes.
 pub data House {
   from_left: Distance,
   from_front: Distance,
@@ -39,7 +41,8 @@ pub data House {
   pitch: RoofPitch,
   overhang: Overhang,
   windows: List<WallWindow>,
-}
+  windowless: List<Side> = [],
+} where windows.all(window => not windowless.has(window.side))
 
 // A garage, a shed, a deck or anything else that counts toward lot coverage.
 pub data Structure {
@@ -83,6 +86,29 @@ pub fn House.set_stories(edit self, stories: Stories) {
   height = @wall_height * stories / @stories
   @wall_height = height.clamp(limits.wall_heights.least, limits.wall_heights.most)
   @stories = stories
+}
+
+pub fn House.has_window_in(self, side: Side) -> Bool { @windows.any(window => window.side == side) }
+
+// Only a wall with no windows entered can be marked.
+pub fn House.set_windowless(edit self, side: Side, is_marked: Bool) {
+  claim @windowless.has(side) == (is_marked and not @has_window_in(side))
+  claim every other: Side {
+    other == side or @windowless.has(other) == old @windowless.has(other)
+  }
+
+  @windowless.retain(wall => wall != side)
+  if is_marked and not @has_window_in(side) { @windowless.push(side) }
+}
+
+pub fn House.add_window(edit self, window: WallWindow) {
+  @set_windowless(window.side, false)
+  @windows.push(window)
+}
+
+pub fn House.replace_window(edit self, index: Int, window: WallWindow) {
+  @set_windowless(window.side, false)
+  @windows[index] = window
 }
 
 // A new structure starts in the rear left corner of the lot.

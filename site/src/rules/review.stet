@@ -41,10 +41,19 @@ pub fn review(property: Property, addition: Addition, guidelines: [Guideline]) -
     }
   }
 
-  // A reviewer is never told that a wall's windows are clear, when none of them was looked at.
+  // A reviewer is never told that a wall's windows are clear, when none of them was looked at,
+  // unless the homeowner has said that it has none.
   claim every finding in result {
     if finding.guideline.kind == :windows and finding.status == :met {
-      any window in property.house.windows { window.side == addition.wing.side }
+      property.house.windowless.has(addition.wing.side)
+        or any window in property.house.windows { window.side == addition.wing.side }
+    }
+  }
+
+  // A wing on a wall that's marked so always meets a guideline about windows.
+  claim every finding in result {
+    if finding.guideline.kind == :windows and property.house.windowless.has(addition.wing.side) {
+      finding.status == :met
     }
   }
 
@@ -69,11 +78,13 @@ pub fn worst_first(findings: [Finding]) -> List<Finding> {
   findings.sorted_by(finding => Int(finding.status))
 }
 
-// With no windows entered for the wing's wall, the page can't know that none is covered.
+// With no windows entered for the wing's wall, and no mark that it has none, the page can't know
+// that none is covered.
 pub fn is_measurable(guideline: Guideline, property: Property, addition: Addition) -> Bool {
+  (house, wall) = (property.house, addition.wing.side)
   match guideline.kind {
     :judged => false
-    :windows => property.house.windows.any(window => window.side == addition.wing.side)
+    :windows => house.has_window_in(wall) or house.windowless.has(wall)
     else => guideline.limit is not none
   }
 }

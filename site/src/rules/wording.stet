@@ -3,8 +3,8 @@ import ./addition { Addition }
 import ./entry { Unit }
 import ./guideline { Guideline, Kind }
 import ./length { area_text, coverage_text, length_text }
+import ./property { Property }
 import ./review { Finding, looks_out_upstairs }
-import ./ground { Rect }
 
 pub fn title_of(rule: Guideline) -> Text {
   if rule.kind.has_side() {
@@ -76,8 +76,8 @@ fn demand_of(rule: Guideline) -> Text? {
 }
 
 // What was measured, or why nothing was.
-pub fn outcome_of(finding: Finding, lot: Rect, addition: Addition) -> Text {
-  rule = finding.guideline
+pub fn outcome_of(finding: Finding, property: Property, addition: Addition) -> Text {
+  (rule, lot, wall) = (finding.guideline, property.lot(), addition.wing.side)
   measured = finding.measured else return reason_unchecked(rule.kind, addition)
   (length, limit) = (length_text(measured.abs()), rule.limit else 0)
   fault = if finding.status == :broken { length_text((measured - limit).abs()) } else { "" }
@@ -89,6 +89,8 @@ pub fn outcome_of(finding: Finding, lot: Rect, addition: Addition) -> Text {
     :stories => stories_text(measured)
     :coverage => "{coverage_text(measured)}, {percent_text(measured, lot.area())} of the lot"
     :floor_area => "{area_text(measured)}, {percent_text(measured, lot.area())} of the lot"
+    :windows if property.house.windowless.has(wall) =>
+      "The {wall.name} wall is marked as having no windows"
     :windows => if measured == 0 {
       "Covers none"
     } else {

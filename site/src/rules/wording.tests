@@ -5,7 +5,7 @@ import ./wing { Wing }
 
 fn worded(rule: Guideline, wing: Wing = plain_wing) -> Text {
   addition = Addition(plain_property.house, wing)
-  outcome = outcome_of(review(plain_property, addition, [rule])[0], plain_property.lot(), addition)
+  outcome = outcome_of(review(plain_property, addition, [rule])[0], plain_property, addition)
   "{title_of(rule)}: {requirement_of(rule)} {outcome}"
 }
 

@@ -229,3 +229,11 @@ test "whatever was saved in whole numbers opens with the same limits, and keeps 
     expect requirements(other) == same_limits
   }
 }
+
+test "a project's file keeps its marks, and can't mark a wall that has a window" {
+  var marked = blank
+  marked.property.house.set_windowless(:rear, true)
+  expect json.try_decode<Project>(json.encode(marked)) == marked
+  edited = json.encode(example).replace(`"windowless":[]`, `"windowless":["rear"]`)
+  expect json.try_decode<Project>(edited) is none
+}

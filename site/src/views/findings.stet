@@ -54,7 +54,7 @@ view FindingRow(finding: Finding) {
   <li class="finding" data-status={finding.status.name}>
     <h3>{title_of(rule)}</h3>
     <StatusBadge status={finding.status}/>
-    <p class="outcome">{outcome_of(finding, design.property.lot(), design.addition)}</p>
+    <p class="outcome">{outcome_of(finding, design.property, design.addition)}</p>
     if finding.status == :broken and paint_for(rule.kind) is some(paint) {
       <button
         class="link show"

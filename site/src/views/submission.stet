@@ -101,7 +101,7 @@ view Checklist() {
       number: index + 1,
       title: "{index + 1}. {title_of(finding.guideline)}",
       requirement: requirement_of(finding.guideline),
-      outcome: outcome_of(finding, design.property.lot(), design.addition),
+      outcome: outcome_of(finding, design.property, design.addition),
       status: finding.status,
     }
   })

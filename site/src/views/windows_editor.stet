@@ -19,13 +19,13 @@ pub view WindowsEditor() {
   fn add() {
     window = WallWindow { side: design.wing.side, offset: 24, sill: 30, width: 36, height: 48 }
     @open = design.property.house.windows.size
-    change_house(it => it.windows.push(window))
+    change_house(it => it.add_window(window))
   }
 
   <section class="group">
     <h2>"Existing windows"</h2>
     <p class="hint">
-      "Enter every window in the wall that the addition joins. The rest are optional."
+      "Enter every window in the wall that the addition joins, or mark that it has none. The rest are optional."
     </p>
     <Entries>
       for index, window in design.property.house.windows key index {
@@ -42,6 +42,17 @@ pub view WindowsEditor() {
       }
     </Entries>
     <button on.click={add()}><Icon name={icons.plus}/>"Add a window"</button>
+    for side in Side.all {
+      if design.property.house.has_window_in(side) { continue }
+      <label>
+        <input
+          type="checkbox"
+          checked={design.property.house.windowless.has(side)}
+          on.change={change_house(it => it.set_windowless(side, checked))}
+        />
+        "The {side.name} wall has no windows"
+      </label>
+    }
   </section>
 }
 
@@ -52,7 +63,9 @@ fn summary_of(window: WallWindow) -> Text {
 
 view WindowFields(index: Int, window: WallWindow) {
   fn update(make_change: fn(edit WallWindow)) {
-    change_house(it => make_change(edit it.windows[index]))
+    var changed = copy design.property.house.windows[index]
+    make_change(edit changed)
+    change_house(it => it.replace_window(index, changed))
   }
 
   <Choice
