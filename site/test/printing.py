@@ -85,9 +85,9 @@ def judged(wording):
     return {"kind": "judged", "note": wording}, f"Reviewer's judgment  {wording}  For a reviewer to judge  Unchecked"
 
 
-def open_project(guidelines, **window):
+def open_project(guidelines, wing=WING, **window):
     entered = [guideline for guideline, _ in guidelines]
-    project = {"property": PROPERTY, "wing": WING, "guidelines": entered}
+    project = {"property": PROPERTY, "wing": wing, "guidelines": entered}
     tab.open({"owner": "Ada Okafor", "address": "12 Elm St", **project}, **window)
 
 
@@ -161,6 +161,13 @@ class Printing(unittest.TestCase):
         self.expect_once(pages, f"1. {row}")
         self.expect_once(pages, """No smaller size was found that complies
             Even the smallest wing in the middle of this one would break:  Height""")
+
+    def test_a_roof_that_does_not_meet_is_noted_for_the_wing_and_for_the_suggested_size(self):
+        note = "The new roof doesn't meet the old slope, so rain will collect behind it."
+        open_project(MEASURED[:1], wing={**WING, "roof": "shed"})
+        pages = read_pages(tab.print(*LETTER))
+        self.expect_once(pages, f"0 met, 1 broken, 0 unchecked  {note}")
+        self.expect_once(pages, f"{SUGGESTION}  {note}")
 
     # The keys for Print don't leave the field, which is when an entry is otherwise used.
     def test_an_address_that_is_still_being_typed_is_printed(self):

@@ -4,6 +4,7 @@ import ../rules/guideline { Guideline }
 import ../rules/limits
 import ../rules/property { HouseRoof, Property }
 import ../rules/review { review }
+import ../rules/roof_gap { gap_behind }
 import ../rules/wing { Wing, WingRoof }
 import ./space { area }
 
@@ -169,6 +170,22 @@ test "coverage with overhangs is the ground under the model's roofs" (joins: [Jo
       added = added_ground(existing, join.side, addition_faces(property.house, addition))
       expect figure(Guideline { kind: :coverage, limit: 0 }, property, addition)
         == existing.eaves.area() + added.round().to_int_clamped()
+    }
+  }
+}
+
+test "a roof has a note just when the model's end is above the old slope" (joins: [Join; 8]) {
+  set_time_limit(120s)
+  for join in joins {
+    for roof in WingRoof.all {
+      (property, addition) = join.built(roof)
+      (existing, side) = (property.house.building(), join.side)
+      slope = slope_from(existing.walls, side, existing.wall_height, F64(existing.pitch) / 12.0)
+      end = side_plane(addition.building.walls, side.opposite())
+      corners = addition_faces(property.house, addition).flat_map(face => face.polygon)
+      is_above = corners.any(it => end.distance_to(it) > -0.001 and slope.distance_to(it) > 0.001)
+      expect (gap_behind(property.house, addition.wing) is not none)
+        == (existing.slopes.has(side) and is_above)
     }
   }
 }

@@ -24,6 +24,16 @@ pub fn Spot.is_in(self, area: Rect) -> Bool {
   2 * area.left <= @x <= 2 * area.right and 2 * area.front <= @y <= 2 * area.rear
 }
 
+pub fn Spot.middle_of(area: Rect, side: Side) -> Spot {
+  middle = Spot { x: area.left + area.right, y: area.front + area.rear }
+  match side {
+    :front => Spot { ..middle, y: 2 * area.front }
+    :rear => Spot { ..middle, y: 2 * area.rear }
+    :left => Spot { ..middle, x: 2 * area.left }
+    :right => Spot { ..middle, x: 2 * area.right }
+  }
+}
+
 // How many half inches the spot is inside one side of an area.
 pub fn Spot.distance_inside(self, area: Rect, side: Side) -> Int {
   match side {
