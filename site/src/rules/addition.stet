@@ -1,6 +1,7 @@
 // The wing in its place on the lot, with its roof joined to the house's.
 import ./building { Building, Slopes, Spot, parts_per_inch, roof_thickness }
 import ./ground { Rect, Side }
+import ./limits
 import ./property { House, WallWindow }
 import ./roof_join { has_met, is_join, is_on_slope, slope_goes_back }
 import ./roofline { fits_wall, has_slope }
@@ -19,7 +20,7 @@ pub type Addition {
     if side != @wing.side.opposite() { @footprint.gap_to(@building.eaves, side) == @wing.overhang }
   }
   claim @building.eaves.contains(@building.walls), @building.walls.contains(@footprint)
-  claim not @footprint.is_empty()
+  claim not @footprint.is_empty(), 0 <= @reach <= limits.house_sizes.most
   claim @building.pitch == (if @wing.roof == :flat { 0 } else { @wing.pitch })
 
 pub fn Addition.new(house: House, wing: Wing) -> Addition {
@@ -56,7 +57,7 @@ pub fn Addition.new(house: House, wing: Wing) -> Addition {
 // walls are already as high as the ridge. It's rounded up to an inch, so that roofs which meet
 // leave no gap.
 fn reach_over(house: House, wing: Wing) -> Int {
-  claim result >= 0
+  claim 0 <= result <= limits.house_sizes.most
   claim if fits_wall(house, wing) { is_join(house, wing, result) }
 
   existing = house.building()
@@ -134,13 +135,22 @@ fn catch_up(lead: Int, gain: Int) -> Int? {
 // The top of the roof that's built, rounded up to an inch. `building` can be taller, since a shed
 // or a hip goes on climbing inside the old roof, to the end of the inch in which they meet.
 pub fn Addition.height(self, house: House) -> Int {
-  gain = house.pitch - @wing.pitch
   is_climbing = @reach > 0 and @wing.roof is :shed | :hip
-  if not is_climbing or gain <= 0 or @ends_above_hip(house) { return @building.height() }
+  if not is_climbing or house.pitch <= @wing.pitch or @ends_above_hip(house) {
+    return @building.height()
+  }
+
+  min(@building.height(), meeting_height(house, @wing))
+}
+
+// The height at which the old slope overtakes the one from the wing's outer wall, rounded up to an
+// inch.
+pub fn meeting_height(house: House, wing: Wing) -> Int {
+  require house.pitch > wing.pitch
 
   // The lead is in twelfths of an inch, at the house's wall.
-  lead = 12 * (@wing.wall_height() - house.wall_height) + @wing.pitch * @wing.depth
-  min(@building.height(), house.wall_height + (lead * house.pitch).ceil_div(12 * gain))
+  lead = 12 * (wing.wall_height() - house.wall_height) + wing.pitch * wing.depth
+  house.wall_height + (lead * house.pitch).ceil_div(12 * (house.pitch - wing.pitch))
 }
 
 // The old roof falls away beyond a hip, so it may not bury the whole of a shed's top edge.
@@ -179,7 +189,7 @@ pub fn Addition.ground(self, house: House, with_overhang: Bool) -> List<Rect> {
 }
 
 // How far such an eave runs back before all of it is under the old slope, rounded up to an inch.
-fn Addition.eave_reach(self, house: House, from_corner: Int) -> Int {
+pub fn Addition.eave_reach(self, house: House, from_corner: Int) -> Int {
   if @wing.roof is :shed | :flat { return @reach }
 
   // It falls away from the wing, so it's highest where the old roof ends.

@@ -1,5 +1,5 @@
 // What counts toward lot coverage, taken from the entries one square inch at a time. The code that
-// gathers footprints uses none of this.
+// gathers footprints uses none of this. The wing's own ground is spelled out in as_built.stet.
 import ./addition { Addition }
 import ./property { Property }
 

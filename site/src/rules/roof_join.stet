@@ -16,7 +16,7 @@ spec fn is_at_top(wing: Wing, along: Int) -> Bool {
 }
 
 // The height that the old slope would have, if it never ended.
-spec fn slope_height(house: House, back: Int) -> Int {
+pub spec fn slope_height(house: House, back: Int) -> Int {
   parts_per_inch * house.wall_height + 2 * back * house.pitch
 }
 

@@ -27,7 +27,7 @@ pub spec fn out_from_wall(house: House, side: Side, spot: Spot) -> Int {
   }
 }
 
-spec fn wall_length(house: House, side: Side) -> Int {
+pub spec fn wall_length(house: House, side: Side) -> Int {
   if side is :front | :rear { house.width } else { house.depth }
 }
 
