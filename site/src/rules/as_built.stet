@@ -24,6 +24,8 @@ pub proof fn nothing_is_built_above_its_height(house: House, wing: Wing, spot: S
     surface <= addition.height(house) * parts_per_inch
   }
 
+  // The spot is no higher than some place where the slope from the outer wall is still above the
+  // old one. That place is `run` behind the house's wall.
   shapes_are_as_entered(house, wing, spot)
   if spot.is_in(addition.building.eaves)
       and not is_buried
@@ -31,7 +33,6 @@ pub proof fn nothing_is_built_above_its_height(house: House, wing: Wing, spot: S
     spec from_corner = min(along, 2 * wall_length(house, wing.side) - along)
     spec run = max(0, if house.roof == :hip { min(-out, from_corner) } else { -out })
     prove addition.reach > 0 and house.pitch > wing.pitch and wing.roof is :shed | :hip
-    prove addition.height(house) == meeting_height(house, wing)
     prove has_slope(house, wing.side) and not is_above_house(house, wing)
     prove not has_met(house, wing, 0)
     prove outer_slope_height(wing, 0) > parts_per_inch * house.wall_height
@@ -43,17 +44,13 @@ pub proof fn nothing_is_built_above_its_height(house: House, wing: Wing, spot: S
           + house.pitch * (if house.roof == :hip { min(-out, from_corner) } else { -out })
       if wing.roof == :shed and house.roof == :hip {
         spec nearest = min(wing.offset, wall_length(house, wing.side) - wing.end()) - wing.overhang
-        prove from_corner >= 2 * nearest
         prove house.pitch * from_corner >= 2 * house.pitch * nearest
         prove surface <= outer_slope_height(wing, 2 * addition.reach)
-        prove outer_slope_height(wing, 2 * addition.reach)
-          <= parts_per_inch * house.wall_height + 2 * house.pitch * nearest
         prove -out <= from_corner
       }
     }
 
     prove surface <= outer_slope_height(wing, run)
-    prove outer_slope_height(wing, run) >= parts_per_inch * house.wall_height + house.pitch * run
     slopes_meet_at_the_top(house, wing, run)
   }
 }
@@ -63,6 +60,7 @@ spec fn outer_slope_height(wing: Wing, run: Int) -> Int {
   parts_per_inch * wing.stories * wing.story_height + wing.pitch * (2 * wing.depth + run)
 }
 
+// Until the old slope overtakes it, that slope is no higher than where they meet.
 proof fn slopes_meet_at_the_top(house: House, wing: Wing, run: Int) {
   require house.pitch > wing.pitch
   require outer_slope_height(wing, run) >= parts_per_inch * house.wall_height + house.pitch * run
@@ -71,14 +69,12 @@ proof fn slopes_meet_at_the_top(house: House, wing: Wing, run: Int) {
   spec gain = house.pitch - wing.pitch
   spec lead = 12 * (wing.wall_height() - house.wall_height) + wing.pitch * wing.depth
   spec rise = meeting_height(house, wing) - house.wall_height
-  prove gain * run <= 2 * lead
   prove lead * house.pitch <= 12 * gain * rise
-  prove wing.pitch * (gain * run) <= wing.pitch * (2 * lead)
   prove gain * (2 * lead + wing.pitch * run) <= gain * (24 * rise)
 }
 
-// The place is beyond an end of the old roof, and some of the eave at that end is still above the
-// old slope this many inches back.
+// Some of the eave beyond the end of the old roof is still above the old slope, this many inches
+// back. `along` is a place under that eave.
 spec fn eave_goes_past(house: House, wing: Wing, along: Int, back: Int) -> Bool {
   end = 2 * (wall_length(house, wing.side) + house.overhang)
   any other: Int {
@@ -115,17 +111,15 @@ pub proof fn ground_is_what_is_built(
     prove has_slope(house, wing.side) and not is_above_house(house, wing)
     prove slope_goes_back(house, wing, addition.reach)
     prove 0 <= left_run <= addition.reach and 0 <= right_run <= addition.reach
-    prove addition.outline(true).covers(x, y) == middle.is_in(addition.building.eaves)
     ground_is_in_three_parts(house, addition, x, y)
     if middle.is_in(addition.building.eaves) and out < 0 {
       prove along < -2 * house.overhang or along > 2 * (length + house.overhang)
-      prove 0 <= back < addition.reach
-      prove not has_met(house, wing, back)
       eave_ends_under_the_slope(house, addition, along, back)
     }
   }
 }
 
+// The parts are the roof in front of the house's wall, and an eave beyond each end of the old roof.
 proof fn ground_is_in_three_parts(house: House, addition: Addition, x: Distance, y: Distance) {
   spec wing = addition.wing
 
@@ -165,9 +159,4 @@ proof fn eave_ends_under_the_slope(house: House, addition: Addition, along: Int,
   }
 
   prove (back < addition.eave_reach(house, from_corner)) == (highest > slope_height(house, back))
-  prove every other: Int {
-    if (if along < 0 { other <= edge } else { other >= edge }) {
-      new_roof_height(house, wing, other, -2 * back) <= highest
-    }
-  }
 }
