@@ -1,6 +1,7 @@
 import test_tabs { BrowserTab, css, open_tab, wait }
 
 import ../rules/fixtures { ranch, ranch_wing }
+import ../rules/limits
 import ../steps { enter, findings, headline }
 
 with test_tabs
@@ -236,4 +237,14 @@ test "a project's file keeps its marks, and can't mark a wall that has a window"
   expect json.try_decode<Project>(json.encode(marked)) == marked
   edited = json.encode(example).replace(`"windowless":[]`, `"windowless":["rear"]`)
   expect json.try_decode<Project>(edited) is none
+}
+
+test "any whole share or angle that an older file could hold is kept" (
+  whole: limits.Distance,
+  kind: guideline.Kind,
+) {
+  angle = each(10, 63, 80)
+  text = "\{\"guidelines\":[\{\"kind\":\"{kind.name}\",\"limit\":{whole},\"angle\":{angle}}]}"
+  limit = if kind is :coverage | :floor_area { 10 * whole } else { whole }
+  expect guidelines_in(text) == [Guideline { kind, limit, angle: 10 * angle }]
 }
