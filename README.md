@@ -2,7 +2,7 @@
 
 Design a new wing for your house, and see where it breaks your neighborhood's guidelines before a reviewer does. It runs in the browser, with no server, and keeps your project on your device. It's written in Stet, whose pages are experimental, and it has been tried only in Chromium.
 
-1. **Lot & house.** The page opens with a made-up example. Choose *Enter your own house*, and type lengths such as `12' 6"` or `12.5`.
+1. **Lot & house.** The page opens with a made-up example. Choose *Enter your own house*, and type lengths such as `12' 6"` or `12.5`. Enter the windows in the wall that the wing will join, or mark that it has none.
 2. **Guidelines.** Enter setbacks, daylight planes, coverage and the rest, and say which of them count roof overhangs. A reviewer can do this once, and hand out the file. *Open guidelines* also takes them from a whole project.
 3. **Addition.** Choose its side, size, stories, roof and windows. Drag the model to turn it, or drag a handle to move a wall. Whatever breaks a limit is colored, and *Use this size* takes the nearest smaller size that complies.
 4. **Submission.** Print the drawings, the measurements and the result for each guideline.
@@ -20,15 +20,16 @@ stet release        # writes the site to site/dist
 | Rule | Proved | Only tested |
 |-|-|-|
 | The wing and roofs that are checked are the ones entered | The wing's outline, its eaves and the height of both roofs follow from the entries, at every point of a half-inch grid. A wing that would pass a corner is first slid or narrowed to fit. | That the model and the drawings show the same shapes. |
-| The roofs join | The new roof ends just where the rules below say. It never passes the old ridge or a hip. If the wing's walls are below the ridge, and its roof can meet the old slope at some whole inch, it leaves no gap above that slope. | The valleys in the model. |
+| The roofs join | The new roof ends just where the rules below say. It never passes the old ridge or a hip. If the wing's walls are below the ridge, and its roof can meet the old slope at some whole inch, it leaves no gap above that slope. A wing has a note exactly when the old roof slopes down to its wall and the top of the new one ends above that slope, and it's the note about rain exactly when the roof stops at the wall. | The valleys in the model, and that the right wing's note is shown. |
+| A height is the top of the roof that's built | No point of the new roof, on that grid, is above its height unless it's buried in the old roof. | That a height is no more than the top, rounded up. It's compared with the drawn model. |
 | Overhangs count wherever a guideline says so | A setback is measured to the eaves if they count, and otherwise to the walls. A daylight guideline is met exactly when no point of the roof that it counts, on that grid, is above its plane. Coverage and windows count them as the next two rows say. | The formula for a daylight plane, which the proof shares with the code. It's compared with hand-worked cases and with the drawn model. |
-| Overlapping footprints count once | The covered area is the number of the lot's square inches that are under the house, another structure or the wing, with all of their overhangs or none. | The four coverage rows among the submission's measurements. |
-| A covered window is found | A window in the wing's wall is covered exactly when the wing rises past its sill in front of it, or an overhang that counts cuts across it. No point of a window that's called clear is behind the wing, or inside such an overhang. The guideline is never met unless a window is entered for that wall. | Its color, and that nothing is built in front of the other walls' windows. |
+| Overlapping footprints count once | The covered area is the number of the lot's square inches that are under the house, another structure or the wing, with all of their overhangs or none. Behind the house's wall, an eave beside the old roof counts just as far back as any of it is built, rounded up to an inch. | The four coverage rows among the submission's measurements, and rounding an area up to write it. |
+| A covered window is found | A window in the wing's wall is covered exactly when the wing rises past its sill in front of it, or an overhang that counts cuts across it. No point of a window that's called clear is behind the wing, or inside such an overhang. The guideline is never met unless that wall has a window entered or is marked as having none, and it's always met on a marked wall. | Its color, that nothing is built in front of the other walls' windows, and that a window clears its wall's mark. That no marked wall has a window is also checked at run time. |
 | Every guideline is listed exactly once, as met, broken or unchecked | The review has one finding for each guideline, and putting the broken ones first loses and repeats none. For every kind, a finding has a figure unless it's unchecked, that figure is the wing's own, and the verdict goes by it. The banner counts them rightly, and passes a wing exactly when it's on the lot, nothing is broken and something is met. | Putting figures into words, and what the screen shows. Which lot line each of the wing's side walls faces, which the proof for privacy shares with the code. |
 | A suggested size passes every measured guideline | The size that the page offers breaks none, by the same review that the page lists. It stays on the lot, fits inside the proposed wing, and is otherwise the same, apart from windows that no longer fit. If the wing doesn't comply and a trim of it does, a size is offered, and it keeps at least as much floor area. That's proved for every trim of whole feet, and for any other that would still comply if it were trimmed further. No wall of it could go back out by an inch. If none is offered, an obstacle is named. | The remaining trims, which a test tries one by one on small wings. Which obstacles are named, the steps that lead to the size, and *Use this size*. |
-| The submission is all on the paper | Nothing. | A script prints PDFs in Chromium, and reads back the verdict, the suggested size, the measurements and each guideline. It tries three sizes of paper, 204 guidelines, long wording, an entry that's still being typed, and printing from the design screen as the browser's menu does. Of the drawings, it reads only the captions. |
+| The submission is all on the paper | Nothing. | A script prints PDFs in Chromium, and reads back the verdict, the suggested size, the note on the roof of each, the measurements and each guideline. It tries three sizes of paper, 204 guidelines, long wording, an entry that's still being typed, and printing from the design screen as the browser's menu does. Of the drawings, it reads only the captions. |
 
-The proofs end at the functions in rules/. That the page gives them the right values is only tested, and so are reading what's typed, the model and its colors, saving, files and Undo. The proofs are about calls that return, and tests on generated projects look for panics. The range of each entry is also checked at run time, when it's typed or read from a file, though a file that's edited by hand can give a guideline a larger limit than its field would take.
+The proofs end at the functions in rules/. That the page gives them the right values is only tested, and so are reading what's typed, the model and its colors, saving, files, older saves and Undo. The proofs are about calls that return, and tests on generated projects look for panics. The range of each entry is also checked at run time, when it's typed or read from a file, though a file that's edited by hand can give a guideline a larger limit than its field would take.
 
 ## The rules beyond the brief
 
@@ -39,11 +40,11 @@ The proofs end at the functions in rules/. That the page gives them the right va
 - The run back is rounded up to an inch. A height is the top of the roof that's built, rounded up to an inch, so the bit that's buried in the old roof doesn't count. Where a shed's top edge comes out past a hip, that bit isn't buried, and does count.
 - A daylight figure still counts the buried bit, so it can be too strict by as much as the new roof and the plane each climb in an inch. That's up to 1.5" for a 45° plane and a pitch of 6, and 7.2" for the steepest of both, before the figure is rounded up. A plane that's broken only by that bit has nothing to color.
 - Only the addition is held to distances, heights and daylight planes, so an old house that's too near a line doesn't count against it. Coverage includes everything, and floor area is the house and the wing.
-- Limits on lot coverage and floor area, and daylight angles, take tenths, and are judged, drawn and printed as entered. A whole one is shown without ".0". Pitches are whole numbers. An entry that can't be used, such as 26.65%, is put back and never rounded, and a notice says so.
+- Limits on lot coverage and floor area, and daylight angles, take tenths, and are judged, drawn and printed as entered. A whole limit is shown without ".0", though a measured share always has its tenth. Pitches are whole numbers. An entry that can't be used, such as 26.65%, is put back and never rounded, and a notice says so.
 - Touching a limit meets it. Heights, coverage and shares are rounded up. A daylight plane that starts inside the lot goes on downward toward the line.
 - A guideline is unchecked if it's a matter of judgment, if it has no limit yet, or if it protects windows and the wing's wall has none entered and isn't marked.
 - Any wall with no windows entered can be marked as having none. With the wing on that wall, the windows guideline is met, and says that the wall is marked. Adding a window to it, or moving one there, clears the mark, and removing the window doesn't bring it back. Marks are saved with the project, and Undo covers them.
-- A project or a guidelines file from before limits took tenths opens with the same limits, and with no wall marked.
+- A project or a guidelines file from before limits took tenths opens with the same limits, and with no wall marked. An older copy of the page can't open the guidelines that this one saves.
 - Only a window in the wall that the wing stands against can be covered. An eave that sticks out past the house's corner runs back only while it's above the old slope, so it never crosses a window there.
 - An eave that sticks out past the end of the old roof counts toward coverage behind the house's wall only as far back as any of it is built, rounded up to an inch.
 - A covered window, and a wall or roof over the lot line, are colored even where no guideline forbids them.
@@ -57,7 +58,7 @@ The page is in site/src, and the script that prints it is in site/test.
 
 | Folder | What it has |
 |-|-|
-| rules/ | The measuring, the review and the search, in whole numbers, with their claims. What the claims mean is spelled out apart from that code, in roofline, roof_join, covering, built_on, figures and trims |
+| rules/ | The measuring, the review and the search, in whole numbers, with their claims. What the claims mean is spelled out apart from that code, in roofline, roof_join, as_built, covering, built_on, figures and trims |
 | model/ | Solids, cuts and the order to draw them in. No verdict comes from here |
 | state/ | The saved project, what follows from it, and the viewpoint |
 | views/ | The editors, the model, the findings and the submission |
