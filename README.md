@@ -4,7 +4,7 @@ Design a new wing for your house, and see where it breaks your neighborhood's gu
 
 1. **Lot & house.** The page opens with a made-up example. Choose *Enter your own house*, and type lengths such as `12' 6"` or `12.5`. Enter the windows in the wall that the wing will join, or mark that it has none.
 2. **Guidelines.** Enter setbacks, daylight planes, coverage and the rest, and say which of them count roof overhangs. A reviewer can do this once, and hand out the file. *Open guidelines* also takes them from a whole project.
-3. **Addition.** Choose its side, size, stories, roof and windows. Drag the model to turn it, or drag a handle to move a wall. Whatever breaks a limit is colored, and *Use this size* takes the nearest smaller size that complies.
+3. **Addition.** Choose its side, size, stories, roof and windows. Drag the model to turn it, or drag a handle to move a wall. Whatever breaks a limit is colored. *Use* takes one of the ways to keep its full size, and *Use this size* takes the nearest smaller size that complies.
 4. **Submission.** Print the drawings, the measurements and the result for each guideline.
 
 ```sh
@@ -36,7 +36,9 @@ The proofs end at the functions in rules/. That the page gives them the right va
 - The lot is a level rectangle, and the house is one rectangle. The wing stands against one wall, and doesn't pass its corners. Lengths are whole inches, and left and right are as seen from the street.
 - The new roof runs back until it meets the old slope, and that part is checked too. If the slope ends first, at the old ridge or at a hip, the new roof stops there, and its end stands above the old roof as a wall.
 - It stops at the house's wall in three cases: against a gable end or a flat roof, if the wing's walls are as high as the old ridge, and if it's a shed roof that wouldn't meet the slope before the slope ends.
-- Roofs that don't meet are allowed, and keep those shapes. Where the old roof slopes down to the wing's wall and the top of the new roof ends above that slope, a note under the verdict says so, on the screen and the submission: that rain will collect, if it stops at the wall, or that its end stands above the old roof, if it runs back to the ridge or a hip. There's no note against a gable end or a flat roof, or for a shed or flat roof that meets the slope and only comes out past a hip at its side. A suggested size carries its own note. The note isn't a guideline, and changes no verdict, count or suggestion.
+- Roofs that don't meet are allowed, and keep those shapes. Where the old roof slopes down to the wing's wall and the top of the new roof ends above that slope, a note under the verdict says so, on the screen and the submission: that rain will collect, if it stops at the wall, or that its end stands above the old roof, if it runs back to the ridge or a hip. There's no note against a gable end or a flat roof, or for a shed or flat roof that meets the slope and only comes out past a hip at its side.
+- A wing runs into a structure if their footprints overlap, to the walls, and the structure's walls are over 3' high. Touching doesn't count, and a low deck can be built over. Each such structure gets a note under the verdict, on the screen and the submission.
+- A suggested size and each way carry the roof and structure notes that are true of them. A note isn't a guideline. Notes and ways change no verdict, count or figure, nor which smaller size is suggested.
 - The run back is rounded up to an inch. A height is the top of the roof that's built, rounded up to an inch, so the bit that's buried in the old roof doesn't count. Where a shed's top edge comes out past a hip, that bit isn't buried, and does count.
 - A daylight figure still counts the buried bit, so it can be too strict by as much as the new roof and the plane each climb in an inch. That's up to 1.5" for a 45° plane and a pitch of 6, and 7.2" for the steepest of both, before the figure is rounded up. A plane that's broken only by that bit has nothing to color.
 - Only the addition is held to distances, heights and daylight planes, so an old house that's too near a line doesn't count against it. Coverage includes everything, and floor area is the house and the wing.
@@ -45,12 +47,32 @@ The proofs end at the functions in rules/. That the page gives them the right va
 - A guideline is unchecked if it's a matter of judgment, if it has no limit yet, or if it protects windows and the wing's wall has none entered and isn't marked.
 - Any wall with no windows entered can be marked as having none. With the wing on that wall, the windows guideline is met, and says that the wall is marked. Adding a window to it, or moving one there, clears the mark, and removing the window doesn't bring it back. Marks are saved with the project, and Undo covers them.
 - A project or a guidelines file from before limits took tenths opens with the same limits, and with no wall marked. An older copy of the page can't open the guidelines that this one saves.
+- A file with a length limit over 500' is refused. A project that's already in the browser with such a limit still opens, so that it can be mended.
 - Only a window in the wall that the wing stands against can be covered. An eave that sticks out past the house's corner runs back only while it's above the old slope, so it never crosses a window there.
 - An eave that sticks out past the end of the old roof counts toward coverage behind the house's wall only as far back as any of it is built, rounded up to an inch.
 - A covered window, and a wall or roof over the lot line, are colored even where no guideline forbids them.
 - A wing that's moved to a shorter wall is slid and narrowed to fit, and stays so when it's moved back, unless that's done by Undo.
 - The submission warns of example guidelines only until one of them is changed.
-- *Nearest* means the most floor area, even if that's a long, thin wing. The search trims either end and the depth, and drops stories, but never moves the wing or changes its roof. A shorter wall may have room for fewer windows, and the steps say so. Where making a wing smaller would break a guideline, it's only sure to find trims of whole feet. So it can miss a shed whose overhang clears the top of a window only while the wing is deep.
+- The site plan gives the wing's width and depth, to its walls. The submission's picture of the model shows the whole lot, however large that is.
+- For a smaller size, *nearest* means the most floor area, even if that's a long, thin wing. The search trims either end and the depth, and drops stories, but never moves the wing or changes its roof. A shorter wall may have room for fewer windows, and the steps say so. Where making a wing smaller would break a guideline, it's only sure to find trims of whole feet. So it can miss a shed whose overhang clears the top of a window only while the wing is deep.
+
+### Ways to keep its full size
+
+A wing that doesn't comply is offered the nearest allowed way of each kind, in this order, above the smaller size. Each changes only what it names, to the inch, and using one is one step for Undo.
+
+1. **Slide.** The shortest move along its wall, never past a corner. A tie goes toward the corner that its position is measured from.
+2. **Roof.** Its own shape, a gable or a hip, with its own pitch or one from 3 to 12. The pitch nearest its own comes first, then its own shape, then a gable, and then the lower pitch. A flat roof's pitch is 0, and only a gable or a hip of 3 to 12 replaces it.
+3. **Overhang.** The longest shorter one, of at least 6".
+4. **Walls.** The tallest lower story, of at least 8'.
+5. **Slide and roof together,** only if none of those four is offered. The slide is chosen first, as the shortest that some roof allows, so a tie goes toward that corner even if the other direction would allow a nearer roof.
+
+A way is allowed if the wing then stays on the lot, breaks no guideline and brings no new trouble:
+
+- It has no roof note, or the same one as the proposed wing.
+- It covers no window that the proposed wing leaves clear, counting overhangs for both, even if no guideline protects windows.
+- It runs into no structure that the proposed wing is clear of.
+
+With no way there's no heading, and with one the page doesn't say to try another side, position or roof.
 
 ## The code
 
