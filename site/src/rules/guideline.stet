@@ -22,6 +22,7 @@ pub table Kind | label: Str {
 pub fn Kind.has_side(self) -> Bool { self is :setback | :daylight | :privacy }
 pub fn Kind.may_count_overhang(self) -> Bool { self is :setback | :daylight | :coverage | :windows }
 pub fn Kind.is_share(self) -> Bool { self is :coverage | :floor_area }
+fn Kind.is_length(self) -> Bool { self is :setback | :daylight | :height | :privacy | :ridge }
 
 // A new guideline has no limit, so that the page never checks against a number that it made up.
 // `note` is the neighborhood's own wording, or its section number. Only a daylight plane uses
@@ -72,6 +73,12 @@ data GuidelineV1 {
 type WholeAngle = Int where 10 <= it <= 80
 
 pub GuidelineV1 is Json
+
+// `Limit` has room for a share in tenths, which is more than a length may be. This isn't a `where`,
+// since that would lose a whole project that's already in a browser with such a limit.
+pub fn Guideline.is_too_long(self) -> Bool {
+  @kind.is_length() and @limit is some(inches) and inches > limits.distances.most
+}
 
 pub fn Guideline.plane(self, start_height: Limit) -> DaylightPlane {
   DaylightPlane { side: @side, start_height, inset: @inset, angle: @angle }

@@ -51,7 +51,7 @@ pub action open_file(file: File) {
   queue if running
 
   text = await text_of(file)
-  project = json.try_decode<Project>(text) else return use_guidelines_in(text)
+  project = project_in(text) else return use_guidelines_in(text)
   replace_project(project, "Opened the project.")
 }
 
@@ -76,10 +76,15 @@ fn use_guidelines_in(text: Str) {
   replace_project(Project { ..saving.project, guidelines }, "Opened {count}.")
 }
 
+fn project_in(text: Str) -> Project? {
+  project = try json.try_decode<Project>(text)
+  if project.guidelines.any(rule => rule.is_too_long()) { none } else { project }
+}
+
 fn guidelines_in(text: Str) -> List<Guideline>? {
-  if json.try_decode<Project>(text) is some(project) { return project.guidelines }
+  if project_in(text) is some(project) { return project.guidelines }
 
   // This is strict, or a damaged project would be taken for a file of guidelines.
   found = json.decode_strict<GuidelinesFile>(text) catch _ { return none }
-  found.guidelines
+  if found.guidelines.any(rule => rule.is_too_long()) { none } else { found.guidelines }
 }

@@ -2,7 +2,7 @@ import test_tabs { BrowserTab, css, open_tab, wait }
 
 import ../rules/fixtures { ranch, ranch_wing }
 import ../rules/limits
-import ../steps { enter, findings, headline }
+import ../steps { enter, findings, headline, open_ranch }
 
 with test_tabs
 
@@ -247,4 +247,34 @@ test "any whole share or angle that an older file could hold is kept" (
   text = "\{\"guidelines\":[\{\"kind\":\"{kind.name}\",\"limit\":{whole},\"angle\":{angle}}]}"
   limit = if kind is :coverage | :floor_area { 10 * whole } else { whole }
   expect guidelines_in(text) == [Guideline { kind, limit, angle: 10 * angle }]
+}
+
+test "a file with a length limit over 500' is refused, however it's opened" {
+  set_time_limit(120s)
+  guidelines: List<Guideline> = [
+    Guideline { kind: :height, limit: 300 },
+    Guideline { kind: :setback, limit: 6001 },
+  ]
+
+  text =
+    each(json.encode(Project { ..blank, guidelines }), json.encode(GuidelinesFile { guidelines }))
+  tab = open_tab("/")
+  if each(true, false) { open_text(tab, text) } else { open_as_guidelines(tab, text) }
+
+  expect tab.has_text(css(".toast"), "That isn't a project or guidelines")
+  expect tab.is_disabled("Undo")
+}
+
+test "only a length is refused for being over 500'" {
+  (kind, limit) = (each(guideline.Kind.all), each(6000, 6001, 60_000))
+  guidelines: List<Guideline> = [Guideline { kind, limit }]
+  is_too_long = limit > 6000 and kind is :setback | :daylight | :height | :privacy | :ridge
+  expect guidelines_in(json.encode(GuidelinesFile { guidelines }))
+    == if is_too_long { none } else { some(guidelines) }
+}
+
+test "a project that's already in the browser isn't lost for a length limit over 500'" {
+  tab = open_ranch([Guideline { kind: :height, limit: 6001 }])
+  tab.reload()
+  expect requirements(tab) == [`At most 500' 1" tall.`]
 }
