@@ -5,15 +5,16 @@ import test_tabs { BrowserTab, css, open_tab }
 import ./rules/fixtures { ranch, ranch_wing }
 import ./rules/guideline { Guideline }
 import ./rules/project { Project }
-import ./rules/property { House, Property }
+import ./rules/property { House, Property, Structure }
 import ./rules/wing { Wing }
 
 pub fn open_ranch(
   guidelines: List<Guideline>,
   house: House = ranch.house,
   wing: Wing = ranch_wing,
+  structures: List<Structure> = [],
 ) -> BrowserTab {
-  project = Project { property: Property { ..ranch, house }, wing, guidelines }
+  project = Project { property: Property { ..ranch, house, structures }, wing, guidelines }
   tab = open_tab("/")
   tab.store(:local, "project", json.encode(project))
   tab
@@ -32,3 +33,12 @@ pub fn enter(tab: BrowserTab, field: Str, text: Str) {
 }
 
 pub fn headline(tab: BrowserTab) -> Text { tab.texts(css(".verdict h2")).join("") }
+
+// What's found is the same on the screen and on the submission.
+pub fn on_both(tab: BrowserTab, selector: Str) -> List<Text> {
+  shown = tab.texts(css(selector))
+  tab.click("Submission")
+  expect tab.texts(css(".sheet {selector}")) == shown
+  tab.click("Design")
+  shown
+}

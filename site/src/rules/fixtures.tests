@@ -1,5 +1,5 @@
 // Round numbers that several tests work their answers out from.
-import ./property { House, Property }
+import ./property { House, Property, Structure }
 import ./wing { Wing, WingWindows }
 
 // The house is 40' wide and 30' deep, with its ridge along the street, 17' 6" up. It's 10' from the
@@ -53,4 +53,15 @@ pub const ranch_wing = Wing {
   depth: 240,
   story_height: 108,
   overhang: 12,
+}
+
+// The wing's left wall is 5' inside it.
+pub const garage = Structure {
+  name: "Garage",
+  from_left: 60,
+  from_front: 660,
+  width: 240,
+  depth: 240,
+  wall_height: 96,
+  overhang: 0,
 }

@@ -8,7 +8,7 @@ import ../rules/wording { outcome_of, requirement_of, title_of }
 import ../state/design
 import ../state/saving
 import ../state/viewpoint
-import ./roof_note { RoofNote }
+import ./notes { Notes }
 import ./shapes { Swatch }
 import ./suggestion { Suggestion }
 
@@ -44,7 +44,7 @@ pub view VerdictBanner() {
     <h2>{design.verdict.headline()}</h2>
     <p>{design.verdict.tally()}</p>
   </div>
-  <RoofNote wing={design.wing}/>
+  <Notes wing={design.wing}/>
   for index, conflict in design.property.conflicts() key index {
     <p class="alert warning conflict">{conflict}</p>
   }

@@ -1,8 +1,8 @@
 import test_tabs { BrowserTab, css, role }
 
-import ../rules/fixtures { ranch_wing }
+import ../rules/fixtures { garage, ranch_wing }
 import ../rules/guideline { Guideline }
-import ../steps { enter, findings, open_ranch }
+import ../steps { enter, findings, on_both, open_ranch }
 
 with test_tabs
 
@@ -11,16 +11,7 @@ const above = "The new roof doesn't meet the old slope, so its end stands above 
 const depth = "Depth out from the house"
 const shed = Wing { ..ranch_wing, roof: :shed, pitch: 3 }
 
-// What's found is the same on the screen and on the submission.
-fn on_both(tab: BrowserTab, selector: Str) -> List<Text> {
-  shown = tab.texts(css(selector))
-  tab.click("Submission")
-  expect tab.texts(css(".sheet {selector}")) == shown
-  tab.click("Design")
-  shown
-}
-
-fn notes(tab: BrowserTab) -> List<Text> { on_both(tab, ".verdict + .roof-note") }
+fn notes(tab: BrowserTab) -> List<Text> { on_both(tab, ".verdict ~ .note") }
 
 test "a roof that doesn't meet the old slope has a note, which changes no verdict" {
   set_time_limit(120s)
@@ -52,7 +43,30 @@ test "a suggested size carries the note that's true of it" {
   tab = open_ranch([setback], wing: shed)
   expect notes(tab) == [rain]
   expect tab.texts(css(".suggestion .size")) == ["20' wide × {size} deep, 1 story"]
-  expect on_both(tab, ".suggestion .roof-note") == its_notes
+  expect on_both(tab, ".suggestion .note") == its_notes
   tab.click("Use this size")
   expect notes(tab) == its_notes
+}
+
+const into_garage = "The addition runs into Garage."
+
+test "a wing that runs into a garage has a note, which changes no verdict" {
+  coverage = Guideline { kind: :coverage, limit: 350, counts_overhang: false }
+  tab = open_ranch([coverage], structures: [garage])
+  expect notes(tab) == [into_garage]
+  expect findings(tab) == ["Lot coverage, Met: 1,925 sq ft, 32.1% of the lot"]
+  expect tab.texts(css(".verdict > *"))
+    == ["Meets every measured guideline", "1 met, 0 broken, 0 unchecked"]
+  enter(tab, "From the right corner", "0")
+  expect notes(tab) == []
+}
+
+test "a suggested size has the note about a structure only if it still runs into it" {
+  (limit, size, its_notes) =
+    each<(Int, Text, List<Text>)>((539, `5' 1"`, [into_garage]), (540, "5'", []))
+  setback = Guideline { kind: :setback, side: :rear, limit, counts_overhang: false }
+  tab = open_ranch([setback], structures: [garage])
+  expect notes(tab) == [into_garage]
+  expect tab.texts(css(".suggestion .size")) == ["20' wide × {size} deep, 1 story"]
+  expect on_both(tab, ".suggestion .note") == its_notes
 }

@@ -1,0 +1,37 @@
+import ./fixtures { garage, ranch, ranch_wing }
+
+const into_garage = "The addition runs into Garage."
+
+fn notes_beside(structures: List<Structure>, wing: Wing = ranch_wing) -> List<Text> {
+  notes_on(Property { ..ranch, structures }, wing)
+}
+
+test "walls that overlap by an inch run into each other, and overhangs that cross don't" {
+  // The wing's walls are from 20' to 40' across the lot, and end 70' from the front.
+  (from_left, from_front, overlaps) = each(
+    (0, 660, false),
+    (1, 660, true),
+    (479, 660, true),
+    (480, 660, false),
+    (240, 839, true),
+    (240, 840, false),
+  )
+
+  notes = notes_beside([Structure { ..garage, from_left, from_front, overhang: 24 }])
+  expect notes == if overlaps { [into_garage] } else { [] }
+}
+
+test "a structure of 3' or lower can be built over" {
+  expect notes_beside([Structure { ..garage, wall_height: 36 }]) == []
+  expect notes_beside([Structure { ..garage, wall_height: 37 }]) == [into_garage]
+}
+
+test "each structure has its own note, after the roof's" {
+  structures: List<Structure> = [garage, Structure { ..garage, name: " " }, garage]
+  expect notes_beside(structures, wing: Wing { ..ranch_wing, stories: 2 }) == [
+    "The new roof doesn't meet the old slope, so rain will collect behind it.",
+    into_garage,
+    "The addition runs into Structure.",
+    into_garage,
+  ]
+}
