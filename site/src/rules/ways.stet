@@ -1,0 +1,123 @@
+// Finds ways to make a wing comply that keep all of its floor area.
+//
+// Neither a guideline nor a note need get steadily better as the wing is changed, so each search
+// goes an inch at a time.
+import ./addition { Addition }
+import ./length { foot, length_text }
+import ./limits { Limits }
+import ./notes { runs_into }
+import ./roof_gap { gap_behind }
+import ./suggestion { Proposal }
+import ./wall { left_of }
+import ./wing { Wing, WingRoof }
+
+const usual_pitches = Limits { least: 3, most: 12 }
+const shortest_overhang = 6
+const lowest_story = 8 * foot
+
+pub type WayKind = slide | roof | overhang | walls | slide_and_roof
+
+// `wing` is the proposed one, once it has been changed in this way.
+pub data Way { key kind: WayKind, wing: Wing }
+
+pub fn ways_for(proposal: Proposal) -> List<Way> {
+  if proposal.allows(proposal.wing) { return [] }
+
+  var ways = List<Way>()
+  if nearest_slide(proposal) is some(wing) { ways.push(Way { kind: :slide, wing }) }
+  if nearest_roof(proposal, proposal.wing) is some(wing) { ways.push(Way { kind: :roof, wing }) }
+  if nearest_overhang(proposal) is some(wing) { ways.push(Way { kind: :overhang, wing }) }
+  if nearest_walls(proposal) is some(wing) { ways.push(Way { kind: :walls, wing }) }
+  if ways.is_empty() and nearest_slide_and_roof(proposal) is some(wing) {
+    ways.push(Way { kind: :slide_and_roof, wing })
+  }
+
+  ways
+}
+
+fn is_allowed(proposal: Proposal, wing: Wing) -> Bool {
+  proposal.allows(wing) and not brings_new_trouble(proposal, wing)
+}
+
+fn brings_new_trouble(proposal: Proposal, wing: Wing) -> Bool {
+  house = proposal.property.house
+  (before, after) = (Addition(house, proposal.wing), Addition(house, wing))
+  gap = gap_behind(house, wing)
+  (gap is not none and gap != gap_behind(house, proposal.wing))
+    or house.windows.any(it => after.covers(house, it, true) and not before.covers(house, it, true))
+    or proposal.property.structures.any(it => runs_into(after, it) and not runs_into(before, it))
+}
+
+fn nearest_slide(proposal: Proposal) -> Wing? {
+  first_along_wall(proposal, slid => if is_allowed(proposal, slid) { some(slid) } else { none })
+}
+
+fn nearest_slide_and_roof(proposal: Proposal) -> Wing? {
+  first_along_wall(proposal, slid => nearest_roof(proposal, slid))
+}
+
+// Tries the wing in every other place on its wall, nearest first, until something is found.
+fn first_along_wall(proposal: Proposal, try_place: fn(Wing) -> Wing?) -> Wing? {
+  wing = proposal.wing
+  room = proposal.property.house.wall(wing.side).length() - wing.width
+  for distance in 1..=max(wing.offset, room - wing.offset) {
+    for offset in [wing.offset - distance, wing.offset + distance] {
+      if offset < 0 or offset > room { continue }
+      if try_place(Wing { ..wing, offset }) is some(found) { return found }
+    }
+  }
+
+  none
+}
+
+// `placed` is the proposed wing, which may have been slid.
+fn nearest_roof(proposal: Proposal, placed: Wing) -> Wing? {
+  own_pitch = if placed.roof == :flat { 0 } else { placed.pitch }
+  var allowed = List<Wing>()
+  for roof in WingRoof.all {
+    if roof == :flat or (roof == :shed and placed.roof != :shed) { continue }
+    for pitch in limits.pitches.least..=limits.pitches.most {
+      if pitch != own_pitch and not usual_pitches.allow(pitch) { continue }
+      wing = Wing { ..placed, roof, pitch }
+      if is_allowed(proposal, wing) { allowed.push(wing) }
+    }
+  }
+
+  allowed.min_by(
+    it => ((it.pitch - own_pitch).abs(), it.roof != placed.roof, it.roof != :gable, it.pitch)
+  )
+}
+
+fn nearest_overhang(proposal: Proposal) -> Wing? {
+  for overhang in reverse shortest_overhang..proposal.wing.overhang {
+    wing = Wing { ..proposal.wing, overhang }
+    if is_allowed(proposal, wing) { return wing }
+  }
+
+  none
+}
+
+fn nearest_walls(proposal: Proposal) -> Wing? {
+  for story_height in reverse lowest_story..proposal.wing.story_height {
+    wing = Wing { ..proposal.wing, story_height }
+    if is_allowed(proposal, wing) { return wing }
+  }
+
+  none
+}
+
+pub fn way_text(proposed: Wing, way: Way) -> Text {
+  wing = way.wing
+  corner = left_of(wing.side)
+  line = if wing.offset < proposed.offset { corner } else { corner.opposite() }
+  distance = length_text((wing.offset - proposed.offset).abs())
+  slide = "Slide it {distance} toward the {line.name} line"
+  roof = "a {wing.roof.name} roof of {wing.pitch} in 12"
+  match way.kind {
+    :slide => "{slide}."
+    :roof => "Use {roof}."
+    :overhang => "Shorten the overhang to {length_text(wing.overhang)}."
+    :walls => "Lower each story to {length_text(wing.story_height)}."
+    :slide_and_roof => "{slide}, and use {roof}."
+  }
+}
