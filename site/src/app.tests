@@ -106,3 +106,13 @@ test "whichever way a field is left, an entry that wasn't used is pointed out" {
   expect tab.count(css(".entry input")) == 0
   expect tab.has_text(css("body"), "{field}: “9 m” wasn't used.")
 }
+
+test "a click lands on a button that's moved by the entry which it finishes" {
+  // A line under the field says why the entry wasn't used.
+  tab = open_tab("/")
+  tab.type("Width along the house", "wide")
+  before = tab.bounding_box("1 story")
+  tab.click("1 story")
+  expect tab.bounding_box("1 story").y > before.y + before.height / 2.0
+  expect tab.attribute("1 story", "aria-pressed") == "true" and tab.is_focused("1 story")
+}
