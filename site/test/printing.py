@@ -58,6 +58,8 @@ MEASUREMENTS = [
     Proposed, with overhangs  1,702.5 sq ft, 21.3%""",
 ]
 
+WAYS = "Ways to keep its full size  Shorten the overhang to 1'."
+
 SUGGESTION = """Nearest smaller size that complies
     16' wide × 11' 6" deep, 1 story
     Move its rear wall in by 6".
@@ -85,9 +87,9 @@ def judged(wording):
     return {"kind": "judged", "note": wording}, f"Reviewer's judgment  {wording}  For a reviewer to judge  Unchecked"
 
 
-def open_project(guidelines, wing=WING, **window):
+def open_project(guidelines, wing=WING, structures=PROPERTY["structures"], **window):
     entered = [guideline for guideline, _ in guidelines]
-    project = {"property": PROPERTY, "wing": wing, "guidelines": entered}
+    project = {"property": {**PROPERTY, "structures": structures}, "wing": wing, "guidelines": entered}
     tab.open({"owner": "Ada Okafor", "address": "12 Elm St", **project}, **window)
 
 
@@ -104,7 +106,7 @@ class Printing(unittest.TestCase):
         """The four measured guidelines come first, and any others are matters of judgment."""
         self.expect_once(pages, "Addition for design review  Homeowner Ada Okafor Address 12 Elm St")
         self.expect_once(pages, f"Breaks 1 guideline  2 met, 1 broken, {len(guidelines) - 3} unchecked")
-        for text in [SUGGESTION, *MEASUREMENTS, "Site plan", "Rear elevation", "Left elevation"]:
+        for text in [f"{WAYS}  {SUGGESTION}", *MEASUREMENTS, "Site plan", "Rear elevation", "Left elevation"]:
             self.expect_once(pages, text)
         for number, (_, row) in enumerate(guidelines, 1):
             self.expect_once(pages, f"{number}. {row}")
@@ -162,12 +164,19 @@ class Printing(unittest.TestCase):
         self.expect_once(pages, """No smaller size was found that complies
             Even the smallest wing in the middle of this one would break:  Height""")
 
-    def test_a_roof_that_does_not_meet_is_noted_for_the_wing_and_for_the_suggested_size(self):
+    def test_a_roof_that_does_not_meet_is_noted_for_the_wing_each_way_and_the_suggested_size(self):
         note = "The new roof doesn't meet the old slope, so rain will collect behind it."
         open_project(MEASURED[:1], wing={**WING, "roof": "shed"})
         pages = read_pages(tab.print(*LETTER))
         self.expect_once(pages, f"0 met, 1 broken, 0 unchecked  {note}")
-        self.expect_once(pages, f"{SUGGESTION}  {note}")
+        self.expect_once(pages, f"{WAYS}  {note}  {SUGGESTION}  {note}")
+
+    def test_a_structure_that_the_wing_runs_into_is_noted_in_the_same_places(self):
+        note = "The addition runs into Shed."
+        shed = {**PROPERTY["structures"][0], "from_left": 300, "from_front": 700}
+        open_project(MEASURED[:1], structures=[shed])
+        pages = read_pages(tab.print(*LETTER))
+        self.expect_once(pages, f"0 unchecked  {note}  {WAYS}  {note}  {SUGGESTION}  {note}")
 
     # The keys for Print don't leave the field, which is when an entry is otherwise used.
     def test_an_address_that_is_still_being_typed_is_printed(self):

@@ -5,6 +5,7 @@ import ../rules/example { example }
 import ../rules/property { House }
 import ../rules/review { review, stays_on_lot }
 import ../rules/verdict { Verdict }
+import ../rules/ways { ways_for }
 import ../rules/wing { Wing }
 import ./saving { change }
 
@@ -19,6 +20,7 @@ pub live verdict = Verdict.of(@findings, @is_on_lot)
 pub live has_example_house = @property == example.property
 pub live has_example_guidelines = @project.guidelines == example.guidelines
 pub live advice = advice_for(@proposal)
+pub live ways = ways_for(@proposal)
 
 pub fn change_house(make_change: fn(edit House)) {
   change(it => make_change(edit it.property.house))

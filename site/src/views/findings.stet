@@ -11,6 +11,7 @@ import ../state/viewpoint
 import ./notes { Notes }
 import ./shapes { Swatch }
 import ./suggestion { Suggestion }
+import ./ways { Ways }
 
 // This reads the advice afresh, since leaving a field for the button may just have changed it.
 fn use_suggested_size() {
@@ -25,6 +26,7 @@ pub view Findings() {
       </p>
     }
     <VerdictBanner/>
+    <Ways has_buttons={true}/>
     <Suggestion>
       <button class="primary" on.click={use_suggested_size()}>"Use this size"</button>
     </Suggestion>

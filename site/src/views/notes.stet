@@ -3,8 +3,9 @@ import ../rules/notes { notes_on }
 import ../rules/wing { Wing }
 import ../state/design
 
-pub view Notes(wing: Wing) {
+// Advice has them in small print, to leave room for the broken guidelines.
+pub view Notes(wing: Wing, is_small: Bool = false) {
   for index, note in notes_on(design.property, wing) key index {
-    <p class="alert note">{note}</p>
+    <p class="note" class.alert={not is_small} class.small-print={is_small}>{note}</p>
   }
 }

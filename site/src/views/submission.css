@@ -84,6 +84,10 @@ footer dl {
   align-items: start;
 }
 
+.summary .stack {
+  --gap: 0.5rem;
+}
+
 .measurements section {
   break-inside: avoid;
 }

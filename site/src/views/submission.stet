@@ -11,6 +11,7 @@ import ../state/saving { change }
 import ./drawings { Drawings, Portrait }
 import ./findings { StatusBadge, VerdictBanner }
 import ./suggestion { Suggestion }
+import ./ways { Ways }
 
 pub view Submission() {
   var today = locale.local_date(Clock.now())
@@ -56,6 +57,7 @@ pub view Submission() {
               "Checked against the page's example guidelines, and not a neighborhood's."
             </p>
           }
+          <Ways/>
           <Suggestion/>
         </div>
         <Portrait/>

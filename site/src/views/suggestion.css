@@ -1,7 +1,7 @@
 .suggestion {
   display: grid;
   gap: 0.4rem;
-  padding: 0.85rem 1rem;
+  padding: 0.5rem 0.75rem;
   border: 1px solid color-mix(in srgb, var(--primary) 35%, transparent);
   border-radius: var(--radius);
   background: color-mix(in srgb, var(--primary) 8%, transparent);

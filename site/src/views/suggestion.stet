@@ -15,7 +15,7 @@ pub view Suggestion(children: view() = view() {}) {
           for step in changes(design.wing, wing) { <li>{step}</li> }
         </ul>
         <p class="muted">{area_kept_text(design.wing, wing)}</p>
-        <Notes wing={wing}/>
+        <Notes wing={wing} is_small={true}/>
         children()
       </section>
     }
@@ -26,7 +26,7 @@ pub view Suggestion(children: view() = view() {}) {
         <ul>
           for index, name in obstacles key index { <li>{name}</li> }
         </ul>
-        <p class="muted">"Try another side, position or roof."</p>
+        if design.ways.is_empty() { <p class="muted">"Try another side, position or roof."</p> }
       </section>
     }
   }
