@@ -54,7 +54,7 @@ pub fn advice_for(proposal: Proposal) -> Advice {
 }
 
 // The wing and its roof are on the lot, and no guideline is listed as broken.
-spec fn passes(proposal: Proposal, wing: Wing) -> Bool {
+pub spec fn passes(proposal: Proposal, wing: Wing) -> Bool {
   property = proposal.property
   addition = Addition(property.house, wing)
   roof = addition.building.eaves

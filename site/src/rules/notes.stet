@@ -9,8 +9,19 @@ import ./wing { Wing }
 const low_deck = 3 * foot
 
 pub fn runs_into(addition: Addition, structure: Structure) -> Bool {
-  structure.wall_height > low_deck
-    and not addition.footprint.overlap(structure.footprint()).is_empty()
+  claim result
+    == (structure.wall_height > 36 and any x: Int, y: Int { is_in_both(addition, structure, x, y) })
+
+  shared = addition.footprint.overlap(structure.footprint())
+  prove shared.is_empty() or is_in_both(addition, structure, shared.left, shared.front)
+  structure.wall_height > low_deck and not shared.is_empty()
+}
+
+// The square inch that begins at this point is inside the walls of both.
+spec fn is_in_both(addition: Addition, structure: Structure, x: Int, y: Int) -> Bool {
+  addition.footprint.covers(x, y)
+    and structure.from_left <= x < structure.from_left + structure.width
+    and structure.from_front <= y < structure.from_front + structure.depth
 }
 
 pub fn notes_on(property: Property, wing: Wing) -> List<Text> {

@@ -1,8 +1,10 @@
 // The review as a whole.
 import ./addition { Addition }
 import ./advice { advice_for }
+import ./project { Project }
 import ./review { Finding, Status, review, stays_on_lot }
 import ./suggestion { Proposal }
+import ./ways { Way, ways_for }
 
 pub data Verdict { met: Int, broken: Int, unchecked: Int, is_on_lot: Bool }
 
@@ -58,4 +60,16 @@ pub proof fn banner_matches_the_advice(proposal: Proposal) {
   }
 
   banner_matches_the_list(findings, stays_on_lot(property, addition))
+}
+
+// Nobody takes a way, and then finds the wing moved again to fit its wall, or a fault in the
+// banner.
+pub proof fn a_way_leaves_nothing_broken(project: Project, way: Way) {
+  spec used = Project { ..project, wing: way.wing }.proposal()
+  spec addition = Addition(project.property.house, used.wing)
+  spec findings = review(project.property, addition, project.guidelines)
+  claim if ways_for(project.proposal()) returns ways and ways.has(way) {
+    used.wing == way.wing
+      and not Verdict.of(findings, stays_on_lot(project.property, addition)).needs_changes()
+  }
 }

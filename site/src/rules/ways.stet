@@ -3,6 +3,10 @@
 // Neither a guideline nor a note need get steadily better as the wing is changed, so each search
 // goes an inch at a time.
 import ./addition { Addition }
+import ./advice { passes }
+import ./full_size {
+  has_single_way, is_nearer, is_nearest, is_way, may_replace_roof, passes_with_no_new_trouble,
+}
 import ./length { foot, length_text }
 import ./limits { Limits }
 import ./notes { runs_into }
@@ -21,6 +25,27 @@ pub type WayKind = slide | roof | overhang | walls | slide_and_roof
 pub data Way { key kind: WayKind, wing: Wing }
 
 pub fn ways_for(proposal: Proposal) -> List<Way> {
+  spec proposed = proposal.wing
+
+  // Each way that's offered is allowed, and is the nearest of its kind.
+  claim every way in result { is_nearest(proposal, way.kind, way.wing) }
+
+  // A kind is offered exactly when the wing needs a way and there's one of that kind.
+  claim every kind: WayKind {
+    result.any(way => way.kind == kind)
+      == (not passes(proposal, proposed)
+        and not (kind == :slide_and_roof and has_single_way(proposal))
+        and any wing: Wing { is_way(proposal, kind, wing) })
+  }
+
+  claim every index in 1..result.size { Int(result[index - 1].kind) < Int(result[index].kind) }
+
+  // Nobody loses a room or a window by taking one.
+  claim every way in result {
+    (way.wing.side, way.wing.width, way.wing.depth, way.wing.stories, way.wing.windows)
+      == (proposed.side, proposed.width, proposed.depth, proposed.stories, proposed.windows)
+  }
+
   if proposal.allows(proposal.wing) { return [] }
 
   var ways = List<Way>()
@@ -28,7 +53,7 @@ pub fn ways_for(proposal: Proposal) -> List<Way> {
   if nearest_roof(proposal, proposal.wing) is some(wing) { ways.push(Way { kind: :roof, wing }) }
   if nearest_overhang(proposal) is some(wing) { ways.push(Way { kind: :overhang, wing }) }
   if nearest_walls(proposal) is some(wing) { ways.push(Way { kind: :walls, wing }) }
-  if ways.is_empty() and nearest_slide_and_roof(proposal) is some(wing) {
+  if ways.is_empty() and nearest_slide(proposal, with_roof: true) is some(wing) {
     ways.push(Way { kind: :slide_and_roof, wing })
   }
 
@@ -36,6 +61,8 @@ pub fn ways_for(proposal: Proposal) -> List<Way> {
 }
 
 fn is_allowed(proposal: Proposal, wing: Wing) -> Bool {
+  claim result == passes_with_no_new_trouble(proposal, wing)
+
   proposal.allows(wing) and not brings_new_trouble(proposal, wing)
 }
 
@@ -48,22 +75,23 @@ fn brings_new_trouble(proposal: Proposal, wing: Wing) -> Bool {
     or proposal.property.structures.any(it => runs_into(after, it) and not runs_into(before, it))
 }
 
-fn nearest_slide(proposal: Proposal) -> Wing? {
-  first_along_wall(proposal, slid => if is_allowed(proposal, slid) { some(slid) } else { none })
-}
+// Tries the wing in every other place on its wall, nearest first.
+fn nearest_slide(proposal: Proposal, with_roof: Bool = false) -> Wing? {
+  spec kind = if with_roof { WayKind.slide_and_roof } else { WayKind.slide }
+  claim is_nearest(proposal, kind, result)
 
-fn nearest_slide_and_roof(proposal: Proposal) -> Wing? {
-  first_along_wall(proposal, slid => nearest_roof(proposal, slid))
-}
-
-// Tries the wing in every other place on its wall, nearest first, until something is found.
-fn first_along_wall(proposal: Proposal, try_place: fn(Wing) -> Wing?) -> Wing? {
   wing = proposal.wing
   room = proposal.property.house.wall(wing.side).length() - wing.width
   for distance in 1..=max(wing.offset, room - wing.offset) {
+    invariant every tried: Wing {
+      if (tried.offset - wing.offset).abs() < distance { not is_way(proposal, kind, tried) }
+    }
+
     for offset in [wing.offset - distance, wing.offset + distance] {
       if offset < 0 or offset > room { continue }
-      if try_place(Wing { ..wing, offset }) is some(found) { return found }
+      slid = Wing { ..wing, offset }
+      if not with_roof and is_allowed(proposal, slid) { return slid }
+      if with_roof and nearest_roof(proposal, slid) is some(found) { return found }
     }
   }
 
@@ -72,11 +100,26 @@ fn first_along_wall(proposal: Proposal, try_place: fn(Wing) -> Wing?) -> Wing? {
 
 // `placed` is the proposed wing, which may have been slid.
 fn nearest_roof(proposal: Proposal, placed: Wing) -> Wing? {
+  claim if result is some(found) { is_roof_for(proposal, placed, found) }
+  claim every wing: Wing {
+    if is_roof_for(proposal, placed, wing) {
+      result is some(found) and not is_nearer(placed, wing, found)
+    }
+  }
+
   own_pitch = if placed.roof == :flat { 0 } else { placed.pitch }
   var allowed = List<Wing>()
   for roof in WingRoof.all {
     if roof == :flat or (roof == :shed and placed.roof != :shed) { continue }
     for pitch in limits.pitches.least..=limits.pitches.most {
+      invariant every wing in allowed { is_roof_for(proposal, placed, wing) }
+      invariant every wing: Wing {
+        if is_roof_for(proposal, placed, wing)
+            and (Int(wing.roof) < Int(roof) or (wing.roof == roof and wing.pitch < pitch)) {
+          allowed.has(wing)
+        }
+      }
+
       if pitch != own_pitch and not usual_pitches.allow(pitch) { continue }
       wing = Wing { ..placed, roof, pitch }
       if is_allowed(proposal, wing) { allowed.push(wing) }
@@ -88,8 +131,20 @@ fn nearest_roof(proposal: Proposal, placed: Wing) -> Wing? {
   )
 }
 
+spec fn is_roof_for(proposal: Proposal, placed: Wing, wing: Wing) -> Bool {
+  wing == Wing { ..placed, roof: wing.roof, pitch: wing.pitch }
+    and may_replace_roof(placed, wing)
+    and passes_with_no_new_trouble(proposal, wing)
+}
+
 fn nearest_overhang(proposal: Proposal) -> Wing? {
+  claim is_nearest(proposal, :overhang, result)
+
   for overhang in reverse shortest_overhang..proposal.wing.overhang {
+    invariant every tried: Wing {
+      if tried.overhang > overhang { not is_way(proposal, :overhang, tried) }
+    }
+
     wing = Wing { ..proposal.wing, overhang }
     if is_allowed(proposal, wing) { return wing }
   }
@@ -98,7 +153,13 @@ fn nearest_overhang(proposal: Proposal) -> Wing? {
 }
 
 fn nearest_walls(proposal: Proposal) -> Wing? {
+  claim is_nearest(proposal, :walls, result)
+
   for story_height in reverse lowest_story..proposal.wing.story_height {
+    invariant every tried: Wing {
+      if tried.story_height > story_height { not is_way(proposal, :walls, tried) }
+    }
+
     wing = Wing { ..proposal.wing, story_height }
     if is_allowed(proposal, wing) { return wing }
   }
