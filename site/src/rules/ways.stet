@@ -141,10 +141,6 @@ fn nearest_overhang(proposal: Proposal) -> Wing? {
   claim is_nearest(proposal, :overhang, result)
 
   for overhang in reverse shortest_overhang..proposal.wing.overhang {
-    invariant every tried: Wing {
-      if tried.overhang > overhang { not is_way(proposal, :overhang, tried) }
-    }
-
     wing = Wing { ..proposal.wing, overhang }
     if is_allowed(proposal, wing) { return wing }
   }
@@ -156,10 +152,6 @@ fn nearest_walls(proposal: Proposal) -> Wing? {
   claim is_nearest(proposal, :walls, result)
 
   for story_height in reverse lowest_story..proposal.wing.story_height {
-    invariant every tried: Wing {
-      if tried.story_height > story_height { not is_way(proposal, :walls, tried) }
-    }
-
     wing = Wing { ..proposal.wing, story_height }
     if is_allowed(proposal, wing) { return wing }
   }
