@@ -1,6 +1,8 @@
 import ./fixtures { garage, ranch, ranch_wing }
 import ./ground { Side }
 import ./guideline { Guideline }
+import ./limits { Overhang, RoofPitch, Stories, StoryHeight }
+import ./notes { notes_on }
 import ./property { House, Property, Structure, WallWindow }
 
 const corner_wing = Wing { ..ranch_wing, offset: 0 }
@@ -145,4 +147,40 @@ test "a flat roof's pitch is 0, whatever it was before it was made flat" {
   flat = Wing { ..ranch_wing, roof: :flat, pitch: each(2, 6, 9) }
   expect offered([pitch_within(0)], wing: flat) == ["Use a gable roof of 6 in 12."]
   expect offered([pitch_within(4)], wing: flat) == ["Use a gable roof of 3 in 12."]
+}
+
+// Returns how many ways there were.
+fn try_each_way(proposal: Proposal) -> Int {
+  (ways, notes) = (ways_for(proposal), notes_on(proposal.property, proposal.wing))
+  for way in ways {
+    expect ways_for(Proposal { ..proposal, wing: way.wing }) == []
+    expect notes_on(proposal.property, way.wing).all(note => notes.has(note))
+  }
+
+  ways.size
+}
+
+test "any project can be searched for ways" (
+  property: Property,
+  wing: Wing,
+  rules: [Guideline; 2],
+) {
+  set_time_limit(120s)
+  fitted = wing.fitted_to(property.house)
+  expect try_each_way(Proposal { property, wing: fitted, guidelines: rules }) <= 4
+}
+
+test "once a way is used there are no more, and no note is new" (
+  roof: WingRoof,
+  pitch: RoofPitch,
+  stories: Stories,
+  story_height: StoryHeight,
+  overhang: Overhang,
+) {
+  // It's an inch too near the line, and an inch from the garage, so a slide always does.
+  wing = Wing { ..corner_wing, roof, pitch, stories, story_height, overhang }
+  property = Property { ..ranch, structures: [Structure { ..garage, from_left: 119 }] }
+  setback = Guideline { kind: :setback, side: :right, limit: 121 - overhang }
+  expect try_each_way(Proposal { property, wing, guidelines: [setback] })
+    == if overhang > 6 { 2 } else { 1 }
 }
