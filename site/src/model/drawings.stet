@@ -13,7 +13,13 @@ import ./space { Vector, point, up }
 pub type Purpose = dimension | lot_line | daylight
 
 // A line that's drawn over the model, with a label at its middle.
-pub data Mark { purpose: Purpose, from: Pixel, to: Pixel, label: Text = "" }
+pub data Mark {
+  purpose: Purpose,
+  from: Pixel,
+  to: Pixel,
+  label: Text = "",
+  is_label_under: Bool = false,
+}
 
 pub data Drawing { title: Text, width: F64, height: F64, camera: Camera, marks: List<Mark> }
 
@@ -69,8 +75,20 @@ pub fn site_plan(property: Property, addition: Addition) -> Drawing {
     width,
     height,
     camera,
-    marks,
+    marks: marks + plan_dimensions(camera, addition),
   }
+}
+
+// The wing's width is over the house, far enough back to clear the depth's label. Its depth is in
+// line with the distance from its outer wall, so their labels go on opposite sides.
+fn plan_dimensions(camera: Camera, addition: Addition) -> List<Mark> {
+  (wing, footprint) = (addition.wing, addition.footprint)
+  (start, back) = (left_of(wing.side), wing.side.opposite())
+  behind = max(F64(wing.depth) / 2.0 + 20.0 / camera.scale, 42.0 / camera.scale)
+  over_house = middle_of(footprint, start).moved(outward(back), behind)
+  width = dimension(camera, over_house, outward(start.opposite()).times(F64(wing.width)))
+  depth = dimension(camera, middle_of(footprint, back), outward(wing.side).times(F64(wing.depth)))
+  [width, Mark { ..depth, is_label_under: true }]
 }
 
 // The wing from in front of its outer wall, and from whichever side is nearer a lot line.

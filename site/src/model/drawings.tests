@@ -1,5 +1,6 @@
 import ../rules/fixtures { plain_property, plain_wing }
 import ../rules/limits { degree }
+import ../rules/wing { Wing }
 
 test "an elevation shows a daylight plane where the guideline puts it" {
   rule = Guideline { kind: :daylight, side: :left, limit: 96, inset: 24, angle: 30 * degree }
@@ -17,4 +18,21 @@ test "an elevation draws a plane's angle to the tenth" {
   slope = rear.marks.last_where(it => it.purpose == :daylight) else panic("the plane is drawn")
   step = slope.to.minus(slope.from)
   expect step.y.abs().atan2(step.x.abs()).to_degrees().is_near(63.4, 1e-4)
+}
+
+test "the site plan's last two dimensions span the wing's walls, on any side" {
+  side = each(Side.all)
+  addition = Addition(plain_property.house, Wing { ..plain_wing, side })
+  plan = site_plan(plain_property, addition)
+  [width, depth] = plan.marks[plan.marks.size - 2..] else panic("there are two")
+  expect (width.label[..], depth.label[..]) == ("16'", "12'")
+
+  Rect { left, front, right, rear } = addition.footprint
+  near = plan.camera.project(point(left, rear, 0))
+  far = plan.camera.project(point(right, front, 0))
+  (across, down) = if side is :front | :rear { (width, depth) } else { (depth, width) }
+  expect min(across.from.x, across.to.x).is_near(near.x, 1e-4)
+  expect max(across.from.x, across.to.x).is_near(far.x, 1e-4)
+  expect min(down.from.y, down.to.y).is_near(near.y, 1e-4)
+  expect max(down.from.y, down.to.y).is_near(far.y, 1e-4)
 }

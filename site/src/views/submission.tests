@@ -3,6 +3,7 @@ import test_tabs { BrowserTab, css, open_tab, role }
 
 import ../rules/example { example }
 import ../rules/fixtures { ranch, ranch_wing }
+import ../rules/ground { Side }
 import ../rules/guideline { Guideline }
 import ../rules/project { Project }
 import ../rules/property { House }
@@ -83,7 +84,7 @@ test "the drawings are dimensioned, and follow the wing to another side" {
   tab.click("Submission")
   expect tab.texts(css("figcaption"))[1..] == ["Right elevation", "Front elevation"]
   expect tab.texts(css(".drawing:nth-child(1) [data-purpose] text"))
-    == ["58'", "95'", "32'", "4'", "43'"]
+    == ["58'", "95'", "32'", "4'", "43'", "20'", "11'"]
   expect tab.texts(css(".drawing:nth-child(2) [data-purpose] text"))
     == ["Front line", "Rear line", "20'", `24' 8"`]
   expect tab.texts(css(".drawing:nth-child(3) [data-purpose] text"))
@@ -139,4 +140,20 @@ test "an eave at the corner counts only as far back as it's built, wherever cove
   expect findings(tab) == ["Lot coverage, Met: 1,722 sq ft, 28.7% of the lot"]
   tab.click("Submission")
   expect figures(tab).has("Proposed, with overhangs: 1,722 sq ft, 28.7%")
+}
+
+test "no label on the site plan is written over another, for a small wing near a line" {
+  set_time_limit(120s)
+  wing = Wing { ..ranch_wing, side: each(Side.all), offset: 6, width: 102, depth: 66 }
+  tab = open_ranch([], wing: wing)
+  tab.click("Submission")
+  labels = tab.texts(css(".drawing:first-child [data-purpose] text"))
+  expect labels[5..] == [`8' 6"`, `5' 6"`]
+  boxes = labels.map(label => tab.bounding_box(css(".drawing:first-child text", text: label)))
+  for index, one in boxes {
+    for other in boxes[..index] {
+      expect max(one.x, other.x) >= min(one.x + one.width, other.x + other.width)
+        or max(one.y, other.y) >= min(one.y + one.height, other.y + other.height)
+    }
+  }
 }
