@@ -1,21 +1,20 @@
 // The pictures on the submission.
 import ../model/drawings { Drawing, Mark, elevations, site_plan }
-import ../model/orbit { Orbit, picture_height, picture_width, view_of }
+import ../model/portrait { portrait_camera, portrait_height, portrait_width }
 import ../model/scene { Scene }
 import ../model/space
 import ../rules/property { Property }
 import ../state/design
 import ./shapes { Legend, Model, Shapes }
 
-// The house from the corner that best shows the wing.
 pub view Portrait() {
   live scene = Scene(design.property, design.addition, design.findings, [])
 
-  camera = Orbit { ..view_of(design.wing.side), zoom: 1.0 }.camera(design.property)
+  camera = portrait_camera(design.property, design.addition)
 
   <figure class="portrait">
     <svg
-      viewBox="{-picture_width / 2.0} {-picture_height * 0.4} {picture_width} {picture_height * 0.8}"
+      viewBox="{-portrait_width / 2.0} {-portrait_height / 2.0} {portrait_width} {portrait_height}"
       role="img"
       aria-label="The house with its addition"
     >

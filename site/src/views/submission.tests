@@ -157,3 +157,13 @@ test "no label on the site plan is written over another, for a small wing near a
     }
   }
 }
+
+test "the picture of the model has the whole lawn in it" {
+  set_time_limit(120s)
+  tab = open_ranch([], wing: Wing { ..ranch_wing, side: each(Side.all), depth: 96 })
+  tab.click("Submission")
+  frame = tab.bounding_box(css(".portrait > svg"))
+  lawn = tab.bounding_box(css(".portrait [data-paint=lawn]"))
+  expect frame.x < lawn.x and lawn.x + lawn.width < frame.x + frame.width
+  expect frame.y < lawn.y and lawn.y + lawn.height < frame.y + frame.height
+}
