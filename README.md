@@ -27,9 +27,11 @@ stet release        # writes the site to site/dist
 | A covered window is found | A window in the wing's wall is covered exactly when the wing rises past its sill in front of it, or an overhang that counts cuts across it. No point of a window that's called clear is behind the wing, or inside such an overhang. The guideline is never met unless that wall has a window entered or is marked as having none, and it's always met on a marked wall. | Its color, that nothing is built in front of the other walls' windows, and that a window clears its wall's mark. That no marked wall has a window is also checked at run time. |
 | Every guideline is listed exactly once, as met, broken or unchecked | The review has one finding for each guideline, and putting the broken ones first loses and repeats none. For every kind, a finding has a figure unless it's unchecked, that figure is the wing's own, and the verdict goes by it. The banner counts them rightly, and passes a wing exactly when it's on the lot, nothing is broken and something is met. | Putting figures into words, and what the screen shows. Which lot line each of the wing's side walls faces, which the proof for privacy shares with the code. |
 | A suggested size passes every measured guideline | The size that the page offers breaks none, by the same review that the page lists. It stays on the lot, fits inside the proposed wing, and is otherwise the same, apart from windows that no longer fit. If the wing doesn't comply and a trim of it does, a size is offered, and it keeps at least as much floor area. That's proved for every trim of whole feet, and for any other that would still comply if it were trimmed further. No wall of it could go back out by an inch. If none is offered, an obstacle is named. | The remaining trims, which a test tries one by one on small wings. Which obstacles are named, the steps that lead to the size, and *Use this size*. |
-| The submission is all on the paper | Nothing. | A script prints PDFs in Chromium, and reads back the verdict, the suggested size, the note on the roof of each, the measurements and each guideline. It tries three sizes of paper, 204 guidelines, long wording, an entry that's still being typed, and printing from the design screen as the browser's menu does. Of the drawings, it reads only the captions. |
+| A way keeps the full size, and leaves nothing broken | Each way that's offered is allowed, changes only what its kind may, and keeps the wing's side, width, depth, stories and windows. A project with that wing has no fault in its banner. It's the nearest of its kind, to the inch and with the ties below. A wing that doesn't comply is offered every kind that has an allowed way, once and in order, though the fifth only if there's no other. A wing that complies is offered none. | Putting a way into words, its button and Undo, and that the verdict and the smaller size are shown as before. |
+| A structure that the wing runs into is noted | A wing runs into a structure exactly when that has walls over 3' high, and some square inch is inside the walls of both. | That each such structure gets a note, with the right name, under the right wing. |
+| The submission is all on the paper | Nothing. | A script prints PDFs in Chromium, and reads back the verdict, a way, the suggested size, the notes on each, the measurements and each guideline. It tries three sizes of paper, 204 guidelines, long wording, an entry that's still being typed, and printing from the design screen as the browser's menu does. Of the drawings, it reads only the captions. |
 
-The proofs end at the functions in rules/. That the page gives them the right values is only tested, and so are reading what's typed, the model and its colors, saving, files, older saves and Undo. The proofs are about calls that return, and tests on generated projects look for panics. The range of each entry is also checked at run time, when it's typed or read from a file, though a file that's edited by hand can give a guideline a larger limit than its field would take.
+The proofs end at the functions in rules/. That the page gives them the right values is only tested, and so are reading what's typed, the model and its colors, saving, files, older saves and Undo. The proofs are about calls that return, and tests on generated projects look for panics. The range of each entry is also checked at run time, when it's typed or read from a file, though a file that's edited by hand can give a guideline a larger limit than its field would take, up to 500' for a length.
 
 ## The rules beyond the brief
 
@@ -53,6 +55,7 @@ The proofs end at the functions in rules/. That the page gives them the right va
 - A covered window, and a wall or roof over the lot line, are colored even where no guideline forbids them.
 - A wing that's moved to a shorter wall is slid and narrowed to fit, and stays so when it's moved back, unless that's done by Undo.
 - The submission warns of example guidelines only until one of them is changed.
+- An entry that's still being typed is used before a button that's clicked, and the click lands even if the entry moves the button. A way's button then takes the way of that kind as it now is, and does nothing if there's none.
 - The site plan gives the wing's width and depth, to its walls. The submission's picture of the model shows the whole lot, however large that is.
 - For a smaller size, *nearest* means the most floor area, even if that's a long, thin wing. The search trims either end and the depth, and drops stories, but never moves the wing or changes its roof. A shorter wall may have room for fewer windows, and the steps say so. Where making a wing smaller would break a guideline, it's only sure to find trims of whole feet. So it can miss a shed whose overhang clears the top of a window only while the wing is deep.
 
@@ -80,7 +83,7 @@ The page is in site/src, and the script that prints it is in site/test.
 
 | Folder | What it has |
 |-|-|
-| rules/ | The measuring, the review and the search, in whole numbers, with their claims. What the claims mean is spelled out apart from that code, in roofline, roof_join, as_built, covering, built_on, figures and trims |
+| rules/ | The measuring, the review and the searches, in whole numbers, with their claims. What the claims mean is spelled out apart from that code, in roofline, roof_join, as_built, covering, built_on, figures, trims and full_size |
 | model/ | Solids, cuts and the order to draw them in. No verdict comes from here |
 | state/ | The saved project, what follows from it, and the viewpoint |
 | views/ | The editors, the model, the findings and the submission |
