@@ -75,6 +75,10 @@ view MarkLine(mark: Mark) {
   >
     <path d="M{-half} 0H{half}"/>
     if mark.purpose == :dimension { <path d="M{-half} -4v8M{half} -4v8"/> }
-    if not mark.label.is_empty() { <text y={if mark.is_label_under { 15 } else { -4 }}>{mark.label}</text> }
+    if not mark.label.is_empty() {
+      <text y={if mark.is_label_under { 15 } else { -4 }}>
+        {mark.label}
+      </text>
+    }
   </g>
 }
