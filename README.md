@@ -2,7 +2,7 @@
 
 Design a new wing for your house, and see where it breaks your neighborhood's guidelines before a reviewer does. It runs in the browser, with no server, and keeps your project on your device. It's written in Stet, whose pages are experimental, and it has been tried only in Chromium.
 
-1. **Lot & house.** The page opens with a made-up example. Choose *Enter your own house*, and type lengths such as `12' 6"` or `12.5`. Enter the windows in the wall that the wing will join, or mark that it has none.
+1. **Lot & house.** The page opens with a made-up example. Choose *Enter your own house*, and type lengths such as `12' 6"` or `12.5`. Enter the windows in the wall that the wing will join, or mark that it has none. If a shed or a garage has to go, enter it and check *To be removed*.
 2. **Guidelines.** Enter setbacks, daylight planes, coverage and the rest, and say which of them count roof overhangs. A reviewer can do this once, and hand out the file. *Open guidelines* also takes them from a whole project.
 3. **Addition.** Choose its side, size, stories, roof and windows. Drag the model to turn it, or drag a handle to move a wall. Whatever breaks a limit is colored. *Use* takes one of the ways to keep its full size, and *Use this size* takes the nearest smaller size that complies.
 4. **Submission.** Print the drawings, the measurements and the result for each guideline.
@@ -39,11 +39,12 @@ The proofs end at the functions in rules/. That the page gives them the right va
 - The new roof runs back until it meets the old slope, and that part is checked too. If the slope ends first, at the old ridge or at a hip, the new roof stops there, and its end stands above the old roof as a wall.
 - It stops at the house's wall in three cases: against a gable end or a flat roof, if the wing's walls are as high as the old ridge, and if it's a shed roof that wouldn't meet the slope before the slope ends.
 - Roofs that don't meet are allowed, and keep those shapes. Where the old roof slopes down to the wing's wall and the top of the new roof ends above that slope, a note under the verdict says so, on the screen and the submission: that rain will collect, if it stops at the wall, or that its end stands above the old roof, if it runs back to the ridge or a hip. There's no note against a gable end or a flat roof, or for a shed or flat roof that meets the slope and only comes out past a hip at its side.
-- A wing runs into a structure if their footprints overlap, to the walls, and the structure's walls are over 3' high. Touching doesn't count, and a low deck can be built over. Each such structure gets a note under the verdict, on the screen and the submission.
-- A suggested size and each way carry the roof and structure notes that are true of them. A note isn't a guideline. Notes and ways change no verdict, count or figure, nor which smaller size is suggested.
+- A wing runs into a structure if their footprints overlap, to the walls, and the structure's walls are over 3' high, unless it's to be removed. Touching doesn't count. Each such structure gets a note under the verdict, on the screen and the submission.
+- A structure of 3' or lower can be built over, and is drawn as a deck. Any other is drawn as a building.
+- A suggested size and each way carry the roof and structure notes that are true of them. If there are some, and they're exactly the proposed wing's, it says only "Same notes as above." A note isn't a guideline. Notes and ways change no verdict, count or figure, nor which smaller size is suggested.
 - The run back is rounded up to an inch. A height is the top of the roof that's built, rounded up to an inch, so the bit that's buried in the old roof doesn't count. Where a shed's top edge comes out past a hip, that bit isn't buried, and does count.
 - A daylight figure still counts the buried bit, so it can be too strict by as much as the new roof and the plane each climb in an inch. That's up to 1.5" for a 45° plane and a pitch of 6, and 7.2" for the steepest of both, before the figure is rounded up. A plane that's broken only by that bit has nothing to color.
-- Only the addition is held to distances, heights and daylight planes, so an old house that's too near a line doesn't count against it. Coverage includes everything, and floor area is the house and the wing.
+- Only the addition is held to distances, heights and daylight planes, so an old house that's too near a line doesn't count against it. Coverage includes everything that will stand, and floor area is the house and the wing.
 - Limits on lot coverage and floor area, and daylight angles, take tenths, and are judged, drawn and printed as entered. A whole limit is shown without ".0", though a measured share always has its tenth. Pitches are whole numbers. An entry that can't be used, such as 26.65%, is put back and never rounded, and a notice says so.
 - Touching a limit meets it. Heights, coverage and shares are rounded up. A daylight plane that starts inside the lot goes on downward toward the line.
 - A guideline is unchecked if it's a matter of judgment, if it has no limit yet, or if it protects windows and the wing's wall has none entered and isn't marked.
@@ -57,7 +58,19 @@ The proofs end at the functions in rules/. That the page gives them the right va
 - The submission warns of example guidelines only until one of them is changed.
 - An entry that's still being typed is used before a button that's clicked, and the click lands even if the entry moves the button. A way's button then takes the way of that kind as it now is, and does nothing if there's none.
 - The site plan gives the wing's width and depth, to its walls. The submission's picture of the model shows the whole lot, however large that is.
+- A lot line's label, or the street's, is hidden while the model is seen from so low that it's squashed to less than about a fifth, as in the four side views.
 - For a smaller size, *nearest* means the most floor area, even if that's a long, thin wing. The search trims either end and the depth, and drops stories, but never moves the wing or changes its roof. A shorter wall may have room for fewer windows, and the steps say so. Where making a wing smaller would break a guideline, it's only sure to find trims of whole feet. So it can miss a shed whose overhang clears the top of a window only while the wing is deep.
+
+### Structures that are to be removed
+
+Any structure can be marked *To be removed*. The mark is saved with the project, and is one step for Undo. New structures, and those in older projects, aren't marked.
+
+- A mark never changes a "Now" figure. With nothing marked, every structure counts.
+- A marked structure is left out of the proposed coverage, which the smaller size and the ways go by. Ground that it shares with the house, the wing or a structure that stays still counts. The wing doesn't run into it.
+- The submission names every one. Each has a line under the verdict, after the wing's notes and in the order entered, on the screen too, and none under a way or the smaller size. "Other structures" adds "(to be removed)", in the measurements and the editor.
+- While any is marked, a "Removed" row follows each "Now" row of the lot coverage. It's the ground on the lot that only marked structures cover today, even if the wing will stand there, so it can be 0. It's rounded up by itself, as the other rows are.
+- The model and the site plan show only the outline of its walls, dashed, on the ground. Whatever stands over it or in front of it hides it, except from straight above, so the site plan shows it even under the wing.
+- One that runs past the lot line is still pointed out, since it's there today.
 
 ### Ways to keep its full size
 
