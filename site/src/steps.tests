@@ -26,6 +26,12 @@ pub fn findings(tab: BrowserTab) -> List<Text> {
   List.filled_by(titles.size, index => "{titles[index]}, {statuses[index]}: {outcomes[index]}")
 }
 
+// The measurements on the submission.
+pub fn figures(tab: BrowserTab) -> List<Text> {
+  (labels, values) = (tab.texts(css(".measurements dt")), tab.texts(css(".measurements dd")))
+  List.filled_by(labels.size, index => "{labels[index]}: {values[index]}")
+}
+
 // Types in a field, and then presses Enter, which is when the entry is used.
 pub fn enter(tab: BrowserTab, field: Str, text: Str) {
   tab.type(field, text)

@@ -65,3 +65,18 @@ pub const garage = Structure {
   wall_height: 96,
   overhang: 0,
 }
+
+// It's in the rear left corner, clear of everything else.
+pub const garden_shed = Structure {
+  name: "Shed",
+  from_left: 24,
+  from_front: 1020,
+  width: 120,
+  depth: 144,
+  wall_height: 84,
+  overhang: 12,
+}
+
+pub fn to_remove(structure: Structure) -> Structure {
+  Structure { ..structure, is_to_be_removed: true }
+}

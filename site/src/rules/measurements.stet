@@ -48,7 +48,7 @@ fn addition_rows(house: House, addition: Addition) -> List<Measurement> {
 fn property_rows(property: Property) -> List<Measurement> {
   house = property.house
   shape = if house.roof is :side_gable | :front_gable { "Gable" } else { house.roof.label }
-  structures = property.structures.map(it => "{it.title()} {size_of(it.width, it.depth)}")
+  structures = property.structures.map(it => "{it.title()} {it.summary()}")
   [
     row(
       "Lot",

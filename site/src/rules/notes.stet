@@ -34,3 +34,8 @@ pub fn notes_on(property: Property, wing: Wing) -> List<Text> {
 
   notes
 }
+
+// These are true whichever wing is built, so they aren't among any wing's notes.
+pub fn removal_notes(property: Property) -> List<Text> {
+  property.structures.filter(it => it.is_to_be_removed).map(it => "{it.title()} is to be removed.")
+}

@@ -1,4 +1,4 @@
-import ./fixtures { garage, ranch, ranch_wing }
+import ./fixtures { garage, ranch, ranch_wing, to_remove }
 
 const into_garage = "The addition runs into Garage."
 
@@ -34,4 +34,11 @@ test "each structure has its own note, after the roof's" {
     "The addition runs into Structure.",
     into_garage,
   ]
+}
+
+test "a structure that's to be removed is named, even if it's low, nameless or one of a pair" {
+  nameless_deck = Structure { ..garage, name: "", wall_height: 0 }
+  structures = [garage, nameless_deck, garage].map(to_remove) + [garage]
+  expect removal_notes(Property { ..ranch, structures })
+    == ["Garage is to be removed.", "Structure is to be removed.", "Garage is to be removed."]
 }

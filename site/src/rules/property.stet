@@ -3,6 +3,7 @@ import json { Json }
 
 import ./building { Building, Pitch, Slopes, parts_per_inch }
 import ./ground { Rect, Side }
+import ./length { length_text }
 import ./limits {
   Distance, Height, HouseSize, LotSize, Overhang, RoofPitch, Stories, StructureSize, WallHeight,
   WindowSize,
@@ -44,7 +45,8 @@ pub data House {
   windowless: List<Side> = [],
 } where windows.all(window => not windowless.has(window.side))
 
-// A garage, a shed, a deck or anything else that counts toward lot coverage.
+// A garage, a shed, a deck or anything else that counts toward lot coverage. One that's to be
+// removed stands today, and will be gone when the wing is built.
 pub data Structure {
   name: Text,
   from_left: Distance,
@@ -53,6 +55,7 @@ pub data Structure {
   depth: StructureSize,
   wall_height: Height,
   overhang: Overhang,
+  is_to_be_removed: Bool = false,
 }
 
 pub type Structures = List<Structure> where it.size <= most_structures
@@ -185,4 +188,9 @@ pub fn Property.conflicts(self) -> List<Text> {
 
 pub fn Structure.title(self) -> Text {
   if @name.is_blank() { "Structure" } else { @name }
+}
+
+pub fn Structure.summary(self) -> Text {
+  size = "{length_text(@width)} × {length_text(@depth)}"
+  if @is_to_be_removed { "{size} (to be removed)" } else { size }
 }

@@ -1,7 +1,8 @@
 import test_tabs { BrowserTab, css, open_tab, wait }
 
-import ../rules/fixtures { ranch, ranch_wing }
+import ../rules/fixtures { garage, garden_shed, ranch, ranch_wing, to_remove }
 import ../rules/limits
+import ../rules/property { Structure }
 import ../steps { enter, findings, headline, open_ranch }
 
 with test_tabs
@@ -277,4 +278,28 @@ test "a project that's already in the browser isn't lost for a length limit over
   tab = open_ranch([Guideline { kind: :height, limit: 6001 }])
   tab.reload()
   expect requirements(tab) == [`At most 500' 1" tall.`]
+}
+
+test "a project's file keeps which structures are to be removed" {
+  structures: List<Structure> = [to_remove(garden_shed), garage]
+  tab = open_ranch([], structures: structures)
+  choose(tab, "Save the project as a file")
+  other = open_tab("/", browser: "reviewer")
+  open_text(other, tab.downloads()[0].body)
+  expect stored_project(other)?.property.structures == structures
+  expect other.texts(css(".note")) == ["The addition runs into Garage.", "Shed is to be removed."]
+}
+
+const older_structures = """
+  "structures":[\{"name":"Shed","from_left":24,"from_front":1020,"width":120,"depth":144,
+  "wall_height":84,"overhang":12}]
+  """
+
+test "a project from before structures could be marked opens with none to be removed" {
+  older = whole_project.replace(`"structures":[]`, older_structures)
+  tab = open_tab("/")
+  if each(true, false) { tab.store(:local, "project", older) } else { open_text(tab, older) }
+  tab.click("Lot & house")
+  expect tab.texts(css(".entry :is(strong, small)")) == ["Shed", "10' × 12'"]
+  expect tab.count(css(".note")) == 0
 }

@@ -8,7 +8,7 @@ import ../rules/wording { outcome_of, requirement_of, title_of }
 import ../state/design
 import ../state/saving
 import ../state/viewpoint
-import ./notes { Notes }
+import ./notes { Notes, RemovalNotes }
 import ./shapes { Swatch }
 import ./suggestion { Suggestion }
 import ./ways { Ways }
@@ -47,6 +47,7 @@ pub view VerdictBanner() {
     <p>{design.verdict.tally()}</p>
   </div>
   <Notes wing={design.wing}/>
+  <RemovalNotes/>
   for index, conflict in design.property.conflicts() key index {
     <p class="alert warning conflict">{conflict}</p>
   }

@@ -1,7 +1,6 @@
 // Garages, sheds and decks.
 import icons { Icon }
 
-import ../rules/length { length_text }
 import ../rules/limits
 import ../rules/property { Structure, most_structures }
 import ../state/design
@@ -28,7 +27,7 @@ pub view StructuresEditor() {
         <Entry
           index={index}
           title={structure.title()}
-          summary="{length_text(structure.width)} × {length_text(structure.depth)}"
+          summary={structure.summary()}
           open={edit @open}
           on.remove={change(it => _ = it.property.structures.remove(index))}
         >
@@ -49,6 +48,14 @@ view StructureFields(index: Int, structure: Structure) {
 
   <label>
     "Name" <input value={structure.name} on.change={update(it => it.name = value.trim())}/>
+  </label>
+  <label>
+    <input
+      type="checkbox"
+      checked={structure.is_to_be_removed}
+      on.change={update(it => it.is_to_be_removed = checked)}
+    />
+    "To be removed"
   </label>
   <div class="pair">
     <Field

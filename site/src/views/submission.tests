@@ -8,14 +8,9 @@ import ../rules/guideline { Guideline }
 import ../rules/project { Project }
 import ../rules/property { House }
 import ../rules/wing { Wing }
-import ../steps { enter, findings, open_ranch }
+import ../steps { enter, figures, findings, open_ranch }
 
 with test_tabs
-
-fn figures(tab: BrowserTab) -> List<Text> {
-  (labels, values) = (tab.texts(css(".measurements dt")), tab.texts(css(".measurements dd")))
-  List.filled_by(labels.size, index => "{labels[index]}: {values[index]}")
-}
 
 fn column(tab: BrowserTab, number: Int) -> List<Text> {
   tab.texts(css(".checklist tbody td:nth-child({number})"))
