@@ -1,25 +1,34 @@
 // What counts toward lot coverage, taken from the entries one square inch at a time. The code that
 // gathers footprints uses none of this. The wing's own ground is spelled out in as_built.stet.
 import ./addition { Addition }
-import ./property { Property }
+import ./property { House, Property, Structure }
 
 spec fn is_within(at: Int, start: Int, size: Int, beyond: Int) -> Bool {
   start - beyond <= at < start + size + beyond
 }
 
-// The square inch that begins at this point is under the house or another structure.
-pub spec fn is_built_on_now(property: Property, with_overhang: Bool, x: Int, y: Int) -> Bool {
-  house = property.house
+// Each of these is about the square inch that begins at a point.
+spec fn is_under_house(house: House, with_overhang: Bool, x: Int, y: Int) -> Bool {
   eave = if with_overhang { house.overhang } else { 0 }
-  if is_within(x, house.from_left, house.width, eave)
-      and is_within(y, house.from_front, house.depth, eave) {
-    return true
-  }
+  is_within(x, house.from_left, house.width, eave)
+    and is_within(y, house.from_front, house.depth, eave)
+}
 
-  any structure in property.structures {
-    beyond = if with_overhang { structure.overhang } else { 0 }
-    is_within(x, structure.from_left, structure.width, beyond)
-      and is_within(y, structure.from_front, structure.depth, beyond)
+spec fn is_under(structure: Structure, with_overhang: Bool, x: Int, y: Int) -> Bool {
+  beyond = if with_overhang { structure.overhang } else { 0 }
+  is_within(x, structure.from_left, structure.width, beyond)
+    and is_within(y, structure.from_front, structure.depth, beyond)
+}
+
+// Every structure counts today, even one that's to be removed.
+pub spec fn is_built_on_now(property: Property, with_overhang: Bool, x: Int, y: Int) -> Bool {
+  is_under_house(property.house, with_overhang, x, y)
+    or any structure in property.structures { is_under(structure, with_overhang, x, y) }
+}
+
+pub spec fn stays_built_on(property: Property, with_overhang: Bool, x: Int, y: Int) -> Bool {
+  is_under_house(property.house, with_overhang, x, y) or any structure in property.structures {
+    not structure.is_to_be_removed and is_under(structure, with_overhang, x, y)
   }
 }
 
@@ -31,7 +40,7 @@ pub spec fn is_built_on(
   y: Int,
 ) -> Bool {
   addition.ground(property.house, with_overhang).any(part => part.covers(x, y))
-    or is_built_on_now(property, with_overhang, x, y)
+    or stays_built_on(property, with_overhang, x, y)
 }
 
 pub spec fn squares_built_on(property: Property, addition: Addition, with_overhang: Bool) -> Int {

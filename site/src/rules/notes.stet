@@ -10,11 +10,13 @@ const low_deck = 3 * foot
 
 pub fn runs_into(addition: Addition, structure: Structure) -> Bool {
   claim result
-    == (structure.wall_height > 36 and any x: Int, y: Int { is_in_both(addition, structure, x, y) })
+    == (not structure.is_to_be_removed
+      and structure.wall_height > 36
+      and any x: Int, y: Int { is_in_both(addition, structure, x, y) })
 
   shared = addition.footprint.overlap(structure.footprint())
   prove shared.is_empty() or is_in_both(addition, structure, shared.left, shared.front)
-  structure.wall_height > low_deck and not shared.is_empty()
+  not structure.is_to_be_removed and structure.wall_height > low_deck and not shared.is_empty()
 }
 
 // The square inch that begins at this point is inside the walls of both.

@@ -26,6 +26,11 @@ test "a structure of 3' or lower can be built over" {
   expect notes_beside([Structure { ..garage, wall_height: 37 }]) == [into_garage]
 }
 
+test "a wing doesn't run into a structure that's to be removed" {
+  expect notes_beside([to_remove(garage)]) == []
+  expect notes_beside([to_remove(garage), garage]) == [into_garage]
+}
+
 test "each structure has its own note, after the roof's" {
   structures: List<Structure> = [garage, Structure { ..garage, name: " " }, garage]
   expect notes_beside(structures, wing: Wing { ..ranch_wing, stories: 2 }) == [

@@ -1,7 +1,7 @@
 // Holds an addition up to each guideline.
 import ./addition { Addition }
 import ./building { Spot }
-import ./built_on { is_built_on, is_built_on_now, squares_built_on }
+import ./built_on { is_built_on, is_built_on_now, squares_built_on, stays_built_on }
 import ./coverage { covered_area, squares_covered }
 import ./figures { breaks_limit, figure_for, is_left_unchecked }
 import ./ground { Rect }
@@ -133,7 +133,7 @@ pub fn looks_out_upstairs(guideline: Guideline, addition: Addition) -> Bool {
   addition.wing.stories > 1 and addition.wing.window_count(guideline.side) > 0
 }
 
-// Everything that counts toward lot coverage, beginning with the addition.
+// Everything that counts toward the proposed lot coverage, beginning with the addition.
 pub fn footprints(property: Property, addition: Addition, with_overhang: Bool) -> List<Rect> {
   claim every x: Int, y: Int {
     result.any(outline => outline.covers(x, y))
@@ -144,7 +144,7 @@ pub fn footprints(property: Property, addition: Addition, with_overhang: Bool) -
     == squares_built_on(property, addition, with_overhang)
 
   var all = addition.ground(property.house, with_overhang)
-  all.append(existing_footprints(property, with_overhang))
+  all.append(remaining_footprints(property, with_overhang))
   all
 }
 
@@ -155,6 +155,20 @@ pub fn existing_footprints(property: Property, with_overhang: Bool) -> List<Rect
 
   var all: List<Rect> = [property.house.building().outline(with_overhang)]
   all.append(property.structures.map(structure => structure.outline(with_overhang)))
+  all
+}
+
+// What's left once the structures that are to be removed have gone.
+pub fn remaining_footprints(property: Property, with_overhang: Bool) -> List<Rect> {
+  claim every x: Int, y: Int {
+    result.any(outline => outline.covers(x, y)) == stays_built_on(property, with_overhang, x, y)
+  }
+
+  var all: List<Rect> = [property.house.building().outline(with_overhang)]
+  for structure in property.structures {
+    if not structure.is_to_be_removed { all.push(structure.outline(with_overhang)) }
+  }
+
   all
 }
 

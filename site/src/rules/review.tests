@@ -1,4 +1,4 @@
-import ./fixtures { plain_property, plain_wing, ranch, ranch_wing }
+import ./fixtures { garage, plain_property, plain_wing, ranch, ranch_wing, to_remove }
 import ./ground { Side }
 import ./guideline { Kind }
 import ./property { Structure, WallWindow }
@@ -54,6 +54,22 @@ test "a deck that the wing is built over counts once toward coverage" {
   // With eaves the house is 42' by 32', the wing adds 19' by 12.5', and the deck 8.5' by 9'.
   with_eaves = Guideline { ..coverage, counts_overhang: true }
   expect judge(with_eaves, property: property) == (:broken, 1658 * 144)
+}
+
+test "ground that a structure shares still counts when it's to be removed" {
+  // The house and the wing are 1,600 sq ft. The garage is partly under the wing, and the porch
+  // is partly under all three.
+  porch = Structure { ..garage, from_front: 540 }
+  (structures, square_feet) = each<(List<Structure>, Int)>(
+    ([garage, porch], 2025),
+    ([garage, to_remove(porch)], 1925),
+    ([to_remove(garage), porch], 1850),
+    ([to_remove(garage), to_remove(porch)], 1600),
+  )
+
+  coverage = Guideline { kind: :coverage, limit: 100 * percent, counts_overhang: false }
+  expect judge(coverage, wing: ranch_wing, property: Property { ..ranch, structures }).1
+    == square_feet * 144
 }
 
 test "an eave that does run back beside the old roof counts, to the next inch" {

@@ -1,4 +1,4 @@
-import ./fixtures { garage, ranch, ranch_wing }
+import ./fixtures { garage, garden_shed, ranch, ranch_wing, to_remove }
 import ./ground { Side }
 import ./guideline { Guideline }
 import ./limits { Overhang, RoofPitch, Stories, StoryHeight }
@@ -115,6 +115,14 @@ test "a way may stay in one structure, but not trade it for another of the same 
   expect offered([to_walls(168)], wing: corner_wing, structures: [near, garage])
     == ["Slide it 4' toward the left line."]
   expect offered([to_walls(181)], wing: corner_wing, structures: [near, garage]) == []
+}
+
+test "the ways go by the coverage that's left once a structure is removed" {
+  // The limit is 1,770 sq ft. With a 9" overhang the two roofs cover 1,768.6, and the shed is 168.
+  coverage = Guideline { kind: :coverage, limit: 295 }
+  expect offered([coverage], structures: [garden_shed]) == []
+  expect offered([coverage], structures: [to_remove(garden_shed)])
+    == [`Shorten the overhang to 9".`]
 }
 
 test "a slide and a roof are offered together when neither would do alone" {

@@ -2,8 +2,9 @@ import test_tabs { BrowserTab, css }
 
 import ../rules/fixtures { garage, garden_shed, ranch_wing, to_remove }
 import ../rules/guideline { Guideline }
+import ../rules/limits { percent }
 import ../rules/wing { Wing }
-import ../steps { figures, on_both, open_ranch }
+import ../steps { figures, findings, on_both, open_ranch }
 
 with test_tabs
 
@@ -13,6 +14,10 @@ fn open_lot(structures: List<Structure>, guidelines: List<Guideline> = []) -> Br
   tab = open_ranch(guidelines, wing: Wing { ..ranch_wing, offset: 0 }, structures: structures)
   tab.click("Lot & house")
   tab
+}
+
+fn coverage(share: Int) -> Guideline {
+  Guideline { kind: :coverage, limit: share * percent, counts_overhang: false }
 }
 
 fn toggle_mark(tab: BrowserTab, name: Str) {
@@ -40,10 +45,15 @@ test "both lists of other structures say which are to be removed" {
   expect figures(tab).has("Other structures: Shed 10' × 12' (to be removed), Garage 20' × 20'")
 }
 
-test "a mark is one step for Undo" {
-  tab = open_lot([garden_shed])
+test "a mark takes a structure off the proposed coverage, and is one step for Undo" {
+  broken = "Lot coverage, Broken: 1,720 sq ft, 28.7% of the lot"
+  tab = open_lot([garden_shed], guidelines: [coverage(27)])
+  expect findings(tab) == [broken]
   toggle_mark(tab, "Shed")
+  expect findings(tab) == ["Lot coverage, Met: 1,600 sq ft, 26.7% of the lot"]
+  expect tab.texts(css(".verdict ~ .note")) == ["Shed is to be removed."]
   tab.press("ctrl+z")
+  expect findings(tab) == [broken] and tab.count(css(".note")) == 0
   expect not tab.is_checked(mark) and tab.is_disabled("Undo")
   tab.click("Redo")
   expect tab.is_checked(mark)
@@ -58,4 +68,20 @@ test "a mark outlasts a reload, and a new structure has none" {
   expect tab.is_checked(mark)
   tab.click("Add a structure")
   expect not tab.is_checked(mark)
+}
+
+test "the smaller size gains the ground that a marked structure gives up" {
+  tab = open_lot([garden_shed], guidelines: [coverage(25)])
+  expect tab.is_visible("Keeps 180 sq ft of the proposed 400 sq ft.")
+  toggle_mark(tab, "Shed")
+  expect tab.is_visible("Keeps 300 sq ft of the proposed 400 sq ft.")
+  expect on_both(tab, ".suggestion .note") == []
+}
+
+test "a marked structure blocks no way" {
+  setback = Guideline { kind: :setback, side: :right, limit: 181, counts_overhang: false }
+  tab = open_lot([garage], guidelines: [setback])
+  expect tab.count(css(".ways")) == 0
+  toggle_mark(tab, "Garage")
+  expect on_both(tab, ".ways p") == [`Slide it 5' 1" toward the left line.`]
 }
