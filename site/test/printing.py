@@ -178,6 +178,23 @@ class Printing(unittest.TestCase):
         pages = read_pages(tab.print(*LETTER))
         self.expect_once(pages, f"0 unchecked  {note}  {WAYS}  {note}  {SUGGESTION}  {note}")
 
+    def test_every_structure_that_is_to_be_removed_is_named_with_the_area_it_takes_off(self):
+        names = [f"Shed {number}" for number in range(6)]
+        shed = {**PROPERTY["structures"][0], "is_to_be_removed": True}
+        sheds = [{**shed, "name": name, "from_left": 24 + 144 * at} for at, name in enumerate(names)]
+        open_project(MEASURED, structures=sheds)
+        pages = read_pages(tab.print(*LETTER))
+        notes = "  ".join(f"{name} is to be removed." for name in names)
+        self.expect_once(pages, f"1 unchecked  {notes}  {WAYS}  {SUGGESTION}")
+        self.expect_once(pages, ", ".join(f"{name} 10' × 10' (to be removed)" for name in names))
+        self.expect_once(pages, """Lot coverage
+            Now, to walls  1,800 sq ft, 22.5%
+            Removed, to walls  600 sq ft, 7.5%
+            Proposed, to walls  1,392 sq ft, 17.4%
+            Now, with overhangs  2,070 sq ft, 25.9%
+            Removed, with overhangs  726 sq ft, 9.1%
+            Proposed, with overhangs  1,581.5 sq ft, 19.8%""")
+
     # The keys for Print don't leave the field, which is when an entry is otherwise used.
     def test_an_address_that_is_still_being_typed_is_printed(self):
         open_project(MEASURED)

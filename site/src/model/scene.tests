@@ -17,7 +17,8 @@ test "any project can be reviewed, worded and drawn" (project: Project, bearing:
     expect not outcome_of(finding, property, addition).is_empty()
   }
 
-  expect measurements(property, addition).sum(group => group.rows.size) == 20
+  removed_rows = if property.structures.any(it => it.is_to_be_removed) { 2 } else { 0 }
+  expect measurements(property, addition).sum(group => group.rows.size) == 20 + removed_rows
 
   scene = Scene(property, addition, findings, guidelines)
   drawings = [site_plan(property, addition)] + elevations(property, addition, guidelines)

@@ -4,7 +4,7 @@ import ./coverage { covered_area }
 import ./ground { Rect, Side }
 import ./length { area_text, coverage_text, length_text }
 import ./property { House, Property }
-import ./review { existing_footprints, footprints }
+import ./review { existing_footprints, footprints, remaining_footprints }
 import ./wall { left_of }
 import ./wording { percent_text, stories_text }
 
@@ -78,15 +78,28 @@ fn distance_rows(lot: Rect, addition: Addition) -> List<Measurement> {
 
 fn coverage_rows(property: Property, addition: Addition) -> List<Measurement> {
   lot = property.lot()
-  [
-    row("Now, to walls", share_text(lot, existing_footprints(property, false))),
-    row("Proposed, to walls", share_text(lot, footprints(property, addition, false))),
-    row("Now, with overhangs", share_text(lot, existing_footprints(property, true))),
-    row("Proposed, with overhangs", share_text(lot, footprints(property, addition, true))),
-  ]
+  var rows = List<Measurement>()
+  for with_overhang in [false, true] {
+    extent = if with_overhang { "with overhangs" } else { "to walls" }
+    now = covered_area(lot, existing_footprints(property, with_overhang))
+    rows.push(row("Now, {extent}", share_text(lot, now)))
+    if property.structures.any(it => it.is_to_be_removed) {
+      rows.push(row("Removed, {extent}", share_text(lot, removed_area(property, with_overhang))))
+    }
+
+    proposed = covered_area(lot, footprints(property, addition, with_overhang))
+    rows.push(row("Proposed, {extent}", share_text(lot, proposed)))
+  }
+
+  rows
 }
 
-fn share_text(lot: Rect, outlines: [Rect]) -> Text {
-  area = covered_area(lot, outlines)
+// Ground that's shared with the house, or with a structure that stays, isn't taken off.
+fn removed_area(property: Property, with_overhang: Bool) -> Int {
+  covered_area(property.lot(), existing_footprints(property, with_overhang))
+    - covered_area(property.lot(), remaining_footprints(property, with_overhang))
+}
+
+fn share_text(lot: Rect, area: Int) -> Text {
   "{coverage_text(area)}, {percent_text(area, lot.area())}"
 }

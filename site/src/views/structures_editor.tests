@@ -85,3 +85,32 @@ test "a marked structure blocks no way" {
   toggle_mark(tab, "Garage")
   expect on_both(tab, ".ways p") == [`Slide it 5' 1" toward the left line.`]
 }
+
+fn coverage_rows(structures: List<Structure>) -> List<Text> {
+  tab = open_lot(structures)
+  tab.click("Submission")
+  figures(tab).filter(figure => figure.ends_with("%"))
+}
+
+test "a Removed row follows each Now row, but only while a structure is marked" {
+  expect coverage_rows([to_remove(garden_shed)]) == [
+    "Now, to walls: 1,320 sq ft, 22.0%",
+    "Removed, to walls: 120 sq ft, 2.0%",
+    "Proposed, to walls: 1,600 sq ft, 26.7%",
+    "Now, with overhangs: 1,512 sq ft, 25.2%",
+    "Removed, with overhangs: 168 sq ft, 2.8%",
+    "Proposed, with overhangs: 1,784 sq ft, 29.8%",
+  ]
+  expect coverage_rows([garden_shed]) == [
+    "Now, to walls: 1,320 sq ft, 22.0%",
+    "Proposed, to walls: 1,720 sq ft, 28.7%",
+    "Now, with overhangs: 1,512 sq ft, 25.2%",
+    "Proposed, with overhangs: 1,952 sq ft, 32.6%",
+  ]
+}
+
+test "the Removed rows take in every marked structure" {
+  rows = coverage_rows([to_remove(garden_shed), to_remove(garage)])
+  expect rows.filter(row => row.starts_with("Removed"))
+    == ["Removed, to walls: 520 sq ft, 8.7%", "Removed, with overhangs: 568 sq ft, 9.5%"]
+}
