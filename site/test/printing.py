@@ -195,6 +195,13 @@ class Printing(unittest.TestCase):
             Removed, with overhangs  726 sq ft, 9.1%
             Proposed, with overhangs  1,581.5 sq ft, 19.8%""")
 
+    def test_a_structure_that_is_to_be_removed_is_dashed_and_not_filled(self):
+        open_project(MEASURED, structures=[{**PROPERTY["structures"][0], "is_to_be_removed": True}])
+        open_submission()
+        style = "getComputedStyle(document.querySelector('.drawing [data-paint=removed]'))"
+        self.assertEqual(tab.evaluate(f"{style}.strokeDasharray"), "6px, 4px")
+        self.assertRegex(tab.evaluate(f"{style}.fill"), r"^rgba\(.*, 0\)$")
+
     # The keys for Print don't leave the field, which is when an entry is otherwise used.
     def test_an_address_that_is_still_being_typed_is_printed(self):
         open_project(MEASURED)

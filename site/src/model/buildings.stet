@@ -17,6 +17,8 @@ pub fn house_faces(house: House) -> List<Face> {
 }
 
 pub fn structure_faces(structure: Structure) -> List<Face> {
+  if structure.is_to_be_removed { return [] }
+
   is_deck = structure.wall_height <= tallest_deck
   shape = Building {
     walls: structure.footprint(),

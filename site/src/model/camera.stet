@@ -43,6 +43,8 @@ pub fn Camera.new(target: Vector, bearing: F64, tilt: F64, distance: F64, scale:
 
 pub fn Camera.eye(self) -> Vector { @target.moved(@toward_eye, @distance) }
 
+pub fn Camera.is_overhead(self) -> Bool { @toward_eye.z > 0.999 }
+
 pub fn Camera.project(self, at: Vector) -> Pixel {
   from_target = at.minus(@target)
   depth = max(1.0 - from_target.dot(@toward_eye) / @distance, 0.01)

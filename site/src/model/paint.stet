@@ -14,6 +14,7 @@ pub table Paint | rgb: Int | opacity: F64 | bleed: F64 {
   kept_clear    | 0xffffff | 0.22         | 0.0
   setback_line  | 0xb3261e | 0.7          | 0.0
   shadow        | 0x1f3324 | 0.2          | 0.0
+  removed       | 0x1d2326 | 0.0          | 1.6
   old_wall      | 0xfffaee | 1.0          | 0.6
   old_roof      | 0x92949b | 1.0          | 0.6
   old_shingles  | 0x85878e | 1.0          | 0.6

@@ -4,7 +4,7 @@ import ../rules/property { Property }
 import ./buildings { addition_faces, house_faces, structure_faces }
 import ./camera { Camera }
 import ./orbit { view_of }
-import ./scenery { ground_faces }
+import ./scenery { ground_faces, removed_outlines }
 import ./shell { center_of }
 import ./space { Vector }
 
@@ -16,6 +16,7 @@ const border = 8.0
 // It looks from the corner that best shows the wing.
 pub fn portrait_camera(property: Property, addition: Addition) -> Camera {
   faces = ground_faces(property)
+    + removed_outlines(property)
     + house_faces(property.house)
     + addition_faces(property.house, addition)
     + property.structures.flat_map(structure => structure_faces(structure))

@@ -9,12 +9,13 @@ import ./buildings { addition_faces, addition_windows, house_faces, shingles, st
 import ./camera { Camera }
 import ./layers { Layers }
 import ./paint { Face, Paint }
-import ./scenery { ground_faces, lot_lines, shadows }
+import ./scenery { ground_faces, lot_lines, removed_outlines, shadows }
 import ./space { Polygon, Vector }
 
 pub type Scene {
   ground: List<Face>,
   shadows: List<Polygon>,
+  removed: List<Face>,
   standing: Layers,
   covered_windows: List<Face>,
   pub readonly breach_paints: List<Paint>,
@@ -49,6 +50,7 @@ pub fn Scene.new(
   Scene {
     ground: ground_faces(property) + setback_faces(lot, shown_limits) + lot_lines(lot),
     shadows: shadows(lot, solid),
+    removed: removed_outlines(property),
     standing: Layers(daylight_faces(lot, addition, shown_limits) + built),
     covered_windows,
     breach_paints: Paint.all.filter(paint => warnings.any(face => face.paint == paint)),
@@ -65,11 +67,19 @@ pub fn Scene.ground_shapes(self, camera: Camera) -> List<Shape> {
 
   shade = @shadows.map(polygon => camera.path_round(polygon)).join("")
   shapes.push(Shape { path: shade, paint: :shadow, color: Paint.shadow.channels() })
+  if not camera.is_overhead() {
+    for face in @removed { draw(edit shapes, face, camera) }
+  }
+
   shapes
 }
 
 pub fn Scene.standing_shapes(self, camera: Camera) -> List<Shape> {
-  faces = @standing.seen_from(camera.eye()) + facing(@covered_windows, camera.eye())
+  var faces = @standing.seen_from(camera.eye()) + facing(@covered_windows, camera.eye())
+
+  // A plan has to show what's to be removed, even where the wing takes its place.
+  if camera.is_overhead() { faces.extend(@removed) }
+
   var shapes = List<Shape>()
   for face in faces { draw(edit shapes, face, camera) }
 

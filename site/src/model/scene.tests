@@ -1,9 +1,12 @@
+import ../rules/fixtures { garage, garden_shed, ranch, ranch_wing, to_remove }
 import ../rules/measurements { measurements }
 import ../rules/project { Project }
+import ../rules/property { Structure }
 import ../rules/review { review }
 import ../rules/wording { outcome_of, requirement_of }
 import ./drawings { elevations, site_plan }
 import ./orbit { Orbit }
+import ./space { point }
 
 // A file can hold any project at all, however odd.
 test "any project can be reviewed, worded and drawn" (project: Project, bearing: u8) {
@@ -30,4 +33,24 @@ test "any project can be reviewed, worded and drawn" (project: Project, bearing:
     // That rules out NaN and inf.
     expect shapes.all(shape => not shape.path.lower_ascii().contains("n"))
   }
+}
+
+fn picture(structures: List<Structure>, camera: Camera) -> List<Shape> {
+  scene = Scene(Property { ..ranch, structures }, Addition(ranch.house, ranch_wing), [], [])
+  scene.ground_shapes(camera) + scene.standing_shapes(camera)
+}
+
+test "a structure that's to be removed leaves its outline on the ground, and not even a shadow" {
+  camera = Orbit { tilt: each(5.0, 26.0, 90.0) }.camera(ranch)
+  shapes = picture([to_remove(garden_shed), garage], camera)
+  walls = [point(24, 1020, 0), point(144, 1020, 0), point(144, 1164, 0), point(24, 1164, 0)]
+  expect shapes.filter(it => it.paint == :removed).map(it => it.path) == [camera.path_round(walls)]
+  expect shapes.filter(it => it.paint != :removed) == picture([garage], camera)
+}
+
+test "the wing hides an outline in the model, but not on the site plan" {
+  plan = site_plan(ranch, Addition(ranch.house, ranch_wing))
+  expect picture([to_remove(garage)], plan.camera).last()?.paint == :removed
+  shapes = picture([to_remove(garage)], Orbit {}.camera(ranch))
+  expect shapes.first_where(it => it.paint is :removed | :new_wall | :old_wall)?.paint == :removed
 }

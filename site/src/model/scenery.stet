@@ -50,6 +50,11 @@ pub fn lot_lines(lot: Rect) -> List<Face> {
   Side.all.map(side => flat(strip_inside(lot, side, 3), :lot_line))
 }
 
+// Where each structure that's to be removed has its walls. This paint has no fill.
+pub fn removed_outlines(property: Property) -> List<Face> {
+  property.structures.filter(it => it.is_to_be_removed).map(it => flat(it.footprint(), :removed))
+}
+
 fn soil(land: Rect, side: Side) -> Face {
   plane = side_plane(land, side)
   polygon = section(plane, column_over(land) + [level(0), level(-soil_depth).flipped()])

@@ -26,6 +26,10 @@
   stroke-dasharray: 4 3;
 }
 
+[data-paint="removed"] {
+  stroke-dasharray: 6 4;
+}
+
 /* These sizes are in inches on the ground. */
 .sign {
   fill: #47523f;

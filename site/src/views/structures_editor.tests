@@ -114,3 +114,12 @@ test "the Removed rows take in every marked structure" {
   expect rows.filter(row => row.starts_with("Removed"))
     == ["Removed, to walls: 520 sq ft, 8.7%", "Removed, with overhangs: 568 sq ft, 9.5%"]
 }
+
+test "each marked structure is outlined in the model and on the site plan" {
+  outline = "[data-paint=removed]"
+  tab = open_lot([to_remove(garden_shed), to_remove(garage)])
+  expect tab.count(css(".model {outline}")) == 2
+  tab.click("Submission")
+  expect tab.count(css(".portrait {outline}")) == 2
+  expect tab.count(css(".drawing:first-child {outline}")) == 2
+}
