@@ -60,6 +60,8 @@ MEASUREMENTS = [
 
 WAYS = "Ways to keep its full size  Shorten the overhang to 1'."
 
+SAME = "Same notes as above."
+
 SUGGESTION = """Nearest smaller size that complies
     16' wide × 11' 6" deep, 1 story
     Move its rear wall in by 6".
@@ -169,14 +171,14 @@ class Printing(unittest.TestCase):
         open_project(MEASURED[:1], wing={**WING, "roof": "shed"})
         pages = read_pages(tab.print(*LETTER))
         self.expect_once(pages, f"0 met, 1 broken, 0 unchecked  {note}")
-        self.expect_once(pages, f"{WAYS}  {note}  {SUGGESTION}  {note}")
+        self.expect_once(pages, f"{WAYS}  {SAME}  {SUGGESTION}  {SAME}")
 
     def test_a_structure_that_the_wing_runs_into_is_noted_in_the_same_places(self):
         note = "The addition runs into Shed."
         shed = {**PROPERTY["structures"][0], "from_left": 300, "from_front": 700}
         open_project(MEASURED[:1], structures=[shed])
         pages = read_pages(tab.print(*LETTER))
-        self.expect_once(pages, f"0 unchecked  {note}  {WAYS}  {note}  {SUGGESTION}  {note}")
+        self.expect_once(pages, f"0 unchecked  {note}  {WAYS}  {SAME}  {SUGGESTION}  {SAME}")
 
     def test_every_structure_that_is_to_be_removed_is_named_with_the_area_it_takes_off(self):
         names = [f"Shed {number}" for number in range(6)]

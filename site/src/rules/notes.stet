@@ -37,6 +37,13 @@ pub fn notes_on(property: Property, wing: Wing) -> List<Text> {
   notes
 }
 
+// What's said under a way or the smaller size. The proposed wing's notes are above it.
+pub fn notes_on_advice(property: Property, proposed: Wing, advised: Wing) -> List<Text> {
+  notes = notes_on(property, advised)
+  if notes.is_empty() or notes != notes_on(property, proposed) { return notes }
+  ["Same notes as above."]
+}
+
 // These are true whichever wing is built, so they aren't among any wing's notes.
 pub fn removal_notes(property: Property) -> List<Text> {
   property.structures.filter(it => it.is_to_be_removed).map(it => "{it.title()} is to be removed.")

@@ -47,3 +47,9 @@ test "a structure that's to be removed is named, even if it's low, nameless or o
   expect removal_notes(Property { ..ranch, structures })
     == ["Garage is to be removed.", "Structure is to be removed.", "Garage is to be removed."]
 }
+
+test "advice with another roof note than the proposed wing's has it written out" {
+  (tall, steep) = (Wing { ..ranch_wing, stories: 2, pitch: 12 }, Wing { ..ranch_wing, pitch: 12 })
+  expect notes_on_advice(ranch, tall, steep)
+    == ["The new roof doesn't meet the old slope, so its end stands above the old roof."]
+}

@@ -8,7 +8,7 @@ import ../rules/wording { outcome_of, requirement_of, title_of }
 import ../state/design
 import ../state/saving
 import ../state/viewpoint
-import ./notes { Notes, RemovalNotes }
+import ./notes { VerdictNotes }
 import ./shapes { Swatch }
 import ./suggestion { Suggestion }
 import ./ways { Ways }
@@ -46,8 +46,7 @@ pub view VerdictBanner() {
     <h2>{design.verdict.headline()}</h2>
     <p>{design.verdict.tally()}</p>
   </div>
-  <Notes wing={design.wing}/>
-  <RemovalNotes/>
+  <VerdictNotes/>
   for index, conflict in design.property.conflicts() key index {
     <p class="alert warning conflict">{conflict}</p>
   }

@@ -8,6 +8,7 @@ with test_tabs
 
 const rain = "The new roof doesn't meet the old slope, so rain will collect behind it."
 const above = "The new roof doesn't meet the old slope, so its end stands above the old roof."
+const same = "Same notes as above."
 const depth = "Depth out from the house"
 const shed = Wing { ..ranch_wing, roof: :shed, pitch: 3 }
 
@@ -38,14 +39,14 @@ test "an inch of depth takes a shed off the old slope" {
 }
 
 test "a suggested size carries the note that's true of it" {
-  (limit, size, its_notes) = each<(Int, Text, List<Text>)>((384, "18'", [rain]), (420, "15'", []))
+  (limit, size, its_notes) = each<(Int, Text, List<Text>)>((384, "18'", [same]), (420, "15'", []))
   setback = Guideline { kind: :setback, side: :rear, limit, counts_overhang: false }
   tab = open_ranch([setback], wing: shed)
   expect notes(tab) == [rain]
   expect tab.texts(css(".suggestion .size")) == ["20' wide × {size} deep, 1 story"]
   expect on_both(tab, ".suggestion .note") == its_notes
   tab.click("Use this size")
-  expect notes(tab) == its_notes
+  expect notes(tab) == if its_notes.is_empty() { [] } else { [rain] }
 }
 
 const into_garage = "The addition runs into Garage."
@@ -62,8 +63,7 @@ test "a wing that runs into a garage has a note, which changes no verdict" {
 }
 
 test "a suggested size has the note about a structure only if it still runs into it" {
-  (limit, size, its_notes) =
-    each<(Int, Text, List<Text>)>((539, `5' 1"`, [into_garage]), (540, "5'", []))
+  (limit, size, its_notes) = each<(Int, Text, List<Text>)>((539, `5' 1"`, [same]), (540, "5'", []))
   setback = Guideline { kind: :setback, side: :rear, limit, counts_overhang: false }
   tab = open_ranch([setback], structures: [garage])
   expect notes(tab) == [into_garage]

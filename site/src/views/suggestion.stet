@@ -1,7 +1,7 @@
 // The nearest smaller size that complies, or why there's none.
 import ../rules/advice { area_kept_text, changes, size_text }
 import ../state/design
-import ./notes { Notes }
+import ./notes { AdviceNotes }
 
 // The children are drawn under a suggested size.
 pub view Suggestion(children: view() = view() {}) {
@@ -15,7 +15,7 @@ pub view Suggestion(children: view() = view() {}) {
           for step in changes(design.wing, wing) { <li>{step}</li> }
         </ul>
         <p class="muted">{area_kept_text(design.wing, wing)}</p>
-        <Notes wing={wing} is_small={true}/>
+        <AdviceNotes wing={wing}/>
         children()
       </section>
     }

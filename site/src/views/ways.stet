@@ -2,7 +2,7 @@
 import ../rules/ways { WayKind, way_text }
 import ../state/design
 import ../state/saving
-import ./notes { Notes }
+import ./notes { AdviceNotes }
 
 // This reads the ways afresh, since leaving a field for the button may just have changed them.
 fn use_way(kind: WayKind) {
@@ -27,7 +27,7 @@ pub view Ways(has_buttons: Bool = false) {
               </button>
             }
           </div>
-          <Notes wing={way.wing} is_small={true}/>
+          <AdviceNotes wing={way.wing}/>
         </li>
       }
     </ul>

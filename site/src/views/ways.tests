@@ -1,6 +1,6 @@
 import test_tabs { BrowserTab, css }
 
-import ../rules/fixtures { garage, ranch, ranch_wing }
+import ../rules/fixtures { garage, garden_shed, ranch, ranch_wing, to_remove }
 import ../rules/guideline { Guideline }
 import ../rules/property { House, Structure, WallWindow }
 import ../rules/wing { Wing }
@@ -13,6 +13,7 @@ const setback = Guideline { kind: :setback, side: :right, limit: 114 }
 const slide = `Slide it 6" toward the left line.`
 const shorten = `Shorten the overhang to 6".`
 const rain = "The new roof doesn't meet the old slope, so rain will collect behind it."
+const same = "Same notes as above."
 const try_another = "Try another side, position or roof."
 
 // Each way is followed by its notes.
@@ -44,15 +45,30 @@ test "the submission has no buttons" {
   expect tab.count(css(".ways li")) == 2 and tab.count(css(".ways button")) == 0
 }
 
-test "each way carries the notes that are true of it" {
-  expect shown(open_ranch([setback], wing: Wing { ..corner_wing, stories: 2 }))
-    == [slide, rain, shorten, rain]
+test "the note about rain is written once, and with no note nothing is the same" {
+  tab = open_ranch([setback], wing: Wing { ..corner_wing, stories: 2 })
+  expect shown(tab) == [slide, same, shorten, same]
+  expect on_both(tab, ".note") == [rain, same, same, same]
+  tab.click("1 story")
+  expect on_both(tab, ":is(.way p, .note)") == [slide, shorten]
+}
 
+test "each way carries the notes that are true of it" {
   // The wing is 6" inside this garage.
   tab = open_ranch([setback], wing: corner_wing, structures: [
     Structure { ..garage, from_left: 594, width: 120 },
   ])
-  expect shown(tab) == [slide, shorten, "The addition runs into Garage."]
+  expect shown(tab) == [slide, shorten, same]
+  tab.click("2 stories")
+  expect shown(tab) == [slide, rain, shorten, same]
+}
+
+test "a structure that's to be removed isn't among the notes that are repeated or compared" {
+  removal = "Shed is to be removed."
+  tab = open_ranch([setback], wing: corner_wing, structures: [to_remove(garden_shed)])
+  expect on_both(tab, ".note") == [removal]
+  tab.click("2 stories")
+  expect on_both(tab, ".note") == [rain, removal, same, same, same]
 }
 
 test "the ways follow a limit, and have no heading when there are none" {
