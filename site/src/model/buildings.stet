@@ -8,8 +8,6 @@ import ./paint { Face, Paint }
 import ./shell { coat, column_over, cut_away, faces_of, level, side_plane, slope_from, under_roof }
 import ./space { Plane }
 
-// Anything lower than this is drawn as a deck, with no roof.
-const tallest_deck = 48
 const most_courses = 12
 
 pub fn house_faces(house: House) -> List<Face> {
@@ -19,7 +17,7 @@ pub fn house_faces(house: House) -> List<Face> {
 pub fn structure_faces(structure: Structure) -> List<Face> {
   if structure.is_to_be_removed { return [] }
 
-  is_deck = structure.wall_height <= tallest_deck
+  is_deck = structure.is_deck()
   shape = Building {
     walls: structure.footprint(),
     eaves: structure.outline(true),

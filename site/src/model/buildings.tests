@@ -1,4 +1,4 @@
-import ../rules/fixtures { plain_property, plain_wing }
+import ../rules/fixtures { garage, plain_property, plain_wing }
 import ../rules/ground { Side }
 import ../rules/guideline { Guideline }
 import ../rules/limits
@@ -188,4 +188,11 @@ test "a roof has a note just when the model's end is above the old slope" (joins
         == (existing.slopes.has(side) and is_above)
     }
   }
+}
+
+test "a structure over 3' high is drawn as a building, and not as a deck" {
+  (wall_height, is_deck) = each((0, true), (36, true), (37, false), (48, false), (49, false))
+  faces = structure_faces(Structure { ..garage, wall_height })
+  expect faces.any(face => face.paint == :deck) == is_deck
+  expect faces.any(face => face.paint == :old_roof and face.plane.normal.z < 1.0) != is_deck
 }

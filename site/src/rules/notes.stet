@@ -1,12 +1,8 @@
 // What's allowed of a wing, but has to be pointed out. No verdict goes by this.
 import ./addition { Addition }
-import ./length { foot }
 import ./property { Property, Structure }
 import ./roof_gap { gap_behind }
 import ./wing { Wing }
-
-// A deck can be built over if it's no higher than this.
-const low_deck = 3 * foot
 
 pub fn runs_into(addition: Addition, structure: Structure) -> Bool {
   claim result
@@ -16,7 +12,7 @@ pub fn runs_into(addition: Addition, structure: Structure) -> Bool {
 
   shared = addition.footprint.overlap(structure.footprint())
   prove shared.is_empty() or is_in_both(addition, structure, shared.left, shared.front)
-  not structure.is_to_be_removed and structure.wall_height > low_deck and not shared.is_empty()
+  not structure.is_to_be_removed and not structure.is_deck() and not shared.is_empty()
 }
 
 // The square inch that begins at this point is inside the walls of both.

@@ -3,7 +3,7 @@ import json { Json }
 
 import ./building { Building, Pitch, Slopes, parts_per_inch }
 import ./ground { Rect, Side }
-import ./length { length_text }
+import ./length { foot, length_text }
 import ./limits {
   Distance, Height, HouseSize, LotSize, Overhang, RoofPitch, Stories, StructureSize, WallHeight,
   WindowSize,
@@ -151,6 +151,9 @@ pub fn Structure.footprint(self) -> Rect { placed(@from_left, @from_front, @widt
 pub fn Structure.outline(self, with_overhang: Bool) -> Rect {
   @footprint().grown(if with_overhang { @overhang } else { 0 })
 }
+
+// A deck has no roof, and can be built over.
+pub fn Structure.is_deck(self) -> Bool { @wall_height <= 3 * foot }
 
 pub fn WallWindow.end(self) -> Int { @offset + @width }
 pub fn WallWindow.head(self) -> Int { @sill + @height }
