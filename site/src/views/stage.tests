@@ -70,3 +70,13 @@ test "a touch that the browser takes over gives up its drag" {
   tab.cancel_touch()
   expect tab.value(depth) == "20'" and tab.is_disabled("Undo")
 }
+
+test "the lot lines' labels are hidden in a side view, and come back from above" {
+  tab = open_tab("/")
+  tab.click("View from the left")
+  wait(1s)
+  expect tab.count(css(".sign")) == 0
+  tab.click("View from above")
+  wait(1s)
+  expect tab.texts(css(".sign")) == ["Street", "Rear line", "Left line", "Right line"]
+}
