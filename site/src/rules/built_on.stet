@@ -49,3 +49,57 @@ pub spec fn squares_built_on(property: Property, addition: Addition, with_overha
       .count(y => is_built_on(property, addition, with_overhang, x, y))
   )
 }
+
+pub spec fn squares_built_on_now(property: Property, with_overhang: Bool) -> Int {
+  range_list(0, property.lot_width)
+    .sum(x => now_in_strip(property, with_overhang, x, property.lot_depth))
+}
+
+// These are built on today, and bare once the marked structures have gone.
+pub spec fn squares_cleared(property: Property, with_overhang: Bool) -> Int {
+  range_list(0, property.lot_width)
+    .sum(x => cleared_in_strip(property, with_overhang, x, property.lot_depth))
+}
+
+// A strip is an inch wide, and runs back from the front line.
+spec fn now_in_strip(property: Property, with_overhang: Bool, x: Int, rear: Int) -> Int {
+  range_list(0, rear).count(y => is_built_on_now(property, with_overhang, x, y))
+}
+
+spec fn kept_in_strip(property: Property, with_overhang: Bool, x: Int, rear: Int) -> Int {
+  range_list(0, rear).count(y => stays_built_on(property, with_overhang, x, y))
+}
+
+spec fn cleared_in_strip(property: Property, with_overhang: Bool, x: Int, rear: Int) -> Int {
+  range_list(0, rear).count(
+    y => is_built_on_now(property, with_overhang, x, y)
+      and not stays_built_on(property, with_overhang, x, y)
+  )
+}
+
+// Each square inch that's built on today is either kept or cleared, as far as any `right`.
+pub proof fn now_is_kept_or_cleared(property: Property, with_overhang: Bool, right: Int) {
+  spec rear = property.lot_depth
+  claim range_list(0, right).sum(x => now_in_strip(property, with_overhang, x, rear))
+    == range_list(0, right).sum(x => kept_in_strip(property, with_overhang, x, rear))
+      + range_list(0, right).sum(x => cleared_in_strip(property, with_overhang, x, rear))
+
+  decreases max(right, 0)
+
+  if right > 0 {
+    now_is_kept_or_cleared(property, with_overhang, right - 1)
+    strip_is_kept_or_cleared(property, with_overhang, right - 1, rear)
+  }
+}
+
+proof fn strip_is_kept_or_cleared(property: Property, with_overhang: Bool, x: Int, rear: Int) {
+  claim now_in_strip(property, with_overhang, x, rear)
+    == kept_in_strip(property, with_overhang, x, rear)
+      + cleared_in_strip(property, with_overhang, x, rear)
+
+  decreases max(rear, 0)
+
+  if rear > 0 {
+    strip_is_kept_or_cleared(property, with_overhang, x, rear - 1)
+  }
+}

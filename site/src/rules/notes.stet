@@ -42,5 +42,10 @@ pub fn notes_on_advice(property: Property, proposed: Wing, advised: Wing) -> Lis
 
 // These are true whichever wing is built, so they aren't among any wing's notes.
 pub fn removal_notes(property: Property) -> List<Text> {
+  claim result.size == property.structures.count(it => it.is_to_be_removed)
+  claim every structure in property.structures {
+    if structure.is_to_be_removed { result.has("{structure.title()} is to be removed.") }
+  }
+
   property.structures.filter(it => it.is_to_be_removed).map(it => "{it.title()} is to be removed.")
 }

@@ -143,6 +143,15 @@ pub fn footprints(property: Property, addition: Addition, with_overhang: Bool) -
   claim squares_covered(property.lot(), result)
     == squares_built_on(property, addition, with_overhang)
 
+  // With nothing marked, all that's built on today is still counted.
+  claim if property.structures.all(structure => not structure.is_to_be_removed) {
+    every x: Int, y: Int {
+      if is_built_on_now(property, with_overhang, x, y) {
+        result.any(outline => outline.covers(x, y))
+      }
+    }
+  }
+
   var all = addition.ground(property.house, with_overhang)
   all.append(remaining_footprints(property, with_overhang))
   all
