@@ -23,13 +23,14 @@ stet release        # writes the site to site/dist
 | The roofs join | The new roof ends just where the rules below say. It never passes the old ridge or a hip. If the wing's walls are below the ridge, and its roof can meet the old slope at some whole inch, it leaves no gap above that slope. A wing has a note exactly when the old roof slopes down to its wall and the top of the new one ends above that slope, and it's the note about rain exactly when the roof stops at the wall. | The valleys in the model, and that the right wing's note is shown. |
 | A height is the top of the roof that's built | No point of the new roof, on that grid, is above its height unless it's buried in the old roof. | That a height is no more than the top, rounded up. It's compared with the drawn model. |
 | Overhangs count wherever a guideline says so | A setback is measured to the eaves if they count, and otherwise to the walls. A daylight guideline is met exactly when no point of the roof that it counts, on that grid, is above its plane. Coverage and windows count them as the next two rows say. | The formula for a daylight plane, which the proof shares with the code. It's compared with hand-worked cases and with the drawn model. |
-| Overlapping footprints count once | The covered area is the number of the lot's square inches that are under the house, another structure or the wing, with all of their overhangs or none. Behind the house's wall, an eave beside the old roof counts just as far back as any of it is built, rounded up to an inch. | The four coverage rows among the submission's measurements, and rounding an area up to write it. |
+| Overlapping footprints count once | The proposed coverage is the number of the lot's square inches that are under the house, the wing or a structure that isn't to be removed, with all of their overhangs or none. Behind the house's wall, an eave beside the old roof counts just as far back as any of it is built, rounded up to an inch. | The coverage rows among the submission's measurements, and rounding an area up to write it. |
 | A covered window is found | A window in the wing's wall is covered exactly when the wing rises past its sill in front of it, or an overhang that counts cuts across it. No point of a window that's called clear is behind the wing, or inside such an overhang. The guideline is never met unless that wall has a window entered or is marked as having none, and it's always met on a marked wall. | Its color, that nothing is built in front of the other walls' windows, and that a window clears its wall's mark. That no marked wall has a window is also checked at run time. |
 | Every guideline is listed exactly once, as met, broken or unchecked | The review has one finding for each guideline, and putting the broken ones first loses and repeats none. For every kind, a finding has a figure unless it's unchecked, that figure is the wing's own, and the verdict goes by it. The banner counts them rightly, and passes a wing exactly when it's on the lot, nothing is broken and something is met. | Putting figures into words, and what the screen shows. Which lot line each of the wing's side walls faces, which the proof for privacy shares with the code. |
 | A suggested size passes every measured guideline | The size that the page offers breaks none, by the same review that the page lists. It stays on the lot, fits inside the proposed wing, and is otherwise the same, apart from windows that no longer fit. If the wing doesn't comply and a trim of it does, a size is offered, and it keeps at least as much floor area. That's proved for every trim of whole feet, and for any other that would still comply if it were trimmed further. No wall of it could go back out by an inch. If none is offered, an obstacle is named. | The remaining trims, which a test tries one by one on small wings. Which obstacles are named, the steps that lead to the size, and *Use this size*. |
 | A way keeps the full size, and leaves nothing broken | Each way that's offered is allowed, changes only what its kind may, and keeps the wing's side, width, depth, stories and windows. A project with that wing has no fault in its banner. It's the nearest of its kind, to the inch and with the ties below. A wing that doesn't comply is offered every kind that has an allowed way, once and in order, though the fifth only if there's no other. A wing that complies is offered none. | Putting a way into words, its button and Undo, and that the verdict and the smaller size are shown as before. |
-| A structure that the wing runs into is noted | A wing runs into a structure exactly when that has walls over 3' high, and some square inch is inside the walls of both. | That each such structure gets a note, with the right name, under the right wing. |
-| The submission is all on the paper | Nothing. | A script prints PDFs in Chromium, and reads back the verdict, a way, the suggested size, the notes on each, the measurements and each guideline. It tries three sizes of paper, 204 guidelines, long wording, an entry that's still being typed, and printing from the design screen as the browser's menu does. Of the drawings, it reads only the captions. |
+| A structure that the wing runs into is noted | A wing runs into a structure exactly when that isn't to be removed, has walls over 3' high, and some square inch is inside the walls of both. | That each such structure gets a note, with the right name, under the right wing, and when advice says "Same notes as above." |
+| A structure that's to be removed still counts today, and is named | The area now is the number of the lot's square inches that are under the house or any structure, and no mark changes it. The area removed is the number of those that are under neither the house nor a structure that stays. With nothing marked, the proposed coverage has all the ground that's built on today. Every marked structure has a line with its name, and there are as many lines as marks. | Which row each area goes in, the order of the lines and where they're shown, what a blank name reads as, "Other structures" and the dashed outlines. |
+| The submission is all on the paper | Nothing. | A script prints PDFs in Chromium, and reads back the verdict, a way, the suggested size, the notes on each, what's to be removed, the measurements and each guideline. It tries three sizes of paper, 204 guidelines, long wording, an entry that's still being typed, and printing from the design screen as the browser's menu does. Of the drawings on paper, it reads only the captions. |
 
 The proofs end at the functions in rules/. That the page gives them the right values is only tested, and so are reading what's typed, the model and its colors, saving, files, older saves and Undo. The proofs are about calls that return, and tests on generated projects look for panics. The range of each entry is also checked at run time, when it's typed or read from a file, though a file that's edited by hand can give a guideline a larger limit than its field would take, up to 500' for a length.
 
@@ -63,7 +64,7 @@ The proofs end at the functions in rules/. That the page gives them the right va
 
 ### Structures that are to be removed
 
-Any structure can be marked *To be removed*. The mark is saved with the project, and is one step for Undo. New structures, and those in older projects, aren't marked.
+Any structure can be marked *To be removed*. The mark is saved with the project, and is one step for Undo. New structures, and those in older projects, aren't marked. An older copy of the page doesn't know of the mark.
 
 - A mark never changes a "Now" figure. With nothing marked, every structure counts.
 - A marked structure is left out of the proposed coverage, which the smaller size and the ways go by. Ground that it shares with the house, the wing or a structure that stays still counts. The wing doesn't run into it.
