@@ -17,22 +17,34 @@ stet release        # writes the site to site/dist
 
 ## The rules that it keeps
 
+The proofs cover the measuring and the searches, in rules/, and not the page around them. So for every rule below, these are only tested:
+
+- Reading what's typed, and handing the right values to the rules.
+- The wording and rounding of what's shown, the model, its colors and the drawings.
+- Buttons, Undo, saving, files and older saves.
+- That a calculation finishes without a crash, which is tried on generated projects.
+
+A "point" below is a point of a half-inch grid.
+
 | Rule | Proved | Only tested |
 |-|-|-|
-| The wing and roofs that are checked are the ones entered | The wing's outline, its eaves and the height of both roofs follow from the entries, at every point of a half-inch grid. A wing that would pass a corner is first slid or narrowed to fit. | That the model and the drawings show the same shapes. |
-| The roofs join | The new roof ends just where the rules below say. It never passes the old ridge or a hip. If the wing's walls are below the ridge, and its roof can meet the old slope at some whole inch, it leaves no gap above that slope. A wing has a note exactly when the old roof slopes down to its wall and the top of the new one ends above that slope, and it's the note about rain exactly when the roof stops at the wall. | The valleys in the model, and that the right wing's note is shown. |
-| A height is the top of the roof that's built | No point of the new roof, on that grid, is above its height unless it's buried in the old roof. | That a height is no more than the top, rounded up. It's compared with the drawn model. |
-| Overhangs count wherever a guideline says so | A setback is measured to the eaves if they count, and otherwise to the walls. A daylight guideline is met exactly when no point of the roof that it counts, on that grid, is above its plane. Coverage and windows count them as the next two rows say. | The formula for a daylight plane, which the proof shares with the code. It's compared with hand-worked cases and with the drawn model. |
-| Overlapping footprints count once | The proposed coverage is the number of the lot's square inches that are under the house, the wing or a structure that isn't to be removed, with all of their overhangs or none. Behind the house's wall, an eave beside the old roof counts just as far back as any of it is built, rounded up to an inch. | The coverage rows among the submission's measurements, and rounding an area up to write it. |
-| A covered window is found | A window in the wing's wall is covered exactly when the wing rises past its sill in front of it, or an overhang that counts cuts across it. No point of a window that's called clear is behind the wing, or inside such an overhang. The guideline is never met unless that wall has a window entered or is marked as having none, and it's always met on a marked wall. | Its color, that nothing is built in front of the other walls' windows, and that a window clears its wall's mark. That no marked wall has a window is also checked at run time. |
-| Every guideline is listed exactly once, as met, broken or unchecked | The review has one finding for each guideline, and putting the broken ones first loses and repeats none. For every kind, a finding has a figure unless it's unchecked, that figure is the wing's own, and the verdict goes by it. The banner counts them rightly, and passes a wing exactly when it's on the lot, nothing is broken and something is met. | Putting figures into words, and what the screen shows. Which lot line each of the wing's side walls faces, which the proof for privacy shares with the code. |
-| A suggested size passes every measured guideline | The size that the page offers breaks none, by the same review that the page lists. It stays on the lot, fits inside the proposed wing, and is otherwise the same, apart from windows that no longer fit. If the wing doesn't comply and a trim of it does, a size is offered, and it keeps at least as much floor area. That's proved for every trim of whole feet, and for any other that would still comply if it were trimmed further. No wall of it could go back out by an inch. If none is offered, an obstacle is named. | The remaining trims, which a test tries one by one on small wings. Which obstacles are named, the steps that lead to the size, and *Use this size*. |
-| A way keeps the full size, and leaves nothing broken | Each way that's offered is allowed, changes only what its kind may, and keeps the wing's side, width, depth, stories and windows. A project with that wing has no fault in its banner. It's the nearest of its kind, to the inch and with the ties below. A wing that doesn't comply is offered every kind that has an allowed way, once and in order, though the fifth only if there's no other. A wing that complies is offered none. | Putting a way into words, its button and Undo, and that the verdict and the smaller size are shown as before. |
-| A structure that the wing runs into is noted | A wing runs into a structure exactly when that isn't to be removed, has walls over 3' high, and some square inch is inside the walls of both. | That each such structure gets a note, with the right name, under the right wing, and when advice says "Same notes as above." |
-| A structure that's to be removed still counts today, and is named | The area now is the number of the lot's square inches that are under the house or any structure, and no mark changes it. The area removed is the number of those that are under neither the house nor a structure that stays. With nothing marked, the proposed coverage has all the ground that's built on today. Every marked structure has a line with its name, and there are as many lines as marks. | Which row each area goes in, the order of the lines and where they're shown, what a blank name reads as, "Other structures" and the dashed outlines. |
-| The submission is all on the paper | Nothing. | A script prints PDFs in Chromium, and reads back the verdict, a way, the suggested size, the notes on each, what's to be removed, the measurements and each guideline. It tries three sizes of paper, 204 guidelines, long wording, an entry that's still being typed, and printing from the design screen as the browser's menu does. Of the drawings on paper, it reads only the captions. |
+| The wing and roofs that are checked are the ones entered | A wing that fits its wall is checked just as it was entered: its outline, its eaves and the height of both roofs, at every point. The wing that's checked never passes a corner. | That a wing which doesn't fit is only slid or narrowed, and by no more than it must be. |
+| The roofs join | The new roof ends where the next section says, and never passes the old ridge or a hip. It leaves no gap if it can meet the old slope at some whole inch, and its walls are below the ridge. Whether it needs a roof note, and which one, also follows that section. | The valleys in the model. |
+| A height is the top of the roof that's built | No point of the new roof is above the height that's given, unless it's buried in the old roof. | That the height is no more than the roof's top, rounded up. |
+| Overhangs count wherever a guideline says so | A setback is measured to the eaves if they count, and otherwise to the walls. A daylight guideline is met exactly when no point of the new roof is above its plane, leaving out eaves that don't count. The next two rows have coverage and windows. | The formula for the plane itself. |
+| Overlapping footprints count once | The proposed coverage counts each square inch of the lot once, if it's under the house, the wing or a structure that stays. Either all of their overhangs count or none do. An eave that runs back beside the old roof counts as far as any of it is built, rounded up to an inch. | That the submission's "Proposed" rows give that area. |
+| A covered window is found | A window in the wing's wall is covered exactly when the wing rises past its sill in front of it, or an overhang that counts cuts across it. The guideline is always met if that wall is marked as having no windows. Otherwise it can't be met until one is entered there. | That nothing is built in front of the other walls' windows, and that adding a window clears its wall's mark. |
+| Every guideline is listed exactly once, as met, broken or unchecked | Each guideline gets one result, and putting the broken ones first loses and repeats none. Met or broken goes by the wing's own figure and the limit. The banner's counts are right, and it passes a wing exactly when that's on the lot, nothing is broken and something is met. | Which lot line each of the wing's side walls faces, for privacy. |
+| A suggested size passes every measured guideline | It breaks none, and stays on the lot. It fits inside the proposed wing and is otherwise the same, apart from windows that no longer fit. If a wing doesn't comply and no size is offered, an obstacle is named. | Which obstacles are named, and the steps that lead to the size. |
+| A suggested size is the nearest one | No wall of it could go back out by an inch and still comply. The search never misses a complying size with more floor area, if that's a trim of whole feet, or would comply however much further it was trimmed. | Other trims, on small wings. The search can miss one of those, and may then offer no size at all. |
+| A way keeps the full size, and leaves nothing broken | The ways that are offered are exactly those under "Ways to keep its full size", in that order, and each is the nearest of its kind. Each keeps the wing's side, width, depth, stories and windows, stays on the lot and breaks no guideline. A wing that complies is offered none. | That the ways leave the verdict and the smaller size on the page as they were. |
+| A structure that the wing runs into is noted | A wing runs into a structure exactly when that stays, has walls over 3' high, and shares a square inch with it, to the walls. | That each such structure gets its note, and when advice says "Same notes as above." |
+| A structure that's to be removed still counts today, and is named | The area now counts each square inch of the lot that's under the house or any structure, and no mark changes it. The area removed is the part that's under marked structures alone. Each marked structure has a line, and there are no other lines. | Which row each area goes in. That a line has the name that was entered, and the order of the lines. |
+| The submission is all on the paper | Nothing. | A script prints PDFs in Chromium, and reads back the verdict, the advice, the notes, the measurements and each guideline, but only the captions of the drawings. It tries three sizes of paper, 204 guidelines, long wording, an entry that's still being typed, and printing from the design screen as the browser's menu does. |
 
-The proofs end at the functions in rules/. That the page gives them the right values is only tested, and so are reading what's typed, the model and its colors, saving, files, older saves and Undo. The proofs are about calls that return, and tests on generated projects look for panics. The range of each entry is also checked at run time, when it's typed or read from a file, though a file that's edited by hand can give a guideline a larger limit than its field would take, up to 500' for a length.
+A ridge guideline compares the wing's height with the house's after both are rounded up to an inch. So a wing that's too tall by less than an inch can meet it.
+
+Two things are checked at run time, when they're entered or read from a file: that each entry is in its range, and that a wall with a window isn't marked as having none. A file that's edited by hand can still give a guideline a larger limit than its field would take, up to 500' for a length.
 
 ## The rules beyond the brief
 
