@@ -20,6 +20,10 @@ pub fn open_ranch(
   tab
 }
 
+pub fn stored_project(tab: BrowserTab) -> Project? {
+  json.try_decode<Project>(try tab.stored(:local, "project"))
+}
+
 pub fn findings(tab: BrowserTab) -> List<Text> {
   titles = tab.texts(css(".finding h3"))
   (statuses, outcomes) = (tab.texts(css(".finding .badge")), tab.texts(css(".finding .outcome")))

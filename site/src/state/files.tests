@@ -3,7 +3,7 @@ import test_tabs { BrowserTab, css, open_tab, wait }
 import ../rules/fixtures { garage, garden_shed, ranch, ranch_wing, to_remove }
 import ../rules/limits
 import ../rules/property { Structure }
-import ../steps { enter, findings, headline, open_ranch }
+import ../steps { enter, findings, headline, open_ranch, stored_project }
 
 with test_tabs
 
@@ -67,10 +67,6 @@ test "Open guidelines takes only the guidelines from a neighbor's whole project"
   neighbors = Project { ..blank, guidelines: [Guideline { kind: :height, limit: 240 }] }
   open_as_guidelines(tab, json.encode(neighbors))
   expect findings(tab) == ["Height, Broken: 23' tall, 3' too tall"]
-}
-
-fn stored_project(tab: BrowserTab) -> Project? {
-  json.try_decode<Project>(try tab.stored(:local, "project"))
 }
 
 test "whatever file is opened as guidelines, nothing but the guidelines changes" {

@@ -1,12 +1,13 @@
 import test_tabs { BrowserTab, css, open_tab }
 
-import ../steps { findings, headline }
+import ../rules/project { Project }
+import ../steps { findings, headline, stored_project }
 
 with test_tabs
 
 // Presses and releases the mouse without following a control that moves in between.
 fn click_in_place(tab: BrowserTab, target: Str, x: F64) {
-  tab.point_at(target, x, tab.bounding_box(target).height / 2.0)
+  tab.point_at(target, x, 8)
   tab.pointer_down()
   tab.pointer_up()
 }
@@ -51,4 +52,51 @@ test "a click lands on a link that's taken away by the entry which it finishes" 
   expect headline(tab) == "No guideline was measured" and tab.value("Lot width") == "58'"
   tab.click("Undo")
   expect tab.value("Lot width") == "70'"
+}
+
+type Pointer = mouse | finger
+
+// What's saved, what's shown and where the next key would go.
+fn outcome(tab: BrowserTab) -> (Project?, Text, Text) {
+  focus = css(":is(button, input, select, textarea):focus")
+  (stored_project(tab), tab.screen(), if tab.count(focus) == 0 { "" } else { tab.name_of(focus) })
+}
+
+// Each kind of control and of label, with a field above it and the way to that field.
+const controls: List<(List<Text>, Text, Text)> = [
+  ([], "Width along the house", "Hip"),
+  (["Lot & house"], "Lot width", "House depth"),
+  (["Lot & house"], "Lot width", css("label", text: "House depth")),
+  (["Lot & house"], "Lot width", css("select")),
+  (["Lot & house"], "Lot width", css("label:has(select)")),
+  (["Guidelines", "Edit Rear setback"], "Least distance", "Roof overhangs count"),
+  (["Guidelines", "Edit Rear setback"], "Least distance", css(".entry label:has([type=checkbox])")),
+  (["Guidelines", "Edit Rear setback"], "Least distance", css("textarea")),
+  (["Guidelines", "Edit Rear setback"], "Least distance", css("label:has(textarea)")),
+  (["Guidelines", "Edit Rear setback"], "Least distance", "Add a guideline"),
+]
+
+test "any control does the same after an entry, whether or not Enter was pressed" {
+  set_time_limit(240s)
+  ((clicks, field, control), pointer) = (each(controls), each(Pointer.all))
+  outcomes = [true, false].map(presses_enter => {
+    tab = open_tab("/", browser: "{presses_enter}")
+    tab.resize(1280, 1200)
+    tab.click("Pause")
+    for button in clicks { tab.click(button) }
+
+    // A refused entry gets a line, which moves all that's under it.
+    tab.type(field, "wide")
+    if presses_enter { tab.press("enter") }
+    if pointer == :mouse {
+      click_in_place(tab, control, 8.0)
+    } else {
+      tab.finger_down(control, 8, 8)
+      tab.finger_up()
+    }
+
+    outcome(tab)
+  })
+
+  expect outcomes[0] == outcomes[1]
 }
