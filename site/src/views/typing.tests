@@ -67,6 +67,7 @@ const controls: List<(List<Text>, Text, Text)> = [
   ([], "Width along the house", "Hip"),
   (["Lot & house"], "Lot width", "House depth"),
   (["Lot & house"], "Lot width", css("label", text: "House depth")),
+  (["Lot & house"], "Lot width", css("label", text: "Lot width")),
   (["Lot & house"], "Lot width", css("select")),
   (["Lot & house"], "Lot width", css("label:has(select)")),
   (["Guidelines", "Edit Rear setback"], "Least distance", "Roof overhangs count"),
