@@ -1,7 +1,10 @@
-import test_tabs { BrowserTab, css, open_tab }
+import test_tabs { BrowserTab, css, open_tab, wait }
 
+import ../rules/fixtures { ranch_wing }
+import ../rules/guideline { Guideline }
 import ../rules/project { Project }
-import ../steps { findings, headline, stored_project }
+import ../rules/wing { Wing }
+import ../steps { findings, headline, open_ranch, stored_project }
 
 with test_tabs
 
@@ -52,6 +55,27 @@ test "a click lands on a link that's taken away by the entry which it finishes" 
   expect headline(tab) == "No guideline was measured" and tab.value("Lot width") == "58'"
   tab.click("Undo")
   expect tab.value("Lot width") == "70'"
+}
+
+test "advice that's clicked, but that the entry takes away, says that it wasn't used" {
+  setback = Guideline { kind: :setback, limit: 30 * 12, side: :rear }
+  tab = open_ranch([setback], wing: Wing { ..ranch_wing, depth: 19 * 12 + 6 })
+  tab.type("Depth out from the house", "12")
+  tab.click(each("Use this size", `Use this way: Shorten the overhang to 6".`))
+  expect tab.value("Depth out from the house") == "12'" and tab.value("Overhang") == "1'"
+  expect tab.has_text(css("body"), "That no longer applies after your entry, so it wasn't used.")
+}
+
+test "Show turns to the guideline that was clicked, though the entry puts another in its place" {
+  views = [true, false].map(is_typing => {
+    tab = open_tab("/", browser: "{is_typing}")
+    if is_typing { tab.type("Depth out from the house", "12") }
+    tab.click("Show rear setback")
+    wait(2s)
+    tab.attribute(css("[data-paint=lawn]"), "d")
+  })
+
+  expect views[0] == views[1]
 }
 
 type Pointer = mouse | finger
