@@ -11,11 +11,13 @@ import ../state/viewpoint
 import ./notes { VerdictNotes }
 import ./shapes { Swatch }
 import ./suggestion { Suggestion }
+import ./typing { say_click_is_too_late }
 import ./ways { Ways }
 
 // This reads the advice afresh, since leaving a field for the button may just have changed it.
 fn use_suggested_size() {
-  if design.advice is :smaller(wing) { saving.change(it => it.wing = wing) }
+  :smaller(wing) = design.advice else return say_click_is_too_late()
+  saving.change(it => it.wing = wing)
 }
 
 pub view Findings() {
@@ -34,7 +36,8 @@ pub view Findings() {
       <p class="muted">"Add your neighborhood's guidelines to have the addition checked."</p>
     }
     <ul>
-      for index, finding in worst_first(design.findings) key index {
+      // An entry may reorder these in the middle of a click, which mustn't go to another guideline.
+      for index, finding in worst_first(design.findings) key (index, title_of(finding.guideline)) {
         <FindingRow finding={finding}/>
       }
     </ul>

@@ -1,6 +1,7 @@
 // An entry is used when its field is left. This sees that it's used before whatever is done next,
 // and that neither is lost.
 import browser
+import widgets/toasts
 
 // A checkbox holds no entry, and one that's left in the middle of its own click is put back.
 fn focused_field() -> Element? {
@@ -30,4 +31,9 @@ fn control_to_click(event: MouseEvent) -> HTMLElement? {
   target = try event.target?.as<Element>()
   if target.matches("input:not([type=checkbox]), textarea, select") { return none }
   target.closest("button, label")?.as<HTMLElement>()
+}
+
+// This is for a button that has nothing left to do once the entry has been used.
+pub fn say_click_is_too_late() {
+  toasts.show("That no longer applies after your entry, so it wasn't used.", kind: :warning)
 }

@@ -3,10 +3,11 @@ import ../rules/ways { WayKind, way_text }
 import ../state/design
 import ../state/saving
 import ./notes { AdviceNotes }
+import ./typing { say_click_is_too_late }
 
 // This reads the ways afresh, since leaving a field for the button may just have changed them.
 fn use_way(kind: WayKind) {
-  way = design.ways.first_where(it => it.kind == kind) else return
+  way = design.ways.first_where(it => it.kind == kind) else return say_click_is_too_late()
   saving.change(it => it.wing = way.wing)
 }
 
