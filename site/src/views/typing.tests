@@ -1,10 +1,11 @@
-import test_tabs { BrowserTab, css, open_tab, wait }
+import json
+import test_tabs { BrowserTab, css, open_blank_tab, open_tab, wait }
 
-import ../rules/fixtures { ranch_wing }
+import ../rules/fixtures { ranch, ranch_wing }
 import ../rules/guideline { Guideline }
 import ../rules/project { Project }
 import ../rules/wing { Wing }
-import ../steps { findings, headline, open_ranch, stored_project }
+import ../steps { figures, findings, headline, open_ranch, stored_project }
 
 with test_tabs
 
@@ -124,4 +125,35 @@ test "any control does the same after an entry, whether or not Enter was pressed
   })
 
   expect outcomes[0] == outcomes[1]
+}
+
+const depth = "Depth out from the house"
+
+test "a finger's drag of a slider stands over a depth that was typed before it" {
+  set_time_limit(120s)
+  project = Project {
+    property: ranch,
+    wing: Wing { ..ranch_wing, offset: 0 },
+    guidelines: [Guideline { kind: :setback, side: :rear, limit: 30 * 12 }],
+  }
+
+  tab = open_blank_tab()
+  tab.add_touch_screen()
+  tab.resize(390, 844)
+  tab.visit("/")
+  tab.store(:local, "project", json.encode(project))
+  tab.click("Pause")
+  tab.type(depth, "24")
+
+  // The slider runs from 3' to 40', and its knob stops short of each end.
+  slider = "{depth} slider"
+  track = tab.bounding_box(slider).width - 16.0
+  tab.finger_down(slider, 8.0 + track * 17.0 / 37.0, 12)
+  tab.finger_move(slider, 8.0 + track * 9.5 / 37.0, 12)
+  tab.finger_up()
+  expect tab.value(depth) == `12' 6"`
+  if each(true, false) { tab.tap("Hip") }
+  tab.tap("Submission")
+  expect figures(tab).has(`Width × depth: 20' × 12' 6"`)
+  expect tab.texts(css(".checklist tbody td"))[2..] == [`36' 6" from the line`, "Met"]
 }
