@@ -157,3 +157,56 @@ test "a finger's drag of a slider stands over a depth that was typed before it" 
   expect figures(tab).has(`Width × depth: 20' × 12' 6"`)
   expect tab.texts(css(".checklist tbody td"))[2..] == [`36' 6" from the line`, "Met"]
 }
+
+// Each slider after its own field, some after another or a refused entry, and the model's handles.
+const drags: List<(Text, Text, Text)> = [
+  ("Width along the house", "14", "Width along the house slider"),
+  (depth, "24", "{depth} slider"),
+  ("From the right corner", "2", "From the right corner slider"),
+  ("Pitch", "15", "Pitch slider"),
+  ("Width along the house", "30", "From the right corner slider"),
+  (depth, "deep", "{depth} slider"),
+  (depth, "12", css("[data-facing=rear] circle")),
+  ("Width along the house", "14", css("[data-facing=rear] circle")),
+  ("From the right corner", "2", css("[data-facing=right] circle")),
+]
+
+// Drags from the middle of the target, up and to the left.
+fn drag(tab: BrowserTab, pointer: Pointer, target: Str) {
+  (page, box) = (css(".app"), tab.bounding_box(target))
+  (x, y) = (box.x + box.width / 2.0, box.y + box.height / 2.0)
+  if pointer == :mouse {
+    tab.point_at(page, x, y)
+    tab.pointer_down()
+    tab.point_at(page, x - 40.0, y - 15.0)
+    tab.pointer_up()
+  } else {
+    tab.finger_down(page, x, y)
+    tab.finger_move(page, x - 40.0, y - 15.0)
+    tab.finger_up()
+  }
+}
+
+test "any drag does the same after an entry, whether or not Enter was pressed" {
+  set_time_limit(240s)
+  ((field, typed, target), pointer) = (each(drags), each(Pointer.all))
+  outcomes = [true, false].map(presses_enter => {
+    tab = open_tab("/", browser: "{presses_enter}")
+    tab.resize(1280, 1000)
+    tab.click("View from above")
+    wait(1s)
+    tab.type(field, typed)
+    if presses_enter { tab.press("enter") }
+    drag(tab, pointer, target)
+    (dragged, shown) = (stored_project(tab), tab.screen())
+
+    // Nothing is left to be used later, and the drag is a step of its own.
+    tab.click("Undo")
+    undone = stored_project(tab)
+    tab.click("Redo")
+    expect undone != dragged and stored_project(tab) == dragged
+    (shown, dragged?.wing, undone?.wing)
+  })
+
+  expect outcomes[0] == outcomes[1]
+}
