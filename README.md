@@ -70,6 +70,7 @@ Two things are checked at run time, when they're entered or read from a file: th
 - A wing that's moved to a shorter wall is slid and narrowed to fit, and stays so when it's moved back, unless that's done by Undo.
 - The submission warns of example guidelines only until one of them is changed.
 - An entry that's still being typed is used before a click on any control or its label, and the click lands even if the entry moves the control or takes it away. A way's button then takes the way of that kind as it now is, and *Use this size* takes the size as it now is. If there's none, a notice says so.
+- It's also used before a slider or a handle is dragged, by a mouse or a finger. The drag then stands, the field follows it, and each is a step for Undo.
 - The site plan gives the wing's width and depth, to its walls. The submission's picture of the model shows the whole lot, however large that is.
 - A lot line's label, or the street's, is hidden while the model is seen from so low that it's squashed to less than about a fifth, as in the four side views.
 - For a smaller size, *nearest* means the most floor area, even if that's a long, thin wing. The search trims either end and the depth, and drops stories, but never moves the wing or changes its roof. A shorter wall may have room for fewer windows, and the steps say so. Where making a wing smaller would break a guideline, it's only sure to find trims of whole feet. So it can miss a shed whose overhang clears the top of a window only while the wing is deep.

@@ -1,4 +1,5 @@
 // The model, which can be turned, and whose wing can be pulled to size.
+import browser
 import extra/gestures
 
 import ../model/camera { Pixel }
@@ -12,12 +13,14 @@ import ../state/saving
 import ../state/viewpoint
 import ./shapes { Legend, Model }
 import ./stage_controls { Controls }
+import ./typing { finish_typing }
 
 // How near a press has to be to take hold of a handle, in screen pixels.
 const handle_reach = 22.0
 
-// A handle that's being held, and how things were when it was pressed.
-data Grip { pointer: Int, handle: Handle, from: Pixel, wing: Wing }
+// A handle that's being held, and how things were when it was pressed. The wing is noted only at
+// the first move, since the press may have finished an entry that changes it.
+data Grip { pointer: Int, handle: Handle, from: Pixel, wing: Wing? = none }
 
 pub view Stage() {
   var pointers = gestures.Pointers.new()
@@ -39,10 +42,11 @@ pub view Stage() {
     if @grip is not none { return }
     from = in_picture(event)
     near = @grips.filter(it => it.at.distance_to(from) * magnification(event) <= handle_reach)
-    handle = near.min_by(it => it.at.distance_to(from))
+    handle = near.min_by(it => it.at.distance_to(from)) else pressed_handle(event, @grips)
+    finish_typing()
     if handle is some(held) and event.button == 0 and @pointers.count() == 0 {
       viewpoint.set_turning(false)
-      @grip = Grip { pointer: event.id, handle: held, from, wing: design.wing }
+      @grip = Grip { pointer: event.id, handle: held, from }
     } else {
       @pointers.press(event)
     }
@@ -50,11 +54,13 @@ pub view Stage() {
 
   fn move(event: PointerEvent) {
     if @pointers.move(event) is some(motion) { viewpoint.follow(motion) }
-    held = @grip else return
+    held = copy @grip else return
     if held.pointer != event.id { return }
     pull = held.handle.pull(in_picture(event).minus(held.from), @lens)
+    wing = held.wing else design.wing
+    @grip = Grip { ..held, wing }
     saving.begin_drag()
-    design.change_wing(it => it = held.wing.pulled(held.handle.facing, pull, design.property.house))
+    design.change_wing(it => it = wing.pulled(held.handle.facing, pull, design.property.house))
   }
 
   fn let_go(event: PointerEvent) {
@@ -105,6 +111,13 @@ pub view Stage() {
     </div>
     <Controls shows_limits={edit @shows_limits}/>
   </section>
+}
+
+// A mouse's press uses an entry before it's heard, which may move the handle that it was on.
+fn pressed_handle(event: PointerEvent, handles: [Handle]) -> Handle? {
+  target = try browser.event_of(event.handle)?.target?.as<Element>()
+  facing = try target.closest(".handle")?.get_attribute("data-facing")
+  handles.first_where(it => it.facing.name == facing)
 }
 
 // The picture is centered in its element, and scaled to fit.

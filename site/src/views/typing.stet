@@ -8,7 +8,7 @@ fn focused_field() -> Element? {
   document.query_selector("input:not([type=checkbox]):focus, textarea:focus")
 }
 
-// Neither printing nor closing the page leaves a field.
+// A finger's drag doesn't leave a field, and nor does printing or closing the page.
 pub fn finish_typing() {
   if focused_field() is some(field) { field.blur() }
 }
