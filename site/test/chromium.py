@@ -65,11 +65,13 @@ class Tab:
             time.sleep(0.02)
 
     def open(self, project, width=1280, height=800):
-        """Loads the page afresh, with this as the saved project."""
+        """Loads the page afresh, with this as the saved project, or with None as a first visit."""
         self.call("Emulation.setDeviceMetricsOverride", width=width, height=height, deviceScaleFactor=1, mobile=False)
         self.call("Page.navigate", url=self.address + "licenses.txt")
         self.wait_for("pre")
-        self.evaluate(f"localStorage.setItem('project', {json.dumps(json.dumps(project))})")
+        self.evaluate("localStorage.clear()")
+        if project:
+            self.evaluate(f"localStorage.setItem('project', {json.dumps(json.dumps(project))})")
         self.call("Page.navigate", url=self.address)
         self.wait_for(".workspace")
 

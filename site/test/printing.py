@@ -204,6 +204,12 @@ class Printing(unittest.TestCase):
         self.assertEqual(tab.evaluate(f"{style}.strokeDasharray"), "6px, 4px")
         self.assertRegex(tab.evaluate(f"{style}.fill"), r"^rgba\(.*, 0\)$")
 
+    def test_the_untouched_example_is_printed_with_both_of_its_warnings(self):
+        tab.open(None)
+        self.expect_once(read_pages(tab.print(*LETTER)), """
+            The lot and house are the page's example, and not a real property.
+            Checked against the page's example guidelines, and not a neighborhood's.""")
+
     # The keys for Print don't leave the field, which is when an entry is otherwise used.
     def test_an_address_that_is_still_being_typed_is_printed(self):
         open_project(MEASURED)

@@ -299,3 +299,31 @@ test "a project from before structures could be marked opens with none to be rem
   expect tab.texts(css(".entry :is(strong, small)")) == ["Shed", "10' × 12'"]
   expect tab.count(css(".note")) == 0
 }
+
+const keep_link = "Enter your own house, and keep these guidelines"
+const house_warning = "The lot and house are the page's example, and not a real property."
+
+const guidelines_warning =
+  "Checked against the page's example guidelines, and not a neighborhood's."
+
+fn warnings(tab: BrowserTab) -> List<Text> {
+  tab.click("Submission")
+  shown = tab.texts(css(".sheet .alert.warning"))
+  tab.click("Design")
+  shown
+}
+
+test "a reviewer's guidelines don't hide that the house is made up, and go on to a new project" {
+  guidelines: List<Guideline> = [Guideline { kind: :setback, side: :rear, limit: 25 * 12 }]
+  tab = open_tab("/")
+  open_text(tab, json.encode(GuidelinesFile { guidelines }))
+  expect tab.texts(css(".welcome")) == ["This is an example. {keep_link}"]
+  expect warnings(tab) == [house_warning]
+
+  tab.click(keep_link)
+  expect stored_project(tab) == Project { ..blank, guidelines } and tab.is_visible("Lot width")
+  expect findings(tab) == [`Rear setback, Met: 29' 6" from the line`]
+  expect warnings(tab).is_empty()
+  tab.click("Undo")
+  expect stored_project(tab) == Project { ..example, guidelines }
+}
