@@ -2,7 +2,7 @@ import test_tabs { BrowserTab, css, open_tab, wait }
 
 import ../rules/fixtures { garage, garden_shed, ranch, ranch_wing, to_remove }
 import ../rules/limits
-import ../rules/property { Structure }
+import ../rules/property { Property, Structure }
 import ../steps { enter, findings, headline, open_ranch, stored_project }
 
 with test_tabs
@@ -326,4 +326,42 @@ test "a reviewer's guidelines don't hide that the house is made up, and go on to
   expect warnings(tab).is_empty()
   tab.click("Undo")
   expect stored_project(tab) == Project { ..example, guidelines }
+}
+
+test "the house and the guidelines are each pointed out exactly while they're the example's" {
+  set_time_limit(120s)
+  (is_made_up, home) = (true, example.property)
+  (has_made_up_house, property) = each(
+    (is_made_up, home),
+    (not is_made_up, Property { ..home, lot_depth: home.lot_depth + 1 }),
+    (not is_made_up, Property { ..home, house: blank.property.house }),
+    (not is_made_up, Property { ..home, structures: [] }),
+  )
+
+  (has_made_up_guidelines, guidelines) = each(
+    (is_made_up, example.guidelines),
+    (not is_made_up, example.guidelines.reversed()),
+    (not is_made_up, List<Guideline>()),
+  )
+
+  tab = open_tab("/")
+  tab.click("Pause")
+  project = Project { owner: "Ada Okafor", property, wing: blank.wing, guidelines }
+  tab.store(:local, "project", json.encode(project))
+  shown = warnings(tab)
+  expect shown.has(house_warning) == has_made_up_house
+  expect shown.has(guidelines_warning) == has_made_up_guidelines
+  expect tab.count(css(".welcome")) == if has_made_up_house { 1 } else { 0 }
+
+  // The link never drops real guidelines, nor keeps made-up ones.
+  if has_made_up_house {
+    tab.click(if has_made_up_guidelines { "Enter your own house" } else { keep_link })
+    expect stored_project(tab)
+      == if has_made_up_guidelines { blank } else { Project { ..blank, guidelines } }
+    tab.click("Undo")
+    expect stored_project(tab) == project
+  }
+
+  choose(tab, "Start a new project")
+  expect stored_project(tab) == blank
 }
