@@ -27,7 +27,11 @@ fn replace_project(project: Project, notice: Str) {
   toasts.show("{notice} Undo brings back what you had.")
 }
 
-pub fn start_blank() { replace_project(blank, "Started a new project.") }
+pub fn start_blank(keeps_guidelines: Bool) {
+  guidelines = if keeps_guidelines { saving.project.guidelines } else { blank.guidelines }
+  replace_project(Project { ..blank, guidelines }, "Started a new project.")
+}
+
 pub fn load_example() { replace_project(example, "Loaded the example.") }
 
 pub fn bring_back_replaced() {

@@ -11,7 +11,10 @@
 }
 
 .welcome button {
+  height: auto;
   font-size: inherit;
+  text-align: start;
+  white-space: normal;
 }
 
 .editor > :global([role="tablist"]) {

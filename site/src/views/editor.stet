@@ -15,17 +15,23 @@ pub table Step | label: Str {
 
 pub var step = Step.addition
 
-pub fn start_own_project() {
-  files.start_blank()
+pub fn start_own_project(keeps_guidelines: Bool = false) {
+  files.start_blank(keeps_guidelines)
   @step = :property
 }
 
 pub view Editor() {
   <div class="editor">
-    if design.has_example_house and design.has_example_guidelines {
+    if design.has_example_house {
       <p class="welcome">
         "This is an example. "
-        <button class="link" on.click={start_own_project()}>"Enter your own house"</button>
+        <button
+          class="link"
+          on.click={start_own_project(keeps_guidelines: not design.has_example_guidelines)}
+        >
+          "Enter your own house"
+          if not design.has_example_guidelines { ", and keep these guidelines" }
+        </button>
       </p>
     }
     <tabs.Tabs

@@ -52,6 +52,11 @@ pub view Submission() {
       <div class="summary">
         <div class="stack">
           <VerdictBanner/>
+          if design.has_example_house {
+            <p class="alert warning">
+              "The lot and house are the page's example, and not a real property."
+            </p>
+          }
           if design.has_example_guidelines {
             <p class="alert warning">
               "Checked against the page's example guidelines, and not a neighborhood's."
