@@ -1,0 +1,76 @@
+import json
+import test_tabs { BoundingBox, BrowserTab, css, open_tab }
+
+import ../rules/fixtures { ranch, ranch_wing }
+import ../rules/project { Project }
+import ../rules/property { House }
+import ../rules/wing { Wing }
+
+with test_tabs
+
+const plan = css(".drawing:first-child > svg")
+const labels = css(".drawing:first-child text:not(.sign)")
+
+fn open_submission() -> BrowserTab {
+  tab = open_tab("/")
+  tab.click("Submission")
+  tab
+}
+
+fn show(tab: BrowserTab, property: Property, wing: Wing) {
+  tab.store(:local, "project", json.encode(Project { property, wing, guidelines: [] }))
+}
+
+// A figure may have a name before it.
+fn plan_figures(tab: BrowserTab) -> List<Text> {
+  tab.texts(labels).map(label => Text(label.cut_text(": ").1 else label)).sorted()
+}
+
+fn are_apart(one: BoundingBox, other: BoundingBox) -> Bool {
+  max(one.x, other.x) > min(one.x + one.width, other.x + other.width)
+    or max(one.y, other.y) > min(one.y + one.height, other.y + other.height)
+}
+
+fn expect_legible(tab: BrowserTab) {
+  (frame, texts, boxes) = (tab.bounding_box(plan), tab.texts(labels), tab.bounding_boxes(labels))
+  for index, box in boxes {
+    expect boxes[..index].all(other => are_apart(box, other))
+    expect frame.x <= box.x and box.x + box.width <= frame.x + frame.width
+    expect frame.y <= box.y and box.y + box.height <= frame.y + frame.height
+
+    // The letters are 14 high on a plan that's 440 wide. Only the shortest figures are narrower.
+    expect texts[index].size <= 3 or min(box.width, box.height) >= frame.width * 14.0 / 440.0
+  }
+}
+
+test "all seven of the site plan's figures can be read on a large lot" {
+  set_time_limit(120s)
+  (lot_width, lot_depth, from_left, distances) = each(
+    (100, 200, 570, [`75' 6"`, `139' 6"`]),
+    (150, 290, 1170, [`125' 6"`, `229' 6"`]),
+    (500, 500, 5370, [`475' 6"`, `439' 6"`]),
+  )
+
+  tab = open_submission()
+  house = House { ..ranch.house, from_left }
+  show(
+    tab,
+    Property { ..ranch, lot_width: lot_width * 12, lot_depth: lot_depth * 12, house },
+    Wing { ..ranch_wing, offset: 0, width: 144, depth: 126 },
+  )
+
+  figures: List<Text> = [
+    "{lot_width}'",
+    "{lot_depth}'",
+    distances[0],
+    distances[1],
+    `12' 6"`,
+    "12'",
+    `10' 6"`,
+  ]
+  for is_printing in [false, true] {
+    tab.set_printing(is_printing)
+    expect plan_figures(tab) == figures.sorted()
+    expect_legible(tab)
+  }
+}
