@@ -1,4 +1,8 @@
 // Round numbers that several tests work their answers out from.
+import random
+
+import ./ground { Side }
+import ./limits { Limits }
 import ./property { House, Property, Structure }
 import ./wing { Wing, WingWindows }
 
@@ -79,4 +83,40 @@ pub const garden_shed = Structure {
 
 pub fn to_remove(structure: Structure) -> Structure {
   Structure { ..structure, is_to_be_removed: true }
+}
+
+// A lot of any size with a house on it, often near a line, and a wing that may cross one.
+pub fn drawn_site(seed: Int) -> (Property, Wing) {
+  var rng = random.new(seed)
+  (lot_width, lot_depth) = (drawn(edit rng, limits.lot_sizes), drawn(edit rng, limits.lot_sizes))
+  (width, depth) = (drawn(edit rng, limits.house_sizes), drawn(edit rng, limits.house_sizes))
+  house = House {
+    ..ranch.house,
+    width,
+    depth,
+    from_left: drawn_place(edit rng, lot_width - width),
+    from_front: drawn_place(edit rng, lot_depth - depth),
+  }
+
+  wing = Wing {
+    ..ranch_wing,
+    side: Side.all[rng.below(4)],
+    offset: drawn(edit rng, Limits { least: 0, most: limits.house_sizes.most }),
+    width: drawn(edit rng, limits.wing_widths),
+    depth: drawn(edit rng, limits.wing_depths),
+  }
+
+  (Property { ..ranch, lot_width, lot_depth, house }, wing.fitted_to(house))
+}
+
+// This leans toward the least.
+fn drawn(edit rng: random.Rng, range: Limits) -> Int {
+  rng.between(range.least, rng.between(range.least, range.most))
+}
+
+// A house that's too large for its lot runs past the far line.
+fn drawn_place(edit rng: random.Rng, room: Int) -> Int {
+  if room < 0 { return 0 }
+  gap = drawn(edit rng, Limits { least: 0, most: room })
+  if rng.chance(0.5) { gap } else { room - gap }
 }

@@ -1,7 +1,9 @@
 import json
 import test_tabs { BoundingBox, BrowserTab, css, open_tab }
 
-import ../rules/fixtures { ranch, ranch_wing }
+import ../rules/addition { Addition }
+import ../rules/fixtures { drawn_site, ranch, ranch_wing }
+import ../rules/length { length_text }
 import ../rules/project { Project }
 import ../rules/property { House }
 import ../rules/wing { Wing }
@@ -71,6 +73,21 @@ test "all seven of the site plan's figures can be read on a large lot" {
   for is_printing in [false, true] {
     tab.set_printing(is_printing)
     expect plan_figures(tab) == figures.sorted()
+    expect_legible(tab)
+  }
+}
+
+test "on any lot, the site plan has every figure, whole and clear of the others" {
+  set_time_limit(240s)
+  batch = each(0..4)
+  tab = open_submission()
+  for seed in 20 * batch..20 * (batch + 1) {
+    (property, wing) = drawn_site(seed)
+    show(tab, property, wing)
+    footprint = Addition(property.house, wing).footprint
+    gaps = wing.facings().map(side => footprint.gap_to(property.lot(), side)).filter(gap => gap > 0)
+    sizes: List<Int> = [property.lot_width, property.lot_depth, wing.width, wing.depth]
+    expect plan_figures(tab) == (sizes + gaps).map(length_text).sorted()
     expect_legible(tab)
   }
 }
