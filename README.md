@@ -40,7 +40,7 @@ A "point" below is a point of a half-inch grid.
 | A way keeps the full size, and leaves nothing broken | The ways that are offered are exactly those under "Ways to keep its full size", in that order, and each is the nearest of its kind. Each keeps the wing's side, width, depth, stories and windows, stays on the lot and breaks no guideline. A wing that complies is offered none. | That the ways leave the verdict and the smaller size on the page as they were. |
 | A structure that the wing runs into is noted | A wing runs into a structure exactly when that stays, has walls over 3' high, and shares a square inch with it, to the walls. | That each such structure gets its note, and when advice says "Same notes as above." |
 | A structure that's to be removed still counts today, and is named | The area now counts each square inch of the lot that's under the house or any structure, and no mark changes it. The area removed is the part that's under marked structures alone. Each marked structure has a line, and there are no other lines. | Which row each area goes in. That a line has the name that was entered, and the order of the lines. |
-| The submission is all on the paper | Nothing. | A script prints PDFs in Chromium, and reads back the verdict, the advice, the notes, the measurements and each guideline, but only the captions of the drawings. It tries three sizes of paper, 204 guidelines, long wording, an entry that's still being typed, and printing from the design screen as the browser's menu does. |
+| The submission is all on the paper | Nothing. | A script prints PDFs in Chromium, and reads back the verdict, the advice, the notes, the measurements and each guideline, and the figures of one site plan, but only the captions of the other drawings. It tries three sizes of paper, 204 guidelines, long wording, an entry that's still being typed, and printing from the design screen as the browser's menu does. |
 
 A ridge guideline compares the wing's height with the house's after both are rounded up to an inch. So a wing that's too tall by less than an inch can meet it.
 
@@ -73,6 +73,7 @@ Two things are checked at run time, when they're entered or read from a file: th
 - An entry that's still being typed is used before a click on any control or its label, and the click lands even if the entry moves the control or takes it away. A way's button then takes the way of that kind as it now is, and *Use this size* takes the size as it now is. If there's none, a notice says so.
 - It's also used before a slider or a handle is dragged, by a mouse or a finger. The drag then stands, the field follows it, and each is a step for Undo.
 - The site plan gives the wing's width and depth, to its walls. The submission's picture of the model shows the whole lot, however large that is.
+- Every figure on the site plan is whole, full size and clear of the others. One that would touch another figure or line goes to the other side of its own line. If there's no room there either, or its line is shorter than a digit, it's listed under the plan with its name, as in "Addition to right line: 12' 6"". Room is judged for the widest common font, so a figure may be listed that would just have fitted.
 - A lot line's label, or the street's, is hidden while the model is seen from so low that it's squashed to less than about a fifth, as in the four side views.
 - For a smaller size, *nearest* means the most floor area, even if that's a long, thin wing. The search trims either end and the depth, and drops stories, but never moves the wing or changes its roof. A shorter wall may have room for fewer windows, and the steps say so. Where making a wing smaller would break a guideline, it's only sure to find trims of whole feet. So it can miss a shed whose overhang clears the top of a window only while the wing is deep.
 

@@ -204,6 +204,18 @@ class Printing(unittest.TestCase):
         self.assertEqual(tab.evaluate(f"{style}.strokeDasharray"), "6px, 4px")
         self.assertRegex(tab.evaluate(f"{style}.fill"), r"^rgba\(.*, 0\)$")
 
+    def test_figures_that_have_no_room_on_the_site_plan_are_printed_under_it_by_name(self):
+        house = {**PROPERTY["house"], "from_left": 5370, "from_front": 240}
+        lot = {**PROPERTY, "lot_width": 6000, "lot_depth": 6000, "house": house}
+        wing = {**WING, "offset": 0, "width": 144, "depth": 126}
+        figures = ["500'", "500'", "439' 6\"", "475' 6\"", "Addition to right line: 12' 6\""]
+        figures += ["Addition's width: 12'", "Addition's depth: 10' 6\""]
+        for paper in [LETTER, A4, LANDSCAPE]:
+            with self.subTest(paper=paper):
+                tab.open({"property": lot, "wing": wing, "guidelines": []})
+                # Each is drawn twice: its white edge, and then its letters.
+                self.expect_once(read_pages(tab.print(*paper)), "".join(2 * it for it in figures) + "Site plan")
+
     def test_the_untouched_example_is_printed_with_both_of_its_warnings(self):
         tab.open(None)
         self.expect_once(read_pages(tab.print(*LETTER)), """

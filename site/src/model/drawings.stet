@@ -6,22 +6,30 @@ import ../rules/guideline { Guideline }
 import ../rules/length { foot, length_text }
 import ../rules/property { House, Property }
 import ../rules/wall { left_of }
-import ./camera { Camera, Pixel, bearing_of, far_away }
+import ./camera { Camera, bearing_of, far_away }
+import ./marks { Area, Mark, Purpose, move_crowded_figures }
 import ./shell { center_of, middle_of, outward }
 import ./space { Vector, point, up }
 
-pub type Purpose = dimension | lot_line | daylight
-
-// A line that's drawn over the model, with a label at its middle.
-pub data Mark {
-  purpose: Purpose,
-  from: Pixel,
-  to: Pixel,
-  label: Text = "",
-  is_label_under: Bool = false,
+// `key_lines` are the figures that had no room in the picture. They're named, and listed under it.
+pub data Drawing {
+  title: Text,
+  width: F64,
+  height: F64,
+  camera: Camera,
+  marks: List<Mark>,
+  key_lines: List<KeyLine> = [],
 }
 
-pub data Drawing { title: Text, width: F64, height: F64, camera: Camera, marks: List<Mark> }
+pub data KeyLine { key text: Text, baseline: F64 }
+
+const key_line_height = 21.0
+
+// A long key makes a drawing taller, and never changes its scale.
+pub fn Drawing.height_with_key(self) -> F64 {
+  last = @key_lines.last() else return @height
+  max(@height, @height / 2.0 + last.baseline + key_line_height / 2.0)
+}
 
 // The room round a drawing for its dimensions, in the picture's units.
 const border = 34.0
@@ -31,9 +39,9 @@ fn mark(camera: Camera, purpose: Purpose, from: Vector, to: Vector, label: Str) 
 }
 
 // The label is read off the line itself, so the two can't disagree.
-fn dimension(camera: Camera, from: Vector, step: Vector) -> Mark {
+fn dimension(camera: Camera, from: Vector, step: Vector, name: Str = "") -> Mark {
   inches = step.length().round().to_int_clamped()
-  mark(camera, :dimension, from, from.plus(step), length_text(inches))
+  Mark { ..mark(camera, :dimension, from, from.plus(step), length_text(inches)), name }
 }
 
 fn fitting_scale(width: F64, height: F64, across: F64, down: F64) -> F64 {
@@ -54,11 +62,13 @@ pub fn site_plan(property: Property, addition: Addition) -> Drawing {
       camera,
       point(0, shown.rear, 0).moved(outward(:rear), beside),
       point(lot.width(), 0, 0),
+      name: "Lot width",
     ),
     dimension(
       camera,
       point(shown.right, 0, 0).moved(outward(:right), beside),
       point(0, lot.depth(), 0),
+      name: "Lot depth",
     ),
   ]
 
@@ -66,29 +76,44 @@ pub fn site_plan(property: Property, addition: Addition) -> Drawing {
     gap = addition.footprint.gap_to(lot, side)
     start = middle_of(addition.footprint, side)
     if gap > 0 {
-      marks.push(dimension(camera, start, outward(side).times(F64(gap))))
+      name = "Addition to {side.name} line"
+      marks.push(dimension(camera, start, outward(side).times(F64(gap)), name: name))
     }
   }
+
+  marks.append(plan_dimensions(camera, property.house, addition))
+  key_top = F64(shown.depth()) * scale / 2.0
+  frame = Area { left: -width / 2.0, top: -height / 2.0, right: width / 2.0, bottom: key_top }
+  moved = move_crowded_figures(edit marks, frame)
 
   Drawing {
     title: "Site plan, with distances from the addition's walls",
     width,
     height,
     camera,
-    marks: marks + plan_dimensions(camera, addition),
+    marks,
+    key_lines: List.filled_by(moved.size, index => KeyLine {
+      text: moved[index],
+      baseline: key_top + F64(index + 1) * key_line_height,
+    }),
   }
 }
 
-// The wing's width is over the house, far enough back to clear the depth's label. Its depth is in
-// line with the distance from its outer wall, so their labels go on opposite sides.
-fn plan_dimensions(camera: Camera, addition: Addition) -> List<Mark> {
+// The wing's width is over the house, far enough back to clear the depth's label if that's no
+// further than the house's middle. Its depth is in line with the distance from its outer wall, so
+// their labels go on opposite sides.
+fn plan_dimensions(camera: Camera, house: House, addition: Addition) -> List<Mark> {
   (wing, footprint) = (addition.wing, addition.footprint)
   (start, back) = (left_of(wing.side), wing.side.opposite())
-  behind = max(F64(wing.depth) / 2.0 + 20.0 / camera.scale, 42.0 / camera.scale)
+  clear = max(F64(wing.depth) / 2.0 + 20.0 / camera.scale, 42.0 / camera.scale)
+  behind = min(clear, F64(wing.depth + house.wall(start).length()) / 2.0)
   over_house = middle_of(footprint, start).moved(outward(back), behind)
   width = dimension(camera, over_house, outward(start.opposite()).times(F64(wing.width)))
   depth = dimension(camera, middle_of(footprint, back), outward(wing.side).times(F64(wing.depth)))
-  [width, Mark { ..depth, is_label_under: true }]
+  [
+    Mark { ..width, name: "Addition's width" },
+    Mark { ..depth, name: "Addition's depth", is_label_under: true },
+  ]
 }
 
 // The wing from in front of its outer wall, and from whichever side is nearer a lot line.

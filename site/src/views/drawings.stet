@@ -1,5 +1,6 @@
 // The pictures on the submission.
-import ../model/drawings { Drawing, Mark, elevations, site_plan }
+import ../model/drawings { Drawing, elevations, site_plan }
+import ../model/marks { Mark }
 import ../model/portrait { portrait_camera, portrait_height, portrait_width }
 import ../model/scene { Scene }
 import ../model/space
@@ -52,12 +53,13 @@ pub view Drawings() {
 view Figure(drawing: Drawing, children: view()) {
   <figure class="drawing">
     <svg
-      viewBox="{-drawing.width / 2.0} {-drawing.height / 2.0} {drawing.width} {drawing.height}"
+      viewBox="{-drawing.width / 2.0} {-drawing.height / 2.0} {drawing.width} {drawing.height_with_key()}"
       role="img"
       aria-label={drawing.title}
     >
       children()
       for index, mark in drawing.marks key index { <MarkLine mark={mark}/> }
+      for line in drawing.key_lines { <text y={line.baseline}>{line.text}</text> }
     </svg>
     <figcaption>{drawing.title}</figcaption>
   </figure>
