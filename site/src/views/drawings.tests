@@ -24,9 +24,8 @@ fn show(tab: BrowserTab, property: Property, wing: Wing) {
 }
 
 // A figure may have a name before it.
-fn plan_figures(tab: BrowserTab) -> List<Text> {
-  tab.texts(labels).map(label => Text(label.cut_text(": ").1 else label)).sorted()
-}
+fn without_name(label: Str) -> Text { label.cut_text(": ").1 else label }
+fn plan_figures(tab: BrowserTab) -> List<Text> { tab.texts(labels).map(without_name).sorted() }
 
 fn are_apart(one: BoundingBox, other: BoundingBox) -> Bool {
   max(one.x, other.x) > min(one.x + one.width, other.x + other.width)
@@ -90,4 +89,14 @@ test "on any lot, the site plan has every figure, whole and clear of the others"
     expect plan_figures(tab) == (sizes + gaps).map(length_text).sorted()
     expect_legible(tab)
   }
+}
+
+test "a small wing's height is clear of its width in the elevation of a long house" {
+  tab = open_submission()
+  house = House { ..ranch.house, from_left: 1200, width: 1800 }
+  show(tab, Property { ..ranch, lot_width: 4800, house }, Wing { ..ranch_wing, width: 102 })
+  figures = css(".drawing:nth-child(2) text:not([data-purpose=lot_line] *)")
+  expect tab.texts(figures).map(without_name).sorted() == [`11' 2"`, `8' 6"`]
+  boxes = tab.bounding_boxes(figures)
+  expect are_apart(boxes[0], boxes[1])
 }
