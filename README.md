@@ -73,7 +73,7 @@ Two things are checked at run time, when they're entered or read from a file: th
 - An entry that's still being typed is used before a click on any control or its label, and the click lands even if the entry moves the control or takes it away. A way's button then takes the way of that kind as it now is, and *Use this size* takes the size as it now is. If there's none, a notice says so.
 - It's also used before a slider or a handle is dragged, by a mouse or a finger. The drag then stands, the field follows it, and each is a step for Undo.
 - The site plan gives the wing's width and depth, to its walls. The submission's picture of the model shows the whole lot, however large that is.
-- Every figure on the site plan is whole, full size and clear of the others. One that would touch another figure or line goes to the other side of its own line. If there's no room there either, or its line is shorter than a digit, it's listed under the plan with its name, as in "Addition to right line: 12' 6"". Room is judged for the widest common font, so a figure may be listed that would just have fitted.
+- Every figure on the site plan is whole, full size and clear of the others. One that would touch another figure or line goes to the other side of its own line. If there's no room there either, or its line is shorter than a digit, it's listed under the plan with its name, as in "Addition to right line: 12' 6"". Room is judged for the widest common font, so a figure may be listed that would just have fitted. An elevation's two figures are kept apart in the same way.
 - A lot line's label, or the street's, is hidden while the model is seen from so low that it's squashed to less than about a fifth, as in the four side views.
 - For a smaller size, *nearest* means the most floor area, even if that's a long, thin wing. The search trims either end and the depth, and drops stories, but never moves the wing or changes its roof. A shorter wall may have room for fewer windows, and the steps say so. Where making a wing smaller would break a guideline, it's only sure to find trims of whole feet. So it can miss a shed whose overhang clears the top of a window only while the wing is deep.
 

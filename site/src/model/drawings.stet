@@ -31,6 +31,18 @@ pub fn Drawing.height_with_key(self) -> F64 {
   max(@height, @height / 2.0 + last.baseline + key_line_height / 2.0)
 }
 
+// Adds each dimension, with its figure where there's room for it. The key starts at `key_top`.
+fn Drawing.with_dimensions(self, take dimensions: List<Mark>, key_top: F64) -> Drawing {
+  frame = Area { left: -@width / 2.0, top: -@height / 2.0, right: @width / 2.0, bottom: key_top }
+  named = move_crowded_figures(edit dimensions, frame)
+  key_lines = List.filled_by(named.size, index => KeyLine {
+    text: named[index],
+    baseline: key_top + F64(index + 1) * key_line_height,
+  })
+
+  Drawing { ..self, marks: @marks + dimensions, key_lines }
+}
+
 // The room round a drawing for its dimensions, in the picture's units.
 const border = 34.0
 
@@ -39,7 +51,7 @@ fn mark(camera: Camera, purpose: Purpose, from: Vector, to: Vector, label: Str) 
 }
 
 // The label is read off the line itself, so the two can't disagree.
-fn dimension(camera: Camera, from: Vector, step: Vector, name: Str = "") -> Mark {
+fn dimension(camera: Camera, from: Vector, step: Vector, name: Str) -> Mark {
   inches = step.length().round().to_int_clamped()
   Mark { ..mark(camera, :dimension, from, from.plus(step), length_text(inches)), name }
 }
@@ -62,13 +74,13 @@ pub fn site_plan(property: Property, addition: Addition) -> Drawing {
       camera,
       point(0, shown.rear, 0).moved(outward(:rear), beside),
       point(lot.width(), 0, 0),
-      name: "Lot width",
+      "Lot width",
     ),
     dimension(
       camera,
       point(shown.right, 0, 0).moved(outward(:right), beside),
       point(0, lot.depth(), 0),
-      name: "Lot depth",
+      "Lot depth",
     ),
   ]
 
@@ -77,26 +89,15 @@ pub fn site_plan(property: Property, addition: Addition) -> Drawing {
     start = middle_of(addition.footprint, side)
     if gap > 0 {
       name = "Addition to {side.name} line"
-      marks.push(dimension(camera, start, outward(side).times(F64(gap)), name: name))
+      marks.push(dimension(camera, start, outward(side).times(F64(gap)), name))
     }
   }
 
-  marks.append(plan_dimensions(camera, property.house, addition))
-  key_top = F64(shown.depth()) * scale / 2.0
-  frame = Area { left: -width / 2.0, top: -height / 2.0, right: width / 2.0, bottom: key_top }
-  moved = move_crowded_figures(edit marks, frame)
-
-  Drawing {
-    title: "Site plan, with distances from the addition's walls",
-    width,
-    height,
-    camera,
-    marks,
-    key_lines: List.filled_by(moved.size, index => KeyLine {
-      text: moved[index],
-      baseline: key_top + F64(index + 1) * key_line_height,
-    }),
-  }
+  title = "Site plan, with distances from the addition's walls"
+  Drawing { title, width, height, camera, marks: [] }.with_dimensions(
+    marks + plan_dimensions(camera, property.house, addition),
+    F64(shown.depth()) * scale / 2.0,
+  )
 }
 
 // The wing's width is over the house, far enough back to clear the depth's label if that's no
@@ -108,12 +109,11 @@ fn plan_dimensions(camera: Camera, house: House, addition: Addition) -> List<Mar
   clear = max(F64(wing.depth) / 2.0 + 20.0 / camera.scale, 42.0 / camera.scale)
   behind = min(clear, F64(wing.depth + house.wall(start).length()) / 2.0)
   over_house = middle_of(footprint, start).moved(outward(back), behind)
-  width = dimension(camera, over_house, outward(start.opposite()).times(F64(wing.width)))
-  depth = dimension(camera, middle_of(footprint, back), outward(wing.side).times(F64(wing.depth)))
-  [
-    Mark { ..width, name: "Addition's width" },
-    Mark { ..depth, name: "Addition's depth", is_label_under: true },
-  ]
+  along = outward(start.opposite()).times(F64(wing.width))
+  out = outward(wing.side).times(F64(wing.depth))
+  width = dimension(camera, over_house, along, "Addition's width")
+  depth = dimension(camera, middle_of(footprint, back), out, "Addition's depth")
+  [width, Mark { ..depth, is_label_under: true }]
 }
 
 // The wing from in front of its outer wall, and from whichever side is nearer a lot line.
@@ -156,13 +156,10 @@ fn elevation(
     }
   }
 
-  Drawing {
-    title: "{from.label} elevation",
-    width,
-    height,
-    camera,
-    marks: marks + wing_dimensions(camera, property.house, addition, from),
-  }
+  Drawing { title: "{from.label} elevation", width, height, camera, marks }.with_dimensions(
+    wing_dimensions(camera, property.house, addition, from),
+    top * scale / 2.0 + border,
+  )
 }
 
 // A daylight plane seen edge on.
@@ -183,8 +180,10 @@ fn wing_dimensions(camera: Camera, house: House, addition: Addition, from: Side)
   clear_side = if start == addition.wing.side { start } else { end }
   beside =
     middle_of(addition.building.eaves, clear_side).moved(outward(clear_side), 16.0 / camera.scale)
+  along = middle_of(footprint, end).minus(middle_of(footprint, start))
+  length_name = if from == addition.wing.side { "Addition's width" } else { "Addition's depth" }
   [
-    dimension(camera, under, middle_of(footprint, end).minus(middle_of(footprint, start))),
-    dimension(camera, beside, up.times(F64(addition.height(house)))),
+    dimension(camera, under, along, length_name),
+    dimension(camera, beside, up.times(F64(addition.height(house))), "Addition's height"),
   ]
 }

@@ -72,3 +72,11 @@ test "an ordinary lot has room for every figure" {
   plan = site_plan(plain_property, addition)
   expect plan.key_lines.is_empty() and plan.height_with_key() == 600.0
 }
+
+test "an elevation names a length that's too short to draw" {
+  house = House { ..plain_property.house, from_left: 600, width: 1800, depth: 1800 }
+  property = Property { ..plain_property, lot_width: 6000, lot_depth: 6000, house }
+  drawings = elevations(property, Addition(house, Wing { ..plain_wing, depth: 36 }), [])
+  expect drawings.map(it => it.key_lines.map(line => line.text).join(""))
+    == ["", "Addition's depth: 3'"]
+}
