@@ -52,3 +52,13 @@ test "what isn't a length is refused" {
 test "a written length reads back the same" (inches: u16) {
   expect read_length(length_text(inches)) == Int(inches)
 }
+
+test "a period after ft or in only ends that word" {
+  expect read_length(each("12ft.6in", "12 ft. 6 in.", "150 in.", "12.5 ft.")) == 150
+  expect ["12 ft.11 in", "12 ft."].map(read_length) == [155, 144]
+  expect read_length(each("12'.5", "12 .5")) is none
+}
+
+test "a length with decimals is taken to the nearest inch" {
+  expect ["12.5", "12.3", ".5", `12' 6.5"`].map(read_length) == [150, 148, 6, 151]
+}

@@ -67,3 +67,12 @@ test "a wing that's moved to a wall whose windows weren't entered isn't said to 
   expect findings(tab).has("Existing windows, Unchecked: No windows are entered for the right wall")
   expect headline(tab) == "No guideline was measured"
 }
+
+test "a period after ft keeps the inches, and one before them is refused with a notice" {
+  tab = open_tab("/")
+  enter(tab, "Depth out from the house", "12ft.6in")
+  expect tab.value("Depth out from the house") == `12' 6"`
+  enter(tab, "Depth out from the house", "12'.5")
+  expect tab.value("Depth out from the house") == `12' 6"`
+  expect tab.texts(css(".refusal")) == ["“12'.5” wasn't used. Enter a length from 3' to 40'."]
+}
