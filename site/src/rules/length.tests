@@ -62,3 +62,34 @@ test "a period after ft or in only ends that word" {
 test "a length with decimals is taken to the nearest inch" {
   expect ["12.5", "12.3", ".5", `12' 6.5"`].map(read_length) == [150, 148, 6, 151]
 }
+
+const after_feet = ["", "'", "’", "'-", "ft", "FT", "foot", "feet"]
+const after_inches = ["", `"`, "”", "in", "In", "inch", "inches"]
+
+// These are the ways to end a unit's word or mark, and whether each may be used.
+fn endings(unit: Str) -> List<(Text, Bool)> {
+  is_short_word = unit.lower_ascii() is "ft" | "in"
+  [(unit, true), ("{unit}.", is_short_word), ("{unit}..", false)]
+}
+
+test "however feet and inches are spelled, they're read as they were meant or else refused" (
+  feet: u8,
+  inches: u8,
+) {
+  for (foot_mark, is_foot_mark_usual) in after_feet.flat_map(endings) {
+    for (inch_mark, is_inch_mark_usual) in after_inches.flat_map(endings) {
+      for space in ["", " "] {
+        // With nothing else between them, the two would be one number.
+        if space.is_empty() and foot_mark is "" | "." { continue }
+        length = read_length("{feet}{space}{foot_mark}{space}{inches}{space}{inch_mark}")
+        is_usual = is_foot_mark_usual and is_inch_mark_usual
+        expect length == 12 * Int(feet) + inches or (length is none and not is_usual)
+      }
+    }
+  }
+}
+
+test "inches that follow feet can't begin with a period" (feet: u8, digits: u8) {
+  foot_mark = each("'", " ", "' ", "'-", " ft ", "ft.", "ft. ", " feet", "foot")
+  expect read_length("{feet}{foot_mark}.{digits}{each(after_inches)}") is none
+}
