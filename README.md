@@ -58,7 +58,8 @@ Two things are checked at run time, when they're entered or read from a file: th
 - The run back is rounded up to an inch. A height is the top of the roof that's built, rounded up to an inch, so the bit that's buried in the old roof doesn't count. Where a shed's top edge comes out past a hip, that bit isn't buried, and does count.
 - A daylight figure still counts the buried bit, so it can be too strict by as much as the new roof and the plane each climb in an inch. That's up to 1.5" for a 45° plane and a pitch of 6, and 7.2" for the steepest of both, before the figure is rounded up. A plane that's broken only by that bit has nothing to color.
 - Only the addition is held to distances, heights and daylight planes, so an old house that's too near a line doesn't count against it. Coverage includes everything that will stand, and floor area is the house and the wing.
-- Limits on lot coverage and floor area, and daylight angles, take tenths, and are judged, drawn and printed as entered. A whole limit is shown without ".0", though a measured share always has its tenth. Pitches are whole numbers. An entry that can't be used, such as 26.65%, is put back and never rounded, and a notice says so.
+- Limits on lot coverage and floor area, and daylight angles, take tenths, and are judged, drawn and printed as entered. A whole limit is shown without ".0", though a measured share always has its tenth. Pitches are whole numbers. An entry that can't be used, such as 26.65%, is put back, and a notice says so.
+- A length with decimals is taken to the nearest inch, so `12.3` is 12' 4". No other entry is rounded. A period straight after "ft" or "in" only ends that word, so `12ft.6in` is 12' 6". Otherwise, inches that follow feet and begin with a period are refused, as in `12'.5`.
 - Touching a limit meets it. Heights, coverage and shares are rounded up. A daylight plane that starts inside the lot goes on downward toward the line.
 - A guideline is unchecked if it's a matter of judgment, if it has no limit yet, or if it protects windows and the wing's wall has none entered and isn't marked.
 - Any wall with no windows entered can be marked as having none. With the wing on that wall, the windows guideline is met, and says that the wall is marked. Adding a window to it, or moving one there, clears the mark, and removing the window doesn't bring it back. Marks are saved with the project, and Undo covers them.

@@ -33,19 +33,21 @@ fn square_feet_text(tenths: Int) -> Text {
 pub fn read_length(typed: Str) -> Int? {
   text = with_plain_marks(typed)
   (before, after) = text.cut('\'')
-  if after is some(rest) { return add_parts(before, rest) }
+  if after is some(rest) { return add_to_feet(before, rest) }
   if text.ends_with("\"") and text.words().list().size == 1 { return add_parts("0", text) }
   (feet, inches) = text.cut(' ')
-  add_parts(feet, inches else "")
+  add_to_feet(feet, inches else "")
 }
 
 // Phones and word processors curl quotation marks, and people spell the units in several ways.
 const spellings = [
   ("inches", "\""),
   ("inch", "\""),
+  ("in.", "\""),
   ("in", "\""),
   ("feet", "'"),
   ("foot", "'"),
+  ("ft.", "'"),
   ("ft", "'"),
   ("′", "'"),
   ("’", "'"),
@@ -63,6 +65,11 @@ fn with_plain_marks(typed: Str) -> Text {
   for (spelling, mark) in spellings { text = text.replace(spelling, mark) }
 
   text
+}
+
+// In 12'.5, nobody can tell whether half a foot, half an inch or five inches was meant.
+fn add_to_feet(feet_text: Str, inches_text: Str) -> Int? {
+  if inches_text.trim().starts_with(".") { none } else { add_parts(feet_text, inches_text) }
 }
 
 fn add_parts(feet_text: Str, inches_text: Str) -> Int? {

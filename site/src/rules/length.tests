@@ -60,7 +60,7 @@ test "a period after ft or in only ends that word" {
 }
 
 test "a length with decimals is taken to the nearest inch" {
-  expect ["12.5", "12.3", ".5", `12' 6.5"`].map(read_length) == [150, 148, 6, 151]
+  expect ["12.5", "12.3", ".5", `12' 6.5"`, ".75 in"].map(read_length) == [150, 148, 6, 151, 1]
 }
 
 const after_feet = ["", "'", "’", "'-", "ft", "FT", "foot", "feet"]
