@@ -71,7 +71,7 @@ Two things are checked at run time, when they're entered or read from a file: th
 - A wing that's moved to a shorter wall is slid and narrowed to fit, and stays so when it's moved back, unless that's done by Undo.
 - The submission warns of example guidelines only until one of them is changed.
 - While the lot, house and structures are exactly the example's, whatever the guidelines are, the page says "This is an example" and the submission warns of it. If the guidelines aren't exactly the example's, the link beside that keeps them in the new project, as one step for Undo. *Start a new project* never keeps them.
-- An entry that's still being typed is used before a click on any control or its label, and the click lands even if the entry moves the control or takes it away. A way's button then takes the way of that kind as it now is, and *Use this size* takes the size as it now is. If there's none, a notice says so.
+- An entry that's still being typed is used before a click on any control or its label, and the click lands even if the entry moves the control or takes it away. A way's button then takes the way of that kind as it now is, and *Use this size* takes the size as it now is. If there's none, or the entry leaves nothing to redo, a notice says so.
 - It's also used before a slider or a handle is dragged, by a mouse or a finger. The drag then stands, the field follows it, and each is a step for Undo.
 - The site plan gives the wing's width and depth, to its walls. The submission's picture of the model shows the whole lot, however large that is.
 - Every figure on the site plan is whole, full size and clear of the others. One that would touch another figure or line goes to the other side of its own line. If there's no room there either, or its line is shorter than a digit, it's listed under the plan with its name, as in "Addition to right line: 12' 6"". Room is judged for the widest common font, so a figure may be listed that would just have fitted. An elevation's two figures are kept apart in the same way.

@@ -9,6 +9,9 @@ import ../steps { figures, findings, headline, open_ranch, stored_project }
 
 with test_tabs
 
+const depth = "Depth out from the house"
+const too_late = "That no longer applies after your entry, so it wasn't used."
+
 // Presses and releases the mouse without following a control that moves in between.
 fn click_in_place(tab: BrowserTab, target: Str, x: F64) {
   tab.point_at(target, x, 8)
@@ -61,16 +64,26 @@ test "a click lands on a link that's taken away by the entry which it finishes" 
 test "advice that's clicked, but that the entry takes away, says that it wasn't used" {
   setback = Guideline { kind: :setback, limit: 30 * 12, side: :rear }
   tab = open_ranch([setback], wing: Wing { ..ranch_wing, depth: 19 * 12 + 6 })
-  tab.type("Depth out from the house", "12")
+  tab.type(depth, "12")
   tab.click(each("Use this size", `Use this way: Shorten the overhang to 6".`))
-  expect tab.value("Depth out from the house") == "12'" and tab.value("Overhang") == "1'"
-  expect tab.has_text(css("body"), "That no longer applies after your entry, so it wasn't used.")
+  expect tab.value(depth) == "12'" and tab.value("Overhang") == "1'"
+  expect tab.has_text(css("body"), too_late)
+}
+
+test "Redo says that it wasn't used if the entry leaves nothing to redo" {
+  tab = open_tab("/")
+  tab.click("Hip")
+  tab.click("Undo")
+  tab.type(depth, "12")
+  tab.click("Redo")
+  expect tab.value(depth) == "12'" and tab.attribute("Gable", "aria-pressed") == "true"
+  expect tab.has_text(css("body"), too_late)
 }
 
 test "Show turns to the guideline that was clicked, though the entry puts another in its place" {
   views = [true, false].map(is_typing => {
     tab = open_tab("/", browser: "{is_typing}")
-    if is_typing { tab.type("Depth out from the house", "12") }
+    if is_typing { tab.type(depth, "12") }
     tab.click("Show rear setback")
     wait(2s)
     tab.attribute(css("[data-paint=lawn]"), "d")
@@ -126,8 +139,6 @@ test "any control does the same after an entry, whether or not Enter was pressed
 
   expect outcomes[0] == outcomes[1]
 }
-
-const depth = "Depth out from the house"
 
 test "a finger's drag of a slider stands over a depth that was typed before it" {
   set_time_limit(120s)
