@@ -107,6 +107,14 @@ A way is allowed if the wing then stays on the lot, breaks no guideline and brin
 
 With no way there's no heading, and with one the page doesn't say to try another side, position or roof.
 
+## Known limits
+
+- Only the last replaced project can be brought back after a reload. Opening guidelines counts as replacing it.
+- A daylight plane that starts inside the lot is drawn straight down from its start, though it's checked as sloping on.
+- Widening a wing can slide it along its wall, and narrowing it doesn't slide it back.
+- Changing the house's stories scales its wall height, and can lose an inch.
+- An eave that runs into a structure gets no note.
+
 ## The code
 
 The page is in site/src, and the script that prints it is in site/test.
