@@ -8,16 +8,29 @@ import ./rules/project { Project }
 import ./rules/property { House, Property, Structure }
 import ./rules/wing { Wing }
 
+pub const depth_field = "Depth out from the house"
+
+// The page hears this as a change that was saved in another tab.
+pub fn store_project(tab: BrowserTab, project: Project) { store_text(tab, json.encode(project)) }
+
+// This is for what today's page wouldn't write, such as an older save or a damaged one.
+pub fn store_text(tab: BrowserTab, text: Str, slot: Str = "project") {
+  tab.store(:local, slot, text)
+}
+
+pub fn open_project(project: Project) -> BrowserTab {
+  tab = open_tab("/")
+  store_project(tab, project)
+  tab
+}
+
 pub fn open_ranch(
   guidelines: List<Guideline>,
   house: House = ranch.house,
   wing: Wing = ranch_wing,
   structures: List<Structure> = [],
 ) -> BrowserTab {
-  project = Project { property: Property { ..ranch, house, structures }, wing, guidelines }
-  tab = open_tab("/")
-  tab.store(:local, "project", json.encode(project))
-  tab
+  open_project(Project { property: Property { ..ranch, house, structures }, wing, guidelines })
 }
 
 pub fn stored_project(tab: BrowserTab) -> Project? {
@@ -52,3 +65,5 @@ pub fn on_both(tab: BrowserTab, selector: Str) -> List<Text> {
   tab.click("Design")
   shown
 }
+
+pub fn verdict_notes(tab: BrowserTab) -> List<Text> { on_both(tab, ".verdict ~ .note") }

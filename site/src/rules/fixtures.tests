@@ -1,4 +1,4 @@
-// Round numbers that several tests work their answers out from.
+// Round numbers that several tests work their answers out from, and words that several expect.
 import random
 
 import ./ground { Side }
@@ -59,7 +59,10 @@ pub const ranch_wing = Wing {
   overhang: 12,
 }
 
-// The wing's left wall is 5' inside it.
+// It's at the right corner.
+pub const corner_wing = Wing { ..ranch_wing, offset: 0 }
+
+// The ranch wing's left wall is 5' inside it.
 pub const garage = Structure {
   name: "Garage",
   from_left: 60,
@@ -84,6 +87,15 @@ pub const garden_shed = Structure {
 pub fn to_remove(structure: Structure) -> Structure {
   Structure { ..structure, is_to_be_removed: true }
 }
+
+// The notes are written out here, and not taken from the code, so that a slip in one is seen.
+pub const rain_note = "The new roof doesn't meet the old slope, so rain will collect behind it."
+
+pub const above_note =
+  "The new roof doesn't meet the old slope, so its end stands above the old roof."
+
+pub const garage_note = "The addition runs into Garage."
+pub const same_notes = "Same notes as above."
 
 // A lot of any size with a house on it, often near a line, and a wing that may cross one.
 pub fn drawn_site(seed: Int) -> (Property, Wing) {

@@ -1,6 +1,4 @@
-import ./fixtures { garage, ranch, ranch_wing, to_remove }
-
-const into_garage = "The addition runs into Garage."
+import ./fixtures { above_note, garage, garage_note, rain_note, ranch, ranch_wing, to_remove }
 
 fn notes_beside(structures: List<Structure>, wing: Wing = ranch_wing) -> List<Text> {
   notes_on(Property { ..ranch, structures }, wing)
@@ -18,27 +16,23 @@ test "walls that overlap by an inch run into each other, and overhangs that cros
   )
 
   notes = notes_beside([Structure { ..garage, from_left, from_front, overhang: 24 }])
-  expect notes == if overlaps { [into_garage] } else { [] }
+  expect notes == if overlaps { [garage_note] } else { [] }
 }
 
 test "a structure of 3' or lower can be built over" {
   expect notes_beside([Structure { ..garage, wall_height: 36 }]) == []
-  expect notes_beside([Structure { ..garage, wall_height: 37 }]) == [into_garage]
+  expect notes_beside([Structure { ..garage, wall_height: 37 }]) == [garage_note]
 }
 
 test "a wing doesn't run into a structure that's to be removed" {
   expect notes_beside([to_remove(garage)]) == []
-  expect notes_beside([to_remove(garage), garage]) == [into_garage]
+  expect notes_beside([to_remove(garage), garage]) == [garage_note]
 }
 
 test "each structure has its own note, after the roof's" {
   structures: List<Structure> = [garage, Structure { ..garage, name: " " }, garage]
-  expect notes_beside(structures, wing: Wing { ..ranch_wing, stories: 2 }) == [
-    "The new roof doesn't meet the old slope, so rain will collect behind it.",
-    into_garage,
-    "The addition runs into Structure.",
-    into_garage,
-  ]
+  expect notes_beside(structures, wing: Wing { ..ranch_wing, stories: 2 })
+    == [rain_note, garage_note, "The addition runs into Structure.", garage_note]
 }
 
 test "a structure that's to be removed is named, even if it's low, nameless or one of a pair" {
@@ -50,6 +44,5 @@ test "a structure that's to be removed is named, even if it's low, nameless or o
 
 test "advice with another roof note than the proposed wing's has it written out" {
   (tall, steep) = (Wing { ..ranch_wing, stories: 2, pitch: 12 }, Wing { ..ranch_wing, pitch: 12 })
-  expect notes_on_advice(ranch, tall, steep)
-    == ["The new roof doesn't meet the old slope, so its end stands above the old roof."]
+  expect notes_on_advice(ranch, tall, steep) == [above_note]
 }

@@ -1,11 +1,10 @@
-import ./fixtures { garage, garden_shed, ranch, ranch_wing, to_remove }
+import ./fixtures { corner_wing, garage, garden_shed, ranch, ranch_wing, to_remove }
 import ./ground { Side }
 import ./guideline { Guideline }
 import ./limits { Overhang, RoofPitch, Stories, StoryHeight }
 import ./notes { notes_on }
 import ./property { House, Property, Structure, WallWindow }
 
-const corner_wing = Wing { ..ranch_wing, offset: 0 }
 const slide_five_feet = "Slide it 5' toward the left line."
 
 fn offered(

@@ -3,7 +3,9 @@ import test_tabs { BrowserTab, css, open_tab, wait }
 import ../rules/fixtures { garage, garden_shed, ranch, ranch_wing, to_remove }
 import ../rules/limits
 import ../rules/property { Property, Structure }
-import ../steps { enter, findings, headline, open_ranch, stored_project }
+import ../steps {
+  enter, findings, headline, open_project, open_ranch, store_project, store_text, stored_project,
+}
 
 with test_tabs
 
@@ -72,9 +74,8 @@ test "Open guidelines takes only the guidelines from a neighbor's whole project"
 test "whatever file is opened as guidelines, nothing but the guidelines changes" {
   // Their project differs from ours in every field.
   theirs = each(example, Project { ..example, guidelines: [] })
-  tab = open_tab("/")
   ours = Project { ..blank, owner: "Ada Okafor", address: "12 Elm St" }
-  tab.store(:local, "project", json.encode(ours))
+  tab = open_project(ours)
   guidelines = theirs.guidelines
   open_as_guidelines(tab, each(json.encode(theirs), json.encode(GuidelinesFile { guidelines })))
   expect stored_project(tab) == Project { ..ours, guidelines }
@@ -83,8 +84,7 @@ test "whatever file is opened as guidelines, nothing but the guidelines changes"
 test "guidelines with the neighborhood's full wording open again once they're saved" {
   wording = "Siding and trim match the existing house. ".repeat(60)
   guidelines = List.filled(40, Guideline { kind: :judged, note: wording })
-  reviewer = open_tab("/")
-  reviewer.store(:local, "project", json.encode(Project { ..example, guidelines }))
+  reviewer = open_project(Project { ..example, guidelines })
   reviewer.click("Guidelines")
   reviewer.click("Save guidelines")
   owner = open_tab("/", browser: "owner")
@@ -99,7 +99,7 @@ test "the largest project that a browser keeps opens again from either kind of f
   guidelines: List<Guideline> = [Guideline { kind: :judged, note: "屋".repeat(1_600_000) }]
   tab = open_tab("/")
   tab.click("Pause")
-  tab.store(:local, "project", json.encode(Project { ..example, guidelines }))
+  store_project(tab, Project { ..example, guidelines })
   for button in each(["Project", "Save the project as a file"], ["Guidelines", "Save guidelines"]) {
     tab.click(button)
   }
@@ -136,7 +136,7 @@ test "however a project is replaced, it can be brought back when Undo no longer 
   theirs = Project { ..example, owner: "Bo Lind" }
   tab = open_tab("/")
   tab.click("Pause")
-  tab.store(:local, "project", json.encode(ours))
+  store_project(tab, ours)
   match each(Replacement.all) {
     :new_project => choose(tab, "Start a new project")
     :the_example => {
@@ -198,9 +198,9 @@ test "whatever was saved in whole numbers opens with the same limits, and keeps 
   tab.click("Pause")
   old_save = each(OldSave.all)
   match old_save {
-    :stored => tab.store(:local, "project", whole_project)
+    :stored => store_text(tab, whole_project)
     :replaced => {
-      tab.store(:local, "replaced project", whole_project)
+      store_text(tab, whole_project, slot: "replaced project")
       choose(tab, bring_back)
     }
     :project => open_text(tab, whole_project)
@@ -294,7 +294,7 @@ const older_structures = """
 test "a project from before structures could be marked opens with none to be removed" {
   older = whole_project.replace(`"structures":[]`, older_structures)
   tab = open_tab("/")
-  if each(true, false) { tab.store(:local, "project", older) } else { open_text(tab, older) }
+  if each(true, false) { store_text(tab, older) } else { open_text(tab, older) }
   tab.click("Lot & house")
   expect tab.texts(css(".entry :is(strong, small)")) == ["Shed", "10' × 12'"]
   expect tab.count(css(".note")) == 0
@@ -347,7 +347,7 @@ test "the house and the guidelines are each pointed out exactly while they're th
   tab = open_tab("/")
   tab.click("Pause")
   project = Project { owner: "Ada Okafor", property, wing: blank.wing, guidelines }
-  tab.store(:local, "project", json.encode(project))
+  store_project(tab, project)
   shown = warnings(tab)
   expect shown.has(house_warning) == has_made_up_house
   expect shown.has(guidelines_warning) == has_made_up_guidelines

@@ -1,52 +1,50 @@
 import test_tabs { css, open_tab, wait }
 
-import ../steps { enter, headline }
+import ../steps { depth_field, enter, headline, store_text }
 
 with test_tabs
-
-const depth = "Depth out from the house"
 
 test "the project is still there after a reload" {
   tab = open_tab("/")
   tab.click("Use this size")
   tab.reload()
-  expect (headline(tab), tab.value(depth)) == ("Meets every measured guideline", `16' 6"`)
+  expect (headline(tab), tab.value(depth_field)) == ("Meets every measured guideline", `16' 6"`)
 }
 
 test "changes are undone and redone one at a time, and a repeat isn't a change" {
   tab = open_tab("/")
   expect tab.is_disabled("Undo")
-  enter(tab, depth, "12")
+  enter(tab, depth_field, "12")
   tab.click("1 story")
   tab.click("1 story")
   tab.press("ctrl+z")
-  expect tab.attribute("2 stories", "aria-pressed") == "true" and tab.value(depth) == "12'"
+  expect tab.attribute("2 stories", "aria-pressed") == "true" and tab.value(depth_field) == "12'"
   tab.click("Undo")
-  expect tab.value(depth) == "20'" and tab.is_disabled("Undo")
+  expect tab.value(depth_field) == "20'" and tab.is_disabled("Undo")
   tab.press("ctrl+shift+z")
-  expect tab.value(depth) == "12'"
+  expect tab.value(depth_field) == "12'"
 }
 
 test "a whole drag of a slider is one step" {
   tab = open_tab("/")
-  tab.point_at("{depth} slider", 20, 10)
+  tab.point_at("{depth_field} slider", 20, 10)
   tab.pointer_down()
-  for x in [40.0, 60.0, 80.0] { tab.point_at("{depth} slider", x, 10) }
+  for x in [40.0, 60.0, 80.0] { tab.point_at("{depth_field} slider", x, 10) }
 
   tab.pointer_up()
-  expect tab.value(depth) != "20'"
+  expect tab.value(depth_field) != "20'"
   tab.click("Undo")
-  expect tab.value(depth) == "20'" and tab.is_disabled("Undo")
+  expect tab.value(depth_field) == "20'" and tab.is_disabled("Undo")
 }
 
 test "two tabs keep each other's work, and neither can undo the other's" {
   (first, second) = (open_tab("/"), open_tab("/"))
-  enter(first, depth, "12")
+  enter(first, depth_field, "12")
   wait(100ms)
   enter(second, "Width along the house", "14")
   wait(100ms)
   for tab in [first, second] {
-    expect (tab.value(depth), tab.value("Width along the house")) == ("12'", "14'")
+    expect (tab.value(depth_field), tab.value("Width along the house")) == ("12'", "14'")
   }
 
   expect first.is_disabled("Undo")
@@ -55,13 +53,13 @@ test "two tabs keep each other's work, and neither can undo the other's" {
 test "the page still works when nothing can be saved" {
   tab = open_tab("/")
   tab.set_storage_full(true)
-  enter(tab, depth, "12")
-  expect tab.value(depth) == "12'"
+  enter(tab, depth_field, "12")
+  expect tab.value(depth_field) == "12'"
 }
 
 test "a save that can't be read is reported" {
   tab = open_tab("/")
-  tab.store(:local, "project", `{"property": 3}`)
+  store_text(tab, `{"property": 3}`)
   tab.reload()
   expect tab.has_text(css(".findings"), "couldn't be read, so this is the example")
 }
@@ -78,7 +76,7 @@ test "wording that's still being typed is there after a reload" {
 test "any kind of entry that's still being typed outlasts the page" {
   set_time_limit(120s)
   (clicks, field, typed) = each(
-    (["Addition"][..], depth, "11'"),
+    (["Addition"][..], depth_field, "11'"),
     (["Lot & house", "Edit Deck"][..], "Name", "Porch"),
     (["Guidelines", "Edit Height"][..], "Section or note", "4.2"),
     (["Submission"][..], "Address", "12 Elm St"),

@@ -1,12 +1,12 @@
-import json
 import test_tabs { BoundingBox, BrowserTab, css, open_tab }
 
 import ../rules/addition { Addition }
-import ../rules/fixtures { drawn_site, ranch, ranch_wing }
+import ../rules/fixtures { corner_wing, drawn_site, ranch, ranch_wing }
 import ../rules/length { length_text }
 import ../rules/project { Project }
 import ../rules/property { House }
 import ../rules/wing { Wing }
+import ../steps { store_project }
 
 with test_tabs
 
@@ -17,10 +17,6 @@ fn open_submission() -> BrowserTab {
   tab = open_tab("/")
   tab.click("Submission")
   tab
-}
-
-fn show(tab: BrowserTab, property: Property, wing: Wing) {
-  tab.store(:local, "project", json.encode(Project { property, wing, guidelines: [] }))
 }
 
 // A figure may have a name before it.
@@ -54,11 +50,9 @@ test "all seven of the site plan's figures can be read on a large lot" {
 
   tab = open_submission()
   house = House { ..ranch.house, from_left }
-  show(
-    tab,
-    Property { ..ranch, lot_width: lot_width * 12, lot_depth: lot_depth * 12, house },
-    Wing { ..ranch_wing, offset: 0, width: 144, depth: 126 },
-  )
+  property = Property { ..ranch, lot_width: lot_width * 12, lot_depth: lot_depth * 12, house }
+  wing = Wing { ..corner_wing, width: 144, depth: 126 }
+  store_project(tab, Project { property, wing, guidelines: [] })
 
   figures: List<Text> = [
     "{lot_width}'",
@@ -82,7 +76,7 @@ test "on any lot, the site plan has every figure, whole and clear of the others"
   tab = open_submission()
   for seed in 20 * batch..20 * (batch + 1) {
     (property, wing) = drawn_site(seed)
-    show(tab, property, wing)
+    store_project(tab, Project { property, wing, guidelines: [] })
     footprint = Addition(property.house, wing).footprint
     gaps = wing.facings().map(side => footprint.gap_to(property.lot(), side)).filter(gap => gap > 0)
     sizes: List<Int> = [property.lot_width, property.lot_depth, wing.width, wing.depth]
@@ -94,7 +88,9 @@ test "on any lot, the site plan has every figure, whole and clear of the others"
 test "a small wing's height is clear of its width in the elevation of a long house" {
   tab = open_submission()
   house = House { ..ranch.house, from_left: 1200, width: 1800 }
-  show(tab, Property { ..ranch, lot_width: 4800, house }, Wing { ..ranch_wing, width: 102 })
+  (property, wing) =
+    (Property { ..ranch, lot_width: 4800, house }, Wing { ..ranch_wing, width: 102 })
+  store_project(tab, Project { property, wing, guidelines: [] })
   figures = css(".drawing:nth-child(2) text:not([data-purpose=lot_line] *)")
   expect tab.texts(figures).map(without_name).sorted() == [`11' 2"`, `8' 6"`]
   boxes = tab.bounding_boxes(figures)

@@ -1,8 +1,9 @@
+import ../steps { depth_field }
+
 import test_tabs { BrowserTab, css, open_blank_tab, open_tab, wait }
 
 with test_tabs
 
-const depth = "Depth out from the house"
 const stage = css(".stage")
 
 // From above, the rear wall's handle is at the top, and the street is at the bottom.
@@ -30,9 +31,9 @@ test "a wall follows its handle, and the drag is one step to undo" {
   expect tab.texts(css(".handle text")) == ["15' deep"]
   tab.pointer_up()
   tab.point_at(stage, 10, 10)
-  expect tab.value(depth) == "15'"
+  expect tab.value(depth_field) == "15'"
   tab.click("Undo")
-  expect tab.value(depth) == "20'" and tab.is_disabled("Undo")
+  expect tab.value(depth_field) == "20'" and tab.is_disabled("Undo")
 }
 
 test "Escape gives up a drag" {
@@ -41,7 +42,7 @@ test "Escape gives up a drag" {
   tab.press("escape")
   tab.point_at(stage, 200, 200)
   tab.pointer_up()
-  expect tab.value(depth) == "20'" and tab.is_disabled("Undo")
+  expect tab.value(depth_field) == "20'" and tab.is_disabled("Undo")
 }
 
 test "a drag elsewhere, or an arrow key, turns the model and changes nothing" {
@@ -66,9 +67,9 @@ test "a touch that the browser takes over gives up its drag" {
   (x, y) = find_rear_handle(tab)
   tab.finger_down(stage, x, y)
   tab.finger_move(stage, x, y + 30.0)
-  expect tab.value(depth) != "20'"
+  expect tab.value(depth_field) != "20'"
   tab.cancel_touch()
-  expect tab.value(depth) == "20'" and tab.is_disabled("Undo")
+  expect tab.value(depth_field) == "20'" and tab.is_disabled("Undo")
 }
 
 test "the lot lines' labels are hidden in a side view, and come back from above" {

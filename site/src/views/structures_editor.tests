@@ -1,17 +1,16 @@
 import test_tabs { BrowserTab, css }
 
-import ../rules/fixtures { garage, garden_shed, ranch_wing, to_remove }
+import ../rules/fixtures { corner_wing, garage, garden_shed, ranch_wing, to_remove }
 import ../rules/guideline { Guideline }
 import ../rules/limits { percent }
-import ../rules/wing { Wing }
-import ../steps { figures, findings, on_both, open_ranch }
+import ../steps { figures, findings, on_both, open_ranch, verdict_notes }
 
 with test_tabs
 
 const mark = "To be removed"
 
 fn open_lot(structures: List<Structure>, guidelines: List<Guideline> = []) -> BrowserTab {
-  tab = open_ranch(guidelines, wing: Wing { ..ranch_wing, offset: 0 }, structures: structures)
+  tab = open_ranch(guidelines, wing: corner_wing, structures: structures)
   tab.click("Lot & house")
   tab
 }
@@ -25,17 +24,15 @@ fn toggle_mark(tab: BrowserTab, name: Str) {
   tab.click(mark)
 }
 
-fn notes(tab: BrowserTab) -> List<Text> { on_both(tab, ".verdict ~ .note") }
-
 test "each marked structure is named under the verdict, in the order entered" {
   set_time_limit(120s)
   tab = open_lot([garden_shed, garage])
   toggle_mark(tab, "Garage")
-  expect notes(tab) == ["Garage is to be removed."]
+  expect verdict_notes(tab) == ["Garage is to be removed."]
   toggle_mark(tab, "Shed")
-  expect notes(tab) == ["Shed is to be removed.", "Garage is to be removed."]
+  expect verdict_notes(tab) == ["Shed is to be removed.", "Garage is to be removed."]
   toggle_mark(tab, "Shed")
-  expect notes(tab) == ["Garage is to be removed."]
+  expect verdict_notes(tab) == ["Garage is to be removed."]
 }
 
 test "both lists of other structures say which are to be removed" {

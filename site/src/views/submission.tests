@@ -1,4 +1,3 @@
-import json
 import test_tabs { BrowserTab, css, open_tab, role }
 
 import ../rules/example { example }
@@ -8,7 +7,7 @@ import ../rules/guideline { Guideline }
 import ../rules/project { Project }
 import ../rules/property { House }
 import ../rules/wing { Wing }
-import ../steps { enter, figures, findings, open_ranch }
+import ../steps { depth_field, enter, figures, findings, open_project, open_ranch }
 
 with test_tabs
 
@@ -18,7 +17,7 @@ fn column(tab: BrowserTab, number: Int) -> List<Text> {
 
 test "the submission gives the example's measurements" {
   tab = open_tab("/")
-  enter(tab, "Depth out from the house", "21")
+  enter(tab, depth_field, "21")
   enter(tab, "Facing left", "1")
   enter(tab, "Pitch", "6")
   tab.click("Submission")
@@ -74,7 +73,7 @@ test "a name that's still being typed reaches the sheet when Print is pressed" {
 
 test "the drawings are dimensioned, and follow the wing to another side" {
   tab = open_tab("/")
-  enter(tab, "Depth out from the house", "11")
+  enter(tab, depth_field, "11")
   tab.click(role(:button, "Right"))
   tab.click("Submission")
   expect tab.texts(css("figcaption"))[1..] == ["Right elevation", "Front elevation"]
@@ -86,21 +85,17 @@ test "the drawings are dimensioned, and follow the wing to another side" {
     == ["Left line", "Right line", "11'", `24' 8"`]
 }
 
-fn open_with(guidelines: List<Guideline>) -> BrowserTab {
-  tab = open_tab("/")
-  tab.store(:local, "project", json.encode(Project { ..example, guidelines }))
-  tab.click("Submission")
-  tab
-}
-
 test "a submission with no guidelines says so, and doesn't pass" {
-  tab = open_with([])
+  tab = open_project(Project { ..example, guidelines: [] })
+  tab.click("Submission")
   expect tab.texts(css(".checklist .table-message")) == ["No guidelines were entered."]
   expect tab.texts(css(".verdict h2")) == ["No guideline was measured"]
 }
 
 test "a long list of guidelines is all on the sheet, and not only the part in view" {
-  tab = open_with(List.filled_by(120, index => Guideline { kind: :judged, note: "Rule {index}" }))
+  guidelines = List.filled_by(120, index => Guideline { kind: :judged, note: "Rule {index}" })
+  tab = open_project(Project { ..example, guidelines })
+  tab.click("Submission")
   expect column(tab, 2) == List.filled_by(120, index => "Rule {index}")
 }
 

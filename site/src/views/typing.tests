@@ -1,15 +1,15 @@
-import json
 import test_tabs { BrowserTab, css, open_blank_tab, open_tab, wait }
 
-import ../rules/fixtures { ranch, ranch_wing }
+import ../rules/fixtures { corner_wing, ranch, ranch_wing }
 import ../rules/guideline { Guideline }
 import ../rules/project { Project }
 import ../rules/wing { Wing }
-import ../steps { figures, findings, headline, open_ranch, stored_project }
+import ../steps {
+  depth_field, figures, findings, headline, open_ranch, store_project, stored_project,
+}
 
 with test_tabs
 
-const depth = "Depth out from the house"
 const too_late = "That no longer applies after your entry, so it wasn't used."
 
 // Presses and releases the mouse without following a control that moves in between.
@@ -64,9 +64,9 @@ test "a click lands on a link that's taken away by the entry which it finishes" 
 test "advice that's clicked, but that the entry takes away, says that it wasn't used" {
   setback = Guideline { kind: :setback, limit: 30 * 12, side: :rear }
   tab = open_ranch([setback], wing: Wing { ..ranch_wing, depth: 19 * 12 + 6 })
-  tab.type(depth, "12")
+  tab.type(depth_field, "12")
   tab.click(each("Use this size", `Use this way: Shorten the overhang to 6".`))
-  expect tab.value(depth) == "12'" and tab.value("Overhang") == "1'"
+  expect tab.value(depth_field) == "12'" and tab.value("Overhang") == "1'"
   expect tab.has_text(css("body"), too_late)
 }
 
@@ -74,16 +74,16 @@ test "Redo says that it wasn't used if the entry leaves nothing to redo" {
   tab = open_tab("/")
   tab.click("Hip")
   tab.click("Undo")
-  tab.type(depth, "12")
+  tab.type(depth_field, "12")
   tab.click("Redo")
-  expect tab.value(depth) == "12'" and tab.attribute("Gable", "aria-pressed") == "true"
+  expect tab.value(depth_field) == "12'" and tab.attribute("Gable", "aria-pressed") == "true"
   expect tab.has_text(css("body"), too_late)
 }
 
 test "Show turns to the guideline that was clicked, though the entry puts another in its place" {
   views = [true, false].map(is_typing => {
     tab = open_tab("/", browser: "{is_typing}")
-    if is_typing { tab.type(depth, "12") }
+    if is_typing { tab.type(depth_field, "12") }
     tab.click("Show rear setback")
     wait(2s)
     tab.attribute(css("[data-paint=lawn]"), "d")
@@ -144,7 +144,7 @@ test "a finger's drag of a slider stands over a depth that was typed before it" 
   set_time_limit(120s)
   project = Project {
     property: ranch,
-    wing: Wing { ..ranch_wing, offset: 0 },
+    wing: corner_wing,
     guidelines: [Guideline { kind: :setback, side: :rear, limit: 30 * 12 }],
   }
 
@@ -152,17 +152,17 @@ test "a finger's drag of a slider stands over a depth that was typed before it" 
   tab.add_touch_screen()
   tab.resize(390, 844)
   tab.visit("/")
-  tab.store(:local, "project", json.encode(project))
+  store_project(tab, project)
   tab.click("Pause")
-  tab.type(depth, "24")
+  tab.type(depth_field, "24")
 
   // The slider runs from 3' to 40', and its knob stops short of each end.
-  slider = "{depth} slider"
+  slider = "{depth_field} slider"
   track = tab.bounding_box(slider).width - 16.0
   tab.finger_down(slider, 8.0 + track * 17.0 / 37.0, 12)
   tab.finger_move(slider, 8.0 + track * 9.5 / 37.0, 12)
   tab.finger_up()
-  expect tab.value(depth) == `12' 6"`
+  expect tab.value(depth_field) == `12' 6"`
   if each(true, false) { tab.tap("Hip") }
   tab.tap("Submission")
   expect figures(tab).has(`Width × depth: 20' × 12' 6"`)
@@ -172,12 +172,12 @@ test "a finger's drag of a slider stands over a depth that was typed before it" 
 // Each slider after its own field, some after another or a refused entry, and the model's handles.
 const drags: List<(Text, Text, Text)> = [
   ("Width along the house", "14", "Width along the house slider"),
-  (depth, "24", "{depth} slider"),
+  (depth_field, "24", "{depth_field} slider"),
   ("From the right corner", "2", "From the right corner slider"),
   ("Pitch", "15", "Pitch slider"),
   ("Width along the house", "30", "From the right corner slider"),
-  (depth, "deep", "{depth} slider"),
-  (depth, "12", css("[data-facing=rear] circle")),
+  (depth_field, "deep", "{depth_field} slider"),
+  (depth_field, "12", css("[data-facing=rear] circle")),
   ("Width along the house", "14", css("[data-facing=rear] circle")),
   ("From the right corner", "2", css("[data-facing=right] circle")),
 ]

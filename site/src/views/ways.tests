@@ -1,6 +1,8 @@
 import test_tabs { BrowserTab, css }
 
-import ../rules/fixtures { garage, garden_shed, ranch, ranch_wing, to_remove }
+import ../rules/fixtures {
+  corner_wing, garage, garden_shed, rain_note, ranch, ranch_wing, same_notes, to_remove,
+}
 import ../rules/guideline { Guideline }
 import ../rules/property { House, Structure, WallWindow }
 import ../rules/wing { Wing }
@@ -8,12 +10,9 @@ import ../steps { enter, findings, headline, on_both, open_ranch }
 
 with test_tabs
 
-const corner_wing = Wing { ..ranch_wing, offset: 0 }
 const setback = Guideline { kind: :setback, side: :right, limit: 114 }
 const slide = `Slide it 6" toward the left line.`
 const shorten = `Shorten the overhang to 6".`
-const rain = "The new roof doesn't meet the old slope, so rain will collect behind it."
-const same = "Same notes as above."
 const try_another = "Try another side, position or roof."
 
 // Each way is followed by its notes.
@@ -47,8 +46,8 @@ test "the submission has no buttons" {
 
 test "the note about rain is written once, and with no note nothing is the same" {
   tab = open_ranch([setback], wing: Wing { ..corner_wing, stories: 2 })
-  expect shown(tab) == [slide, same, shorten, same]
-  expect on_both(tab, ".note") == [rain, same, same, same]
+  expect shown(tab) == [slide, same_notes, shorten, same_notes]
+  expect on_both(tab, ".note") == [rain_note, same_notes, same_notes, same_notes]
   tab.click("1 story")
   expect on_both(tab, ":is(.way p, .note)") == [slide, shorten]
 }
@@ -58,9 +57,9 @@ test "each way carries the notes that are true of it" {
   tab = open_ranch([setback], wing: corner_wing, structures: [
     Structure { ..garage, from_left: 594, width: 120 },
   ])
-  expect shown(tab) == [slide, shorten, same]
+  expect shown(tab) == [slide, shorten, same_notes]
   tab.click("2 stories")
-  expect shown(tab) == [slide, rain, shorten, same]
+  expect shown(tab) == [slide, rain_note, shorten, same_notes]
 }
 
 test "a structure that's to be removed isn't among the notes that are repeated or compared" {
@@ -68,7 +67,7 @@ test "a structure that's to be removed isn't among the notes that are repeated o
   tab = open_ranch([setback], wing: corner_wing, structures: [to_remove(garden_shed)])
   expect on_both(tab, ".note") == [removal]
   tab.click("2 stories")
-  expect on_both(tab, ".note") == [rain, removal, same, same, same]
+  expect on_both(tab, ".note") == [rain_note, removal, same_notes, same_notes, same_notes]
 }
 
 test "the ways follow a limit, and have no heading when there are none" {

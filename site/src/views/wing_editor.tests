@@ -1,16 +1,16 @@
 import test_tabs { css, open_tab, role }
 
-import ../steps { enter, findings, headline }
+import ../steps { depth_field, enter, findings, headline }
 
 with test_tabs
 
 test "a typed size and a slid one are both checked at once" {
   tab = open_tab("/")
-  enter(tab, "Depth out from the house", "16 ft 7 in")
-  expect tab.value("Depth out from the house") == `16' 7"`
+  enter(tab, depth_field, "16 ft 7 in")
+  expect tab.value(depth_field) == `16' 7"`
   expect findings(tab)[0] == `Rear setback, Broken: 24' 11" from the line, 1" too near`
-  tab.type("Depth out from the house slider", "120")
-  expect tab.value("Depth out from the house") == "10'"
+  tab.type("{depth_field} slider", "120")
+  expect tab.value(depth_field) == "10'"
   expect findings(tab).has(`Rear setback, Met: 31' 6" from the line`)
 }
 
@@ -70,9 +70,9 @@ test "a wing that's moved to a wall whose windows weren't entered isn't said to 
 
 test "a period after ft keeps the inches, and one before them is refused with a notice" {
   tab = open_tab("/")
-  enter(tab, "Depth out from the house", "12ft.6in")
-  expect tab.value("Depth out from the house") == `12' 6"`
-  enter(tab, "Depth out from the house", "12'.5")
-  expect tab.value("Depth out from the house") == `12' 6"`
+  enter(tab, depth_field, "12ft.6in")
+  expect tab.value(depth_field) == `12' 6"`
+  enter(tab, depth_field, "12'.5")
+  expect tab.value(depth_field) == `12' 6"`
   expect tab.texts(css(".refusal")) == ["“12'.5” wasn't used. Enter a length from 3' to 40'."]
 }
