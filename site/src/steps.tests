@@ -1,6 +1,6 @@
 // Helpers that fill the page in, and read it back.
 import json
-import test_tabs { BrowserTab, css, open_tab }
+import test_tabs { BrowserTab, css, open_tab, wait }
 
 import ./rules/fixtures { ranch, ranch_wing }
 import ./rules/guideline { Guideline }
@@ -9,6 +9,7 @@ import ./rules/property { House, Property, Structure }
 import ./rules/wing { Wing }
 
 pub const depth_field = "Depth out from the house"
+pub const bring_back = "Bring back the replaced project"
 
 // The page hears this as a change that was saved in another tab.
 pub fn store_project(tab: BrowserTab, project: Project) { store_text(tab, json.encode(project)) }
@@ -67,3 +68,23 @@ pub fn on_both(tab: BrowserTab, selector: Str) -> List<Text> {
 }
 
 pub fn verdict_notes(tab: BrowserTab) -> List<Text> { on_both(tab, ".verdict ~ .note") }
+
+// Chooses from the Project menu.
+pub fn choose(tab: BrowserTab, item: Str) {
+  tab.click("Project")
+  tab.click(item)
+}
+
+// Opens a file that has these bytes, from the bar.
+pub fn open_text(tab: BrowserTab, bytes: [u8]) {
+  tab.add_file("saved.json", "application/json", bytes)
+  tab.type(css(".bar input[type=file]"), "saved.json")
+  wait(100ms)
+}
+
+pub fn open_as_guidelines(tab: BrowserTab, bytes: [u8]) {
+  tab.click("Guidelines")
+  tab.add_file("saved.json", "application/json", bytes)
+  tab.type(css(".editor input[type=file]"), "saved.json")
+  wait(100ms)
+}

@@ -85,7 +85,7 @@ fn project_in(text: Str) -> Project? {
   if project.guidelines.any(rule => rule.is_too_long()) { none } else { project }
 }
 
-fn guidelines_in(text: Str) -> List<Guideline>? {
+pub fn guidelines_in(text: Str) -> List<Guideline>? {
   if project_in(text) is some(project) { return project.guidelines }
 
   // This is strict, or a damaged project would be taken for a file of guidelines.

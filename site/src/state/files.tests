@@ -1,19 +1,14 @@
-import test_tabs { BrowserTab, css, open_tab, wait }
+// Opening files, and replacing the project. Files from earlier versions are in older_saves.tests.
+import test_tabs { css, open_tab }
 
-import ../rules/fixtures { garage, garden_shed, ranch, ranch_wing, to_remove }
-import ../rules/limits
-import ../rules/property { Property, Structure }
+import ../rules/fixtures { garage, garden_shed, to_remove }
+import ../rules/property { Structure }
 import ../steps {
-  enter, findings, headline, open_project, open_ranch, store_project, store_text, stored_project,
+  bring_back, choose, enter, findings, headline, open_as_guidelines, open_project, open_ranch,
+  open_text, store_project, stored_project,
 }
 
 with test_tabs
-
-fn open_text(tab: BrowserTab, bytes: [u8]) {
-  tab.add_file("saved.json", "application/json", bytes)
-  tab.type(css(".bar input[type=file]"), "saved.json")
-  wait(100ms)
-}
 
 test "a new project has no limits left over from the example, and can be undone" {
   tab = open_tab("/")
@@ -54,13 +49,6 @@ test "a file that's damaged or isn't ours changes nothing" {
   open_text(tab, each("hello", "\{}", damaged[..]))
   expect tab.has_text(css(".toast"), "That isn't a project or guidelines")
   expect tab.is_disabled("Undo")
-}
-
-fn open_as_guidelines(tab: BrowserTab, bytes: [u8]) {
-  tab.click("Guidelines")
-  tab.add_file("saved.json", "application/json", bytes)
-  tab.type(css(".editor input[type=file]"), "saved.json")
-  wait(100ms)
 }
 
 test "Open guidelines takes only the guidelines from a neighbor's whole project" {
@@ -109,13 +97,6 @@ test "the largest project that a browser keeps opens again from either kind of f
   expect findings(other) == ["Reviewer's judgment, Unchecked: For a reviewer to judge"]
 }
 
-fn choose(tab: BrowserTab, item: Str) {
-  tab.click("Project")
-  tab.click(item)
-}
-
-const bring_back = "Bring back the replaced project"
-
 test "a look at the example doesn't lose the project when the page is reloaded" {
   tab = open_tab("/")
   tab.click("Enter your own house")
@@ -161,89 +142,12 @@ test "however a project is replaced, it can be brought back when Undo no longer 
   }
 }
 
-// The page wrote these when shares and angles were whole numbers.
-const whole_guidelines = """
-  "guidelines":[
-  \{"kind":"coverage","note":"4.2","side":"left","limit":27,"counts_overhang":false,"angle":45,"inset":0},
-  \{"kind":"floor_area","note":"","side":"left","limit":500,"counts_overhang":true,"angle":45,"inset":0},
-  \{"kind":"daylight","note":"","side":"right","limit":96,"counts_overhang":true,"angle":45,"inset":60},
-  \{"kind":"coverage","note":"","side":"left","counts_overhang":true,"angle":45,"inset":0}]
-  """
-
-const whole_project = """
-  \{"owner":"","address":"","property":\{"lot_width":720,"lot_depth":1200,"house":\{"from_left":120,
-  "from_front":240,"width":480,"depth":360,"stories":1,"wall_height":108,"roof":"side_gable",
-  "pitch":6,"overhang":12,"windows":[]},"structures":[]},"wing":\{"side":"rear","offset":120,
-  "width":240,"depth":240,"stories":1,"story_height":108,"roof":"gable","pitch":6,"overhang":12,
-  "windows":\{"style":"standard","left":1,"outer":2,"right":0}},{whole_guidelines}}
-  """
-
-const same_limits: List<Text> = [
-  "At most 27% of the lot is built on, not counting overhangs (4.2).",
-  "The house and addition total at most 500% of the lot's area.",
-  "Under a 45° plane from 8' above a point 5' inside the line, counting overhangs.",
-  "No limit entered, counting overhangs.",
-]
-
-fn requirements(tab: BrowserTab) -> List<Text> {
-  tab.click("Guidelines")
-  tab.texts(css(".entry small"))
-}
-
-type OldSave = stored | replaced | project | guidelines | project_as_guidelines
-
-test "whatever was saved in whole numbers opens with the same limits, and keeps them" {
-  set_time_limit(120s)
-  tab = open_tab("/")
-  tab.click("Pause")
-  old_save = each(OldSave.all)
-  match old_save {
-    :stored => store_text(tab, whole_project)
-    :replaced => {
-      store_text(tab, whole_project, slot: "replaced project")
-      choose(tab, bring_back)
-    }
-    :project => open_text(tab, whole_project)
-    :guidelines => open_text(tab, "\{{whole_guidelines}}")
-    :project_as_guidelines => open_as_guidelines(tab, whole_project)
-  }
-
-  if old_save is :stored | :replaced | :project {
-    expect stored_project(tab)?.property == ranch and stored_project(tab)?.wing == ranch_wing
-  }
-
-  // Saving them again, in the browser or in either kind of file, mustn't convert them twice.
-  tab.reload()
-  tab.click("Shed")
-  choose(tab, "Save the project as a file")
-  tab.click("Guidelines")
-  tab.click("Save guidelines")
-  saves = tab.downloads().map(file => file.body)
-  tab.reload()
-  expect requirements(tab) == same_limits
-  for index, saved in saves {
-    other = open_tab("/", browser: "other {index}")
-    open_text(other, saved)
-    expect requirements(other) == same_limits
-  }
-}
-
 test "a project's file keeps its marks, and can't mark a wall that has a window" {
   var marked = blank
   marked.property.house.set_windowless(:rear, true)
   expect json.try_decode<Project>(json.encode(marked)) == marked
   edited = json.encode(example).replace(`"windowless":[]`, `"windowless":["rear"]`)
   expect json.try_decode<Project>(edited) is none
-}
-
-test "any whole share or angle that an older file could hold is kept" (
-  whole: limits.Distance,
-  kind: guideline.Kind,
-) {
-  angle = each(10, 63, 80)
-  text = "\{\"guidelines\":[\{\"kind\":\"{kind.name}\",\"limit\":{whole},\"angle\":{angle}}]}"
-  limit = if kind is :coverage | :floor_area { 10 * whole } else { whole }
-  expect guidelines_in(text) == [Guideline { kind, limit, angle: 10 * angle }]
 }
 
 test "a file with a length limit over 500' is refused, however it's opened" {
@@ -270,12 +174,6 @@ test "only a length is refused for being over 500'" {
     == if is_too_long { none } else { some(guidelines) }
 }
 
-test "a project that's already in the browser isn't lost for a length limit over 500'" {
-  tab = open_ranch([Guideline { kind: :height, limit: 6001 }])
-  tab.reload()
-  expect requirements(tab) == [`At most 500' 1" tall.`]
-}
-
 test "a project's file keeps which structures are to be removed" {
   structures: List<Structure> = [to_remove(garden_shed), garage]
   tab = open_ranch([], structures: structures)
@@ -284,84 +182,4 @@ test "a project's file keeps which structures are to be removed" {
   open_text(other, tab.downloads()[0].body)
   expect stored_project(other)?.property.structures == structures
   expect other.texts(css(".note")) == ["The addition runs into Garage.", "Shed is to be removed."]
-}
-
-const older_structures = """
-  "structures":[\{"name":"Shed","from_left":24,"from_front":1020,"width":120,"depth":144,
-  "wall_height":84,"overhang":12}]
-  """
-
-test "a project from before structures could be marked opens with none to be removed" {
-  older = whole_project.replace(`"structures":[]`, older_structures)
-  tab = open_tab("/")
-  if each(true, false) { store_text(tab, older) } else { open_text(tab, older) }
-  tab.click("Lot & house")
-  expect tab.texts(css(".entry :is(strong, small)")) == ["Shed", "10' × 12'"]
-  expect tab.count(css(".note")) == 0
-}
-
-const keep_link = "Enter your own house, and keep these guidelines"
-const house_warning = "The lot and house are the page's example, and not a real property."
-
-const guidelines_warning =
-  "Checked against the page's example guidelines, and not a neighborhood's."
-
-fn warnings(tab: BrowserTab) -> List<Text> {
-  tab.click("Submission")
-  shown = tab.texts(css(".sheet .alert.warning"))
-  tab.click("Design")
-  shown
-}
-
-test "a reviewer's guidelines don't hide that the house is made up, and go on to a new project" {
-  guidelines: List<Guideline> = [Guideline { kind: :setback, side: :rear, limit: 25 * 12 }]
-  tab = open_tab("/")
-  open_text(tab, json.encode(GuidelinesFile { guidelines }))
-  expect tab.texts(css(".welcome")) == ["This is an example. {keep_link}"]
-  expect warnings(tab) == [house_warning]
-
-  tab.click(keep_link)
-  expect stored_project(tab) == Project { ..blank, guidelines } and tab.is_visible("Lot width")
-  expect findings(tab) == [`Rear setback, Met: 29' 6" from the line`]
-  expect warnings(tab).is_empty()
-  tab.click("Undo")
-  expect stored_project(tab) == Project { ..example, guidelines }
-}
-
-test "the house and the guidelines are each pointed out exactly while they're the example's" {
-  set_time_limit(120s)
-  (is_made_up, home) = (true, example.property)
-  (has_made_up_house, property) = each(
-    (is_made_up, home),
-    (not is_made_up, Property { ..home, lot_depth: home.lot_depth + 1 }),
-    (not is_made_up, Property { ..home, house: blank.property.house }),
-    (not is_made_up, Property { ..home, structures: [] }),
-  )
-
-  (has_made_up_guidelines, guidelines) = each(
-    (is_made_up, example.guidelines),
-    (not is_made_up, example.guidelines.reversed()),
-    (not is_made_up, List<Guideline>()),
-  )
-
-  tab = open_tab("/")
-  tab.click("Pause")
-  project = Project { owner: "Ada Okafor", property, wing: blank.wing, guidelines }
-  store_project(tab, project)
-  shown = warnings(tab)
-  expect shown.has(house_warning) == has_made_up_house
-  expect shown.has(guidelines_warning) == has_made_up_guidelines
-  expect tab.count(css(".welcome")) == if has_made_up_house { 1 } else { 0 }
-
-  // The link never drops real guidelines, nor keeps made-up ones.
-  if has_made_up_house {
-    tab.click(if has_made_up_guidelines { "Enter your own house" } else { keep_link })
-    expect stored_project(tab)
-      == if has_made_up_guidelines { blank } else { Project { ..blank, guidelines } }
-    tab.click("Undo")
-    expect stored_project(tab) == project
-  }
-
-  choose(tab, "Start a new project")
-  expect stored_project(tab) == blank
 }
