@@ -88,31 +88,3 @@ test "clicking and typing at random breaks nothing" {
   tab.click("Pause")
   tab.run_random_steps(80)
 }
-
-test "whichever way a field is left, an entry that wasn't used is pointed out" {
-  set_time_limit(120s)
-  (screen, row, field) = each(
-    ("Lot & house", "Window 1", "Sill above ground"),
-    ("Lot & house", "Shed", "Height of walls"),
-    ("Guidelines", "Height", "Greatest height"),
-  )
-
-  tab = open_tab("/")
-  tab.click("Pause")
-  tab.click(screen)
-  tab.click("Edit {row}")
-  tab.type(field, "9 m")
-  tab.click(each("Edit {row}", "Addition", "Submission"))
-  expect tab.count(css(".entry input")) == 0
-  expect tab.has_text(css("body"), "{field}: “9 m” wasn't used.")
-}
-
-test "a click lands on a button that's moved by the entry which it finishes" {
-  // A line under the field says why the entry wasn't used.
-  tab = open_tab("/")
-  tab.type("Width along the house", "wide")
-  before = tab.bounding_box("1 story")
-  tab.click("1 story")
-  expect tab.bounding_box("1 story").y > before.y + before.height / 2.0
-  expect tab.attribute("1 story", "aria-pressed") == "true" and tab.is_focused("1 story")
-}

@@ -63,34 +63,3 @@ test "a save that can't be read is reported" {
   tab.reload()
   expect tab.has_text(css(".findings"), "couldn't be read, so this is the example")
 }
-
-test "wording that's still being typed is there after a reload" {
-  tab = open_tab("/")
-  tab.click("Guidelines")
-  tab.click("Edit Reviewer's judgment")
-  tab.type(css("textarea"), "Roofs are slate.")
-  tab.reload()
-  expect tab.texts(css(".finding .requirement")).has("Roofs are slate.")
-}
-
-test "any kind of entry that's still being typed outlasts the page" {
-  set_time_limit(120s)
-  (clicks, field, typed) = each(
-    (["Addition"][..], depth_field, "11'"),
-    (["Lot & house", "Edit Deck"][..], "Name", "Porch"),
-    (["Guidelines", "Edit Height"][..], "Section or note", "4.2"),
-    (["Submission"][..], "Address", "12 Elm St"),
-  )
-
-  (hasty, careful) = (open_tab("/"), open_tab("/", browser: "careful"))
-  for tab in [hasty, careful] {
-    for button in clicks { tab.click(button) }
-
-    tab.type(field, typed)
-  }
-
-  hasty.close()
-  careful.press("tab")
-  finished = careful.stored(:local, "project") else panic("leaving a field saves it")
-  expect open_tab("/").stored(:local, "project") == finished
-}

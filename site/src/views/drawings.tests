@@ -1,12 +1,13 @@
-import test_tabs { BoundingBox, BrowserTab, css, open_tab }
+import test_tabs { BoundingBox, BrowserTab, css, open_tab, role }
 
 import ../rules/addition { Addition }
 import ../rules/fixtures { corner_wing, drawn_site, ranch, ranch_wing }
+import ../rules/ground { Side }
 import ../rules/length { length_text }
 import ../rules/project { Project }
 import ../rules/property { House }
 import ../rules/wing { Wing }
-import ../steps { store_project }
+import ../steps { depth_field, enter, open_ranch, store_project }
 
 with test_tabs
 
@@ -38,6 +39,29 @@ fn expect_legible(tab: BrowserTab) {
     // The letters are 14 high on a plan that's 440 wide. Only the shortest figures are narrower.
     expect texts[index].size <= 3 or min(box.width, box.height) >= frame.width * 14.0 / 440.0
   }
+}
+
+test "the drawings are dimensioned, and follow the wing to another side" {
+  tab = open_tab("/")
+  enter(tab, depth_field, "11")
+  tab.click(role(:button, "Right"))
+  tab.click("Submission")
+  expect tab.texts(css("figcaption"))[1..] == ["Right elevation", "Front elevation"]
+  expect tab.texts(css(".drawing:nth-child(1) [data-purpose] text"))
+    == ["58'", "95'", "32'", "4'", "43'", "20'", "11'"]
+  expect tab.texts(css(".drawing:nth-child(2) [data-purpose] text"))
+    == ["Front line", "Rear line", "20'", `24' 8"`]
+  expect tab.texts(css(".drawing:nth-child(3) [data-purpose] text"))
+    == ["Left line", "Right line", "11'", `24' 8"`]
+}
+
+test "no label on the site plan is written over another, for a small wing near a line" {
+  set_time_limit(120s)
+  wing = Wing { ..ranch_wing, side: each(Side.all), offset: 6, width: 102, depth: 66 }
+  tab = open_ranch([], wing: wing)
+  tab.click("Submission")
+  expect tab.texts(css(".drawing:first-child [data-purpose] text"))[5..] == [`8' 6"`, `5' 6"`]
+  expect_legible(tab)
 }
 
 test "all seven of the site plan's figures can be read on a large lot" {
@@ -95,4 +119,14 @@ test "a small wing's height is clear of its width in the elevation of a long hou
   expect tab.texts(figures).map(without_name).sorted() == [`11' 2"`, `8' 6"`]
   boxes = tab.bounding_boxes(figures)
   expect are_apart(boxes[0], boxes[1])
+}
+
+test "the picture of the model has the whole lawn in it" {
+  set_time_limit(120s)
+  tab = open_ranch([], wing: Wing { ..ranch_wing, side: each(Side.all), depth: 96 })
+  tab.click("Submission")
+  frame = tab.bounding_box(css(".portrait > svg"))
+  lawn = tab.bounding_box(css(".portrait [data-paint=lawn]"))
+  expect frame.x < lawn.x and lawn.x + lawn.width < frame.x + frame.width
+  expect frame.y < lawn.y and lawn.y + lawn.height < frame.y + frame.height
 }

@@ -91,23 +91,6 @@ test "with no guidelines, the page doesn't call the addition a pass" {
   expect tab.count(css("[data-paint=covered]")) == 2
 }
 
-test "a limit that's still being typed is heeded by Use this size" {
-  tab = open_guidelines()
-  tab.click("Edit Rear setback")
-  tab.type("Least distance", "30")
-  tab.click("Use this size")
-  expect findings(tab).has("Rear setback, Met: 30' from the line")
-}
-
-test "a limit that's refused on the way to the submission is still pointed out" {
-  tab = open_guidelines()
-  tab.click("Edit Lot coverage")
-  tab.type("Greatest share of the lot", "32.55")
-  tab.click("Submission")
-  expect tab.is_visible("Print")
-  expect tab.has_text(css("body"), "Greatest share of the lot: “32.55” wasn't used.")
-}
-
 const share = "Greatest share of the lot"
 
 test "a share is judged and printed to the tenth that was entered, and is never rounded" {

@@ -1,8 +1,7 @@
-import test_tabs { BrowserTab, css, open_tab, role }
+import test_tabs { BrowserTab, css, open_tab }
 
 import ../rules/example { example }
 import ../rules/fixtures { ranch, ranch_wing }
-import ../rules/ground { Side }
 import ../rules/guideline { Guideline }
 import ../rules/project { Project }
 import ../rules/property { House }
@@ -60,31 +59,6 @@ test "the submission lists each guideline once, in the order entered, and the ne
   expect tab.has_text(css(".sheet"), "example guidelines")
 }
 
-test "a name that's still being typed reaches the sheet when Print is pressed" {
-  tab = open_tab("/")
-  tab.click("Submission")
-  tab.type("Your name", "Ada Okafor")
-  tab.type("Address", "12 Elm St")
-  tab.click("Print")
-  expect tab.texts(css(".sheet header dd"))[..2] == ["Ada Okafor", "12 Elm St"]
-  tab.click("Design")
-  expect tab.is_visible("Use this size")
-}
-
-test "the drawings are dimensioned, and follow the wing to another side" {
-  tab = open_tab("/")
-  enter(tab, depth_field, "11")
-  tab.click(role(:button, "Right"))
-  tab.click("Submission")
-  expect tab.texts(css("figcaption"))[1..] == ["Right elevation", "Front elevation"]
-  expect tab.texts(css(".drawing:nth-child(1) [data-purpose] text"))
-    == ["58'", "95'", "32'", "4'", "43'", "20'", "11'"]
-  expect tab.texts(css(".drawing:nth-child(2) [data-purpose] text"))
-    == ["Front line", "Rear line", "20'", `24' 8"`]
-  expect tab.texts(css(".drawing:nth-child(3) [data-purpose] text"))
-    == ["Left line", "Right line", "11'", `24' 8"`]
-}
-
 test "a submission with no guidelines says so, and doesn't pass" {
   tab = open_project(Project { ..example, guidelines: [] })
   tab.click("Submission")
@@ -130,30 +104,4 @@ test "an eave at the corner counts only as far back as it's built, wherever cove
   expect findings(tab) == ["Lot coverage, Met: 1,722 sq ft, 28.7% of the lot"]
   tab.click("Submission")
   expect figures(tab).has("Proposed, with overhangs: 1,722 sq ft, 28.7%")
-}
-
-test "no label on the site plan is written over another, for a small wing near a line" {
-  set_time_limit(120s)
-  wing = Wing { ..ranch_wing, side: each(Side.all), offset: 6, width: 102, depth: 66 }
-  tab = open_ranch([], wing: wing)
-  tab.click("Submission")
-  labels = tab.texts(css(".drawing:first-child [data-purpose] text"))
-  expect labels[5..] == [`8' 6"`, `5' 6"`]
-  boxes = labels.map(label => tab.bounding_box(css(".drawing:first-child text", text: label)))
-  for index, one in boxes {
-    for other in boxes[..index] {
-      expect max(one.x, other.x) >= min(one.x + one.width, other.x + other.width)
-        or max(one.y, other.y) >= min(one.y + one.height, other.y + other.height)
-    }
-  }
-}
-
-test "the picture of the model has the whole lawn in it" {
-  set_time_limit(120s)
-  tab = open_ranch([], wing: Wing { ..ranch_wing, side: each(Side.all), depth: 96 })
-  tab.click("Submission")
-  frame = tab.bounding_box(css(".portrait > svg"))
-  lawn = tab.bounding_box(css(".portrait [data-paint=lawn]"))
-  expect frame.x < lawn.x and lawn.x + lawn.width < frame.x + frame.width
-  expect frame.y < lawn.y and lawn.y + lawn.height < frame.y + frame.height
 }

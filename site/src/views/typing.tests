@@ -1,6 +1,7 @@
+// An entry that's still being typed, and then a click, a drag or the end of the page.
 import test_tabs { BrowserTab, css, open_blank_tab, open_tab, wait }
 
-import ../rules/fixtures { corner_wing, ranch, ranch_wing }
+import ../rules/fixtures { corner_wing, garage, ranch, ranch_wing }
 import ../rules/guideline { Guideline }
 import ../rules/project { Project }
 import ../rules/wing { Wing }
@@ -51,6 +52,16 @@ test "a shed's width that's still being typed is used, and then the click that m
   expect tab.value("Width") == "12'" and tab.is_checked("To be removed")
 }
 
+test "a click lands on a button that's moved by the entry which it finishes" {
+  // A line under the field says why the entry wasn't used.
+  tab = open_tab("/")
+  tab.type("Width along the house", "wide")
+  before = tab.bounding_box("1 story")
+  tab.click("1 story")
+  expect tab.bounding_box("1 story").y > before.y + before.height / 2.0
+  expect tab.attribute("1 story", "aria-pressed") == "true" and tab.is_focused("1 story")
+}
+
 test "a click lands on a link that's taken away by the entry which it finishes" {
   tab = open_on_laptop()
   tab.click("Lot & house")
@@ -59,6 +70,77 @@ test "a click lands on a link that's taken away by the entry which it finishes" 
   expect headline(tab) == "No guideline was measured" and tab.value("Lot width") == "58'"
   tab.click("Undo")
   expect tab.value("Lot width") == "70'"
+}
+
+test "a name that's still being typed reaches the sheet when Print is pressed" {
+  tab = open_tab("/")
+  tab.click("Submission")
+  tab.type("Your name", "Ada Okafor")
+  tab.type("Address", "12 Elm St")
+  tab.click("Print")
+  expect tab.texts(css(".sheet header dd"))[..2] == ["Ada Okafor", "12 Elm St"]
+  tab.click("Design")
+  expect tab.is_visible("Use this size")
+}
+
+test "a limit that's refused on the way to the submission is still pointed out" {
+  tab = open_tab("/")
+  tab.click("Guidelines")
+  tab.click("Edit Lot coverage")
+  tab.type("Greatest share of the lot", "32.55")
+  tab.click("Submission")
+  expect tab.is_visible("Print")
+  expect tab.has_text(css("body"), "Greatest share of the lot: “32.55” wasn't used.")
+}
+
+test "whichever way a field is left, an entry that wasn't used is pointed out" {
+  set_time_limit(120s)
+  (screen, row, field) = each(
+    ("Lot & house", "Window 1", "Sill above ground"),
+    ("Lot & house", "Shed", "Height of walls"),
+    ("Guidelines", "Height", "Greatest height"),
+  )
+
+  tab = open_tab("/")
+  tab.click("Pause")
+  tab.click(screen)
+  tab.click("Edit {row}")
+  tab.type(field, "9 m")
+  tab.click(each("Edit {row}", "Addition", "Submission"))
+  expect tab.count(css(".entry input")) == 0
+  expect tab.has_text(css("body"), "{field}: “9 m” wasn't used.")
+}
+
+test "a limit that's still being typed is heeded by Use this size" {
+  tab = open_tab("/")
+  tab.click("Guidelines")
+  tab.click("Edit Rear setback")
+  tab.type("Least distance", "30")
+  tab.click("Use this size")
+  expect findings(tab).has("Rear setback, Met: 30' from the line")
+}
+
+const right_setback = Guideline { kind: :setback, side: :right, limit: 114 }
+
+test "a limit that's still being typed is heeded by a way's button" {
+  tab = open_ranch([right_setback], wing: corner_wing)
+  tab.click("Guidelines")
+  tab.click("Edit Right setback")
+  tab.type("Least distance", "11")
+  tab.click(`Use this way: Slide it 6" toward the left line.`)
+  expect findings(tab) == ["Right setback, Met: 11' from the line"]
+}
+
+test "Use this size is still hit when the entry that it finishes takes the ways away" {
+  // The wing can't slide more than 5' without running into the garage.
+  tab = open_ranch([right_setback], wing: corner_wing, structures: [garage])
+  tab.resize(1366, 768)
+  tab.click("Guidelines")
+  tab.click("Edit Right setback")
+  tab.type("Least distance", "23")
+  expect tab.bounding_box(css(".ways")).height > tab.bounding_box("Use this size").height
+  tab.click("Use this size")
+  expect findings(tab) == ["Right setback, Met: 23' from the line"]
 }
 
 test "advice that's clicked, but that the entry takes away, says that it wasn't used" {
@@ -220,4 +302,35 @@ test "any drag does the same after an entry, whether or not Enter was pressed" {
   })
 
   expect outcomes[0] == outcomes[1]
+}
+
+test "wording that's still being typed is there after a reload" {
+  tab = open_tab("/")
+  tab.click("Guidelines")
+  tab.click("Edit Reviewer's judgment")
+  tab.type(css("textarea"), "Roofs are slate.")
+  tab.reload()
+  expect tab.texts(css(".finding .requirement")).has("Roofs are slate.")
+}
+
+test "any kind of entry that's still being typed outlasts the page" {
+  set_time_limit(120s)
+  (clicks, field, typed) = each(
+    (["Addition"][..], depth_field, "11'"),
+    (["Lot & house", "Edit Deck"][..], "Name", "Porch"),
+    (["Guidelines", "Edit Height"][..], "Section or note", "4.2"),
+    (["Submission"][..], "Address", "12 Elm St"),
+  )
+
+  (hasty, careful) = (open_tab("/"), open_tab("/", browser: "careful"))
+  for tab in [hasty, careful] {
+    for button in clicks { tab.click(button) }
+
+    tab.type(field, typed)
+  }
+
+  hasty.close()
+  careful.press("tab")
+  finished = careful.stored(:local, "project") else panic("leaving a field saves it")
+  expect open_tab("/").stored(:local, "project") == finished
 }

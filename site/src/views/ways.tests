@@ -107,15 +107,6 @@ test "a slide and a roof are used together, and undone together" {
   expect tab.value("From the right corner") == "0'" and tab.value("Pitch") == "6"
 }
 
-test "a limit that's still being typed is heeded by a way's button" {
-  tab = open_ranch([setback], wing: corner_wing)
-  tab.click("Guidelines")
-  tab.click("Edit Right setback")
-  tab.type("Least distance", "11")
-  use(tab, slide)
-  expect findings(tab) == ["Right setback, Met: 11' from the line"]
-}
-
 test "four ways, each with a note, leave the broken guideline in sight on a laptop" {
   plane = Guideline { kind: :daylight, side: :right, limit: 106 }
   tab = open_ranch([plane], wing: Wing { ..corner_wing, stories: 2, overhang: 24 })
@@ -123,16 +114,4 @@ test "four ways, each with a note, leave the broken guideline in sight on a lapt
   expect tab.count(css(".ways .note")) == 4 and tab.is_visible("Use this size")
   outcome = tab.bounding_box(css(".finding .outcome"))
   expect outcome.y + outcome.height <= 768.0
-}
-
-test "Use this size is still hit when the entry that it finishes takes the ways away" {
-  // The wing can't slide more than 5' without running into the garage.
-  tab = open_ranch([setback], wing: corner_wing, structures: [garage])
-  tab.resize(1366, 768)
-  tab.click("Guidelines")
-  tab.click("Edit Right setback")
-  tab.type("Least distance", "23")
-  expect tab.bounding_box(css(".ways")).height > tab.bounding_box("Use this size").height
-  tab.click("Use this size")
-  expect findings(tab) == ["Right setback, Met: 23' from the line"]
 }
