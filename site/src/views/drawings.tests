@@ -64,6 +64,16 @@ test "no label on the site plan is written over another, for a small wing near a
   expect_legible(tab)
 }
 
+test "a figure that has no room on the site plan is listed under it, by name" {
+  house = House { ..ranch.house, from_left: 90 }
+  tab = open_ranch([], house: house, wing: Wing { ..corner_wing, width: 144, depth: 126 })
+  tab.click("Submission")
+  expect tab.texts(css(".drawing:first-child [data-purpose] text"))
+    == ["60'", "100'", `12' 6"`, `39' 6"`, `35' 6"`, "12'"]
+  expect tab.texts(css(".drawing:first-child > svg > text:not(.sign)"))
+    == [`Addition's depth: 10' 6"`]
+}
+
 test "all seven of the site plan's figures can be read on a large lot" {
   set_time_limit(120s)
   (lot_width, lot_depth, from_left, distances) = each(

@@ -1,6 +1,6 @@
 import test_tabs { BrowserTab, css }
 
-import ../rules/fixtures { corner_wing, garage, garden_shed, ranch_wing, to_remove }
+import ../rules/fixtures { corner_wing, garage, garden_shed, to_remove }
 import ../rules/guideline { Guideline }
 import ../rules/limits { percent }
 import ../steps { figures, findings, on_both, open_ranch, verdict_notes }
@@ -110,6 +110,21 @@ test "the Removed rows take in every marked structure" {
   rows = coverage_rows([to_remove(garden_shed), to_remove(garage)])
   expect rows.filter(row => row.starts_with("Removed"))
     == ["Removed, to walls: 520 sq ft, 8.7%", "Removed, with overhangs: 568 sq ft, 9.5%"]
+}
+
+test "a marked structure that runs past the lot line is pointed out, and counts as far as that" {
+  tab = open_lot([to_remove(Structure { ..garden_shed, from_left: 55 * 12 })])
+  tab.click("Submission")
+  expect tab.texts(css(".verdict ~ p"))
+    == ["Shed is to be removed.", "Shed runs past the lot line."]
+  expect figures(tab).filter(figure => figure.ends_with("%")) == [
+    "Now, to walls: 1,260 sq ft, 21.0%",
+    "Removed, to walls: 60 sq ft, 1.0%",
+    "Proposed, to walls: 1,600 sq ft, 26.7%",
+    "Now, with overhangs: 1,428 sq ft, 23.8%",
+    "Removed, with overhangs: 84 sq ft, 1.4%",
+    "Proposed, with overhangs: 1,784 sq ft, 29.8%",
+  ]
 }
 
 test "each marked structure is outlined in the model and on the site plan" {

@@ -152,6 +152,12 @@ test "advice that's clicked, but that the entry takes away, says that it wasn't 
   expect tab.has_text(css("body"), too_late)
 }
 
+test "the keys for Redo give no notice when there's nothing to redo" {
+  tab = open_tab("/")
+  tab.press("ctrl+shift+z")
+  expect tab.count(css(".toast")) == 0 and tab.is_disabled("Undo") and stored_project(tab) is none
+}
+
 test "Redo says that it wasn't used if the entry leaves nothing to redo" {
   tab = open_tab("/")
   tab.click("Hip")
@@ -302,6 +308,24 @@ test "any drag does the same after an entry, whether or not Enter was pressed" {
   })
 
   expect outcomes[0] == outcomes[1]
+}
+
+test "a finger that lands just beside a handle holds it, though the entry then moves it" {
+  set_time_limit(120s)
+  tab = open_tab("/")
+  tab.resize(1280, 1000)
+  tab.click("View from above")
+  wait(1s)
+  tab.type(depth_field, "12")
+  (page, knob) = (css(".app"), tab.bounding_box(css("[data-facing=rear] circle")))
+  (x, y) = (knob.x + knob.width / 2.0 + 20.0, knob.y + knob.height / 2.0)
+
+  // The lawn is 95' deep, which gives the picture's scale.
+  five_feet = tab.bounding_box(css("[data-paint=lawn]")).height / 19.0
+  tab.finger_down(page, x, y)
+  tab.finger_move(page, x, y + five_feet)
+  tab.finger_up()
+  expect tab.value(depth_field) == "7'"
 }
 
 test "wording that's still being typed is there after a reload" {
