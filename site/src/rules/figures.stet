@@ -3,7 +3,7 @@
 //
 // They rest on `intrusion`, `height` and `covers`, each of which has exact claims of its own.
 import ./addition { Addition }
-import ./built_on { squares_built_on }
+import ./built_on { squares_proposed }
 import ./daylight { DaylightPlane }
 import ./ground { Rect, Side }
 import ./guideline { Guideline }
@@ -34,7 +34,7 @@ pub spec fn figure_for(rule: Guideline, property: Property, addition: Addition) 
     :height => addition.height(house)
     :ridge => house.building().height() - addition.height(house)
     :stories => wing.stories
-    :coverage => squares_built_on(property, addition, counts_overhang)
+    :coverage => squares_proposed(property, addition, counts_overhang)
     :floor_area =>
       house.width * house.depth * house.stories + wing.width * wing.depth * wing.stories
     :windows => house.windows.count(window => addition.covers(house, window, counts_overhang))

@@ -1,11 +1,9 @@
 // The figures that a submission gives, whether or not a guideline asks for them.
 import ./addition { Addition }
-import ./built_on { now_is_kept_or_cleared, squares_built_on_now, squares_cleared }
-import ./coverage { covered_area }
+import ./coverage { area_now, area_proposed, area_removed }
 import ./ground { Rect, Side }
 import ./length { area_text, coverage_text, length_text }
-import ./property { House, Property, Structure }
-import ./review { existing_footprints, footprints, remaining_footprints }
+import ./property { House, Property }
 import ./wall { left_of }
 import ./wording { percent_text, stories_text }
 
@@ -84,45 +82,16 @@ fn coverage_rows(property: Property, addition: Addition) -> List<Measurement> {
     extent = if with_overhang { "with overhangs" } else { "to walls" }
     rows.push(row("Now, {extent}", share_text(lot, area_now(property, with_overhang))))
     if property.structures.any(it => it.is_to_be_removed) {
-      rows.push(row("Removed, {extent}", share_text(lot, removed_area(property, with_overhang))))
+      rows.push(row("Removed, {extent}", share_text(lot, area_removed(property, with_overhang))))
     }
 
-    proposed = covered_area(lot, footprints(property, addition, with_overhang))
+    proposed = area_proposed(property, addition, with_overhang)
     rows.push(row("Proposed, {extent}", share_text(lot, proposed)))
   }
 
   rows
 }
 
-fn area_now(property: Property, with_overhang: Bool) -> Int {
-  claim result == squares_built_on_now(property, with_overhang)
-
-  covered_area(property.lot(), existing_footprints(property, with_overhang))
-}
-
-// Ground that's shared with the house, or with a structure that stays, isn't taken off.
-fn removed_area(property: Property, with_overhang: Bool) -> Int {
-  claim result == squares_cleared(property, with_overhang)
-
-  // A reviewer is never told that more is taken down than is there.
-  claim 0 <= result <= area_now(property, with_overhang)
-
-  proof now_is_kept_or_cleared(property, with_overhang, property.lot_width)
-  area_now(property, with_overhang)
-    - covered_area(property.lot(), remaining_footprints(property, with_overhang))
-}
-
 fn share_text(lot: Rect, area: Int) -> Text {
   "{coverage_text(area)}, {percent_text(area, lot.area())}"
-}
-
-// The two properties differ only in which of their structures are marked.
-pub proof fn marks_leave_now_alone(one: Property, other: Property, with_overhang: Bool) {
-  require other == Property { ..one, structures: other.structures }
-  require other.structures.size == one.structures.size
-  require every index, structure in other.structures {
-    structure == Structure { ..one.structures[index], is_to_be_removed: structure.is_to_be_removed }
-  }
-
-  claim area_now(one, with_overhang) == area_now(other, with_overhang)
 }

@@ -1,10 +1,9 @@
 // Holds an addition up to each guideline.
 import ./addition { Addition }
 import ./building { Spot }
-import ./built_on { is_built_on, is_built_on_now, squares_built_on, stays_built_on }
-import ./coverage { covered_area, squares_covered }
+import ./built_on { squares_proposed }
+import ./coverage { area_proposed }
 import ./figures { breaks_limit, figure_for, is_left_unchecked }
-import ./ground { Rect }
 import ./guideline { Guideline }
 import ./limits { Limit, percent }
 import ./property { Property }
@@ -119,7 +118,7 @@ fn measure(guideline: Guideline, property: Property, addition: Addition) -> Int 
     }
     :height => addition.height(house)
     :stories => addition.wing.stories
-    :coverage => covered_area(lot, footprints(property, addition, with_overhang))
+    :coverage => area_proposed(property, addition, with_overhang)
     :floor_area => house.floor_area() + addition.wing.floor_area()
     :windows => house.windows.count(window => addition.covers(house, window, with_overhang))
     :privacy => addition.footprint.gap_to(lot, guideline.side)
@@ -131,54 +130,6 @@ fn measure(guideline: Guideline, property: Property, addition: Addition) -> Int 
 
 pub fn looks_out_upstairs(guideline: Guideline, addition: Addition) -> Bool {
   addition.wing.stories > 1 and addition.wing.window_count(guideline.side) > 0
-}
-
-// Everything that counts toward the proposed lot coverage, beginning with the addition.
-pub fn footprints(property: Property, addition: Addition, with_overhang: Bool) -> List<Rect> {
-  claim every x: Int, y: Int {
-    result.any(outline => outline.covers(x, y))
-      == is_built_on(property, addition, with_overhang, x, y)
-  }
-
-  claim squares_covered(property.lot(), result)
-    == squares_built_on(property, addition, with_overhang)
-
-  // With nothing marked, all that's built on today is still counted.
-  claim if property.structures.all(structure => not structure.is_to_be_removed) {
-    every x: Int, y: Int {
-      if is_built_on_now(property, with_overhang, x, y) {
-        result.any(outline => outline.covers(x, y))
-      }
-    }
-  }
-
-  var all = addition.ground(property.house, with_overhang)
-  all.append(remaining_footprints(property, with_overhang))
-  all
-}
-
-pub fn existing_footprints(property: Property, with_overhang: Bool) -> List<Rect> {
-  claim every x: Int, y: Int {
-    result.any(outline => outline.covers(x, y)) == is_built_on_now(property, with_overhang, x, y)
-  }
-
-  var all: List<Rect> = [property.house.building().outline(with_overhang)]
-  all.append(property.structures.map(structure => structure.outline(with_overhang)))
-  all
-}
-
-// What's left once the structures that are to be removed have gone.
-pub fn remaining_footprints(property: Property, with_overhang: Bool) -> List<Rect> {
-  claim every x: Int, y: Int {
-    result.any(outline => outline.covers(x, y)) == stays_built_on(property, with_overhang, x, y)
-  }
-
-  var all: List<Rect> = [property.house.building().outline(with_overhang)]
-  for structure in property.structures {
-    if not structure.is_to_be_removed { all.push(structure.outline(with_overhang)) }
-  }
-
-  all
 }
 
 // No guideline has to say that a wing and its roof belong on their owner's land.
@@ -245,6 +196,6 @@ pub proof fn coverage_verdict(
   require guideline.kind == :coverage, guideline.limit == tenths
 
   claim (status_of(guideline, property, addition) == :met)
-    == (1000 * squares_built_on(property, addition, guideline.counts_overhang)
+    == (1000 * squares_proposed(property, addition, guideline.counts_overhang)
       <= tenths * property.lot_width * property.lot_depth)
 }
