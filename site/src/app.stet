@@ -9,7 +9,7 @@ import ./views/editor { Editor }
 import ./views/findings { Findings }
 import ./views/stage { Stage }
 import ./views/submission { Submission }
-import ./views/typing { finish_typing, finish_typing_at_clicks }
+import ./views/typing { finish_typing, watch_for_unfinished_entries }
 
 type Shortcut = undo | redo
 
@@ -26,18 +26,8 @@ view Page() {
   task follow_printing {
     loop {
       await Window.wait_for(["beforeprint"])
-
-      // The field has to stay on the page until it has been heard.
-      finish_typing()
-      await next_draw()
+      await finish_typing()
       @shows_submission = true
-    }
-  }
-
-  task save_before_leaving {
-    loop {
-      await Window.wait_for(["beforeunload", "pagehide"])
-      finish_typing()
     }
   }
 
@@ -49,7 +39,7 @@ view Page() {
     }
   }
 
-  <div class="app" on.mount={finish_typing_at_clicks(element)} on.keydown={press_key(event)}>
+  <div class="app" on.mount={watch_for_unfinished_entries(element)} on.keydown={press_key(event)}>
     <Bar shows_submission={edit @shows_submission}/>
     if @shows_submission {
       <Submission/>

@@ -6,7 +6,7 @@ import widgets/menus
 import ../state/files
 import ../state/saving
 import ./editor { start_own_project }
-import ./typing { say_click_is_too_late }
+import ./typing { use_redo }
 
 pub view Bar(edit shows_submission: Bool) {
   <header class="bar">
@@ -25,7 +25,7 @@ pub view Bar(edit shows_submission: Bool) {
       aria-label="Redo"
       data-tip="Redo"
       disabled={not saving.can_redo}
-      on.click={if saving.can_redo { saving.step_forward() } else { say_click_is_too_late() }}
+      on.click={use_redo()}
     >
       <Icon name={icons.redo_2}/>
     </button>

@@ -4,7 +4,6 @@ import widgets/toasts
 import ../rules/entry { Unit }
 import ../rules/limits { Limits }
 import ../state/saving
-import ./typing { finish_typing }
 
 data Refusal { message: Text, while_showing: Int? }
 
@@ -78,7 +77,6 @@ pub view Slider(
       max={limits.most.ceil_div(step) * step}
       step={step}
       value={amount.ceil_div(step) * step}
-      on.pointerdown={finish_typing()}
       on.input={
         saving.begin_drag()
         on.enter(min(value, limits.most))

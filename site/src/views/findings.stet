@@ -11,14 +11,7 @@ import ../state/viewpoint
 import ./notes { VerdictNotes }
 import ./shapes { Swatch }
 import ./suggestion { Suggestion }
-import ./typing { say_click_is_too_late }
 import ./ways { Ways }
-
-// This reads the advice afresh, since leaving a field for the button may just have changed it.
-fn use_suggested_size() {
-  :smaller(wing) = design.advice else return say_click_is_too_late()
-  saving.change(it => it.wing = wing)
-}
 
 pub view Findings() {
   <aside class="findings" aria-label="Review" tabindex="-1">
@@ -29,9 +22,7 @@ pub view Findings() {
     }
     <VerdictBanner/>
     <Ways has_buttons={true}/>
-    <Suggestion>
-      <button class="primary" on.click={use_suggested_size()}>"Use this size"</button>
-    </Suggestion>
+    <Suggestion has_button={true}/>
     if design.findings.is_empty() {
       <p class="muted">"Add your neighborhood's guidelines to have the addition checked."</p>
     }

@@ -18,9 +18,8 @@ import ./typing { finish_typing }
 // How near a press has to be to take hold of a handle, in screen pixels.
 const handle_reach = 22.0
 
-// A handle that's being held, and how things were when it was pressed. The wing is noted only at
-// the first move, since the press may have finished an entry that changes it.
-data Grip { pointer: Int, handle: Handle, from: Pixel, wing: Wing? = none }
+// A handle that's being held, and how things were when it was pressed.
+data Grip { pointer: Int, handle: Handle, from: Pixel, wing: Wing }
 
 pub view Stage() {
   var pointers = gestures.Pointers.new()
@@ -30,7 +29,7 @@ pub view Stage() {
   live shown_limits = design.project.guidelines.filter(_ => @shows_limits)
   live scene = Scene(design.property, design.addition, design.findings, @shown_limits)
   live lens = viewpoint.orbit.camera(design.property)
-  live grips = handles_of(design.addition, @lens)
+  live handles = handles_of(design.addition, @lens)
 
   task turn {
     run while viewpoint.is_turning
@@ -40,13 +39,11 @@ pub view Stage() {
 
   fn press(event: PointerEvent) {
     if @grip is not none { return }
-    from = in_picture(event)
-    near = @grips.filter(it => it.at.distance_to(from) * magnification(event) <= handle_reach)
-    handle = near.min_by(it => it.at.distance_to(from)) else pressed_handle(event, @grips)
-    finish_typing()
+    handle = pressed_handle(event, @handles)
+    await finish_typing()
     if handle is some(held) and event.button == 0 and @pointers.count() == 0 {
       viewpoint.set_turning(false)
-      @grip = Grip { pointer: event.id, handle: held, from }
+      @grip = Grip { pointer: event.id, handle: held, from: in_picture(event), wing: design.wing }
     } else {
       @pointers.press(event)
     }
@@ -54,13 +51,11 @@ pub view Stage() {
 
   fn move(event: PointerEvent) {
     if @pointers.move(event) is some(motion) { viewpoint.follow(motion) }
-    held = copy @grip else return
+    held = @grip else return
     if held.pointer != event.id { return }
     pull = held.handle.pull(in_picture(event).minus(held.from), @lens)
-    wing = held.wing else design.wing
-    @grip = Grip { ..held, wing }
     saving.begin_drag()
-    design.change_wing(it => it = wing.pulled(held.handle.facing, pull, design.property.house))
+    design.change_wing(it => it = held.wing.pulled(held.handle.facing, pull, design.property.house))
   }
 
   fn let_go(event: PointerEvent) {
@@ -88,7 +83,7 @@ pub view Stage() {
       role="img"
       tabindex="0"
       aria-label="The house and its addition. Drag or use the arrow keys to turn them."
-      on.pointerdown={press(event)}
+      on.pointerdown={await press(event)}
       on.pointermove={move(event)}
       on.pointerup={let_go(event)}
       on.pointercancel={
@@ -99,7 +94,7 @@ pub view Stage() {
       on.keydown={press_key(event)}
     >
       <Model scene={@scene} camera={@lens} lot={design.property.lot()}/>
-      for handle in @grips {
+      for handle in @handles {
         <HandleMark handle={handle} is_held={@grip?.handle.facing == handle.facing}/>
       }
     </svg>
@@ -113,11 +108,15 @@ pub view Stage() {
   </section>
 }
 
-// A mouse's press uses an entry before it's heard, which may move the handle that it was on.
+// The nearest of the handles that the press is on or near. One that it's on may be out of reach, as
+// when a mouse's press has used an entry, and so moved the handle, before it's heard.
 fn pressed_handle(event: PointerEvent, handles: [Handle]) -> Handle? {
-  target = try browser.event_of(event.handle)?.target?.as<Element>()
-  facing = try target.closest(".handle")?.get_attribute("data-facing")
-  handles.first_where(it => it.facing.name == facing)
+  target = browser.event_of(event.handle)?.target?.as<Element>()
+  pressed_facing = target?.closest(".handle")?.get_attribute("data-facing")
+  (at, scale) = (in_picture(event), magnification(event))
+  handles
+    .filter(it => pressed_facing == it.facing.name or it.at.distance_to(at) * scale <= handle_reach)
+    .min_by(it => it.at.distance_to(at))
 }
 
 // The picture is centered in its element, and scaled to fit.

@@ -1,10 +1,15 @@
 // The nearest smaller size that complies, or why there's none.
 import ../rules/advice { area_kept_text, changes, size_text }
+import ../rules/wing { Wing }
 import ../state/design
 import ./notes { AdviceNotes }
+import ./typing { use_advice }
 
-// The children are drawn under a suggested size.
-pub view Suggestion(children: view() = view() {}) {
+fn latest_size() -> Wing? {
+  if design.advice is :smaller(wing) { wing } else { none }
+}
+
+pub view Suggestion(has_button: Bool = false) {
   match design.advice {
     :complies => {}
     :smaller(wing) => {
@@ -16,7 +21,9 @@ pub view Suggestion(children: view() = view() {}) {
         </ul>
         <p class="muted">{area_kept_text(design.wing, wing)}</p>
         <AdviceNotes wing={wing}/>
-        children()
+        if has_button {
+          <button class="primary" on.click={use_advice(latest_size())}>"Use this size"</button>
+        }
       </section>
     }
     :no_size(obstacles) => {

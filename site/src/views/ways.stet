@@ -1,15 +1,11 @@
 // The ways to make the wing comply without making it smaller.
 import ../rules/ways { WayKind, way_text }
+import ../rules/wing { Wing }
 import ../state/design
-import ../state/saving
 import ./notes { AdviceNotes }
-import ./typing { say_click_is_too_late }
+import ./typing { use_advice }
 
-// This reads the ways afresh, since leaving a field for the button may just have changed them.
-fn use_way(kind: WayKind) {
-  way = design.ways.first_where(it => it.kind == kind) else return say_click_is_too_late()
-  saving.change(it => it.wing = way.wing)
-}
+fn latest_way(kind: WayKind) -> Wing? { design.ways.first_where(it => it.kind == kind)?.wing }
 
 pub view Ways(has_buttons: Bool = false) {
   if design.ways.is_empty() { return }
@@ -23,7 +19,11 @@ pub view Ways(has_buttons: Bool = false) {
           <div class="way">
             <p>{text}</p>
             if has_buttons {
-              <button class="small" aria-label="Use this way: {text}" on.click={use_way(way.kind)}>
+              <button
+                class="small"
+                aria-label="Use this way: {text}"
+                on.click={use_advice(latest_way(way.kind))}
+              >
                 "Use"
               </button>
             }
