@@ -3,11 +3,11 @@ import ../rules/addition { Addition }
 import ../rules/daylight { gradient_at }
 import ../rules/ground { Rect, Side }
 import ../rules/guideline { Guideline }
-import ../rules/length { foot, length_text }
+import ../rules/length { foot }
 import ../rules/property { House, Property }
 import ../rules/wall { left_of }
-import ./camera { Camera, bearing_of, far_away }
-import ./marks { Area, Mark, Purpose, move_crowded_figures }
+import ./camera { Camera, Pixel, bearing_of, far_away }
+import ./dimensions { Area, Dimension, place_figures }
 import ./shell { center_of, middle_of, outward }
 import ./space { Vector, point, up }
 
@@ -17,9 +17,15 @@ pub data Drawing {
   width: F64,
   height: F64,
   camera: Camera,
-  marks: List<Mark>,
+  limit_lines: List<LimitLine>,
+  dimensions: List<Dimension> = [],
   key_lines: List<KeyLine> = [],
 }
+
+// A lot line or a daylight plane, seen edge on.
+pub data LimitLine { kind: LimitKind, from: Pixel, to: Pixel, label: Text? = none }
+
+pub type LimitKind = lot_line | daylight
 
 pub data KeyLine { key text: Text, baseline: F64 }
 
@@ -32,28 +38,29 @@ pub fn Drawing.height_with_key(self) -> F64 {
 }
 
 // Adds each dimension, with its figure where there's room for it. The key starts at `key_top`.
-fn Drawing.with_dimensions(self, take dimensions: List<Mark>, key_top: F64) -> Drawing {
+fn Drawing.with_dimensions(self, dimensions: [Dimension], key_top: F64) -> Drawing {
   frame = Area { left: -@width / 2.0, top: -@height / 2.0, right: @width / 2.0, bottom: key_top }
-  named = move_crowded_figures(edit dimensions, frame)
-  key_lines = List.filled_by(named.size, index => KeyLine {
-    text: named[index],
+  placed = place_figures(dimensions, frame)
+  listed = placed.filter(it => it.place == :in_key)
+  key_lines = List.filled_by(listed.size, index => KeyLine {
+    text: "{listed[index].name}: {listed[index].figure}",
     baseline: key_top + F64(index + 1) * key_line_height,
   })
 
-  Drawing { ..self, marks: @marks + dimensions, key_lines }
+  Drawing { ..self, dimensions: placed, key_lines }
 }
 
 // The room round a drawing for its dimensions, in the picture's units.
 const border = 34.0
 
-fn mark(camera: Camera, purpose: Purpose, from: Vector, to: Vector, label: Str) -> Mark {
-  Mark { purpose, from: camera.project(from), to: camera.project(to), label }
-}
-
-// The label is read off the line itself, so the two can't disagree.
-fn dimension(camera: Camera, from: Vector, step: Vector, name: Str) -> Mark {
-  inches = step.length().round().to_int_clamped()
-  Mark { ..mark(camera, :dimension, from, from.plus(step), length_text(inches)), name }
+fn limit_line(
+  camera: Camera,
+  kind: LimitKind,
+  from: Vector,
+  to: Vector,
+  label: Text? = none,
+) -> LimitLine {
+  LimitLine { kind, from: camera.project(from), to: camera.project(to), label }
 }
 
 fn fitting_scale(width: F64, height: F64, across: F64, down: F64) -> F64 {
@@ -69,14 +76,14 @@ pub fn site_plan(property: Property, addition: Addition) -> Drawing {
   scale = fitting_scale(width, height, F64(shown.width()), F64(shown.depth()))
   camera = Camera(center_of(shown), 0.0, 90.0, far_away, scale)
   beside = border / 2.0 / scale
-  var marks: List<Mark> = [
-    dimension(
+  var dimensions: List<Dimension> = [
+    Dimension(
       camera,
       point(0, shown.rear, 0).moved(outward(:rear), beside),
       point(lot.width(), 0, 0),
       "Lot width",
     ),
-    dimension(
+    Dimension(
       camera,
       point(shown.right, 0, 0).moved(outward(:right), beside),
       point(0, lot.depth(), 0),
@@ -89,13 +96,13 @@ pub fn site_plan(property: Property, addition: Addition) -> Drawing {
     start = middle_of(addition.footprint, side)
     if gap > 0 {
       name = "Addition to {side.name} line"
-      marks.push(dimension(camera, start, outward(side).times(F64(gap)), name))
+      dimensions.push(Dimension(camera, start, outward(side).times(F64(gap)), name))
     }
   }
 
   title = "Site plan, with distances from the addition's walls"
-  Drawing { title, width, height, camera, marks: [] }.with_dimensions(
-    marks + plan_dimensions(camera, property.house, addition),
+  Drawing { title, width, height, camera, limit_lines: [] }.with_dimensions(
+    dimensions + plan_dimensions(camera, property.house, addition),
     F64(shown.depth()) * scale / 2.0,
   )
 }
@@ -103,7 +110,7 @@ pub fn site_plan(property: Property, addition: Addition) -> Drawing {
 // The wing's width is over the house, far enough back to clear the depth's label if that's no
 // further than the house's middle. Its depth is in line with the distance from its outer wall, so
 // their labels go on opposite sides.
-fn plan_dimensions(camera: Camera, house: House, addition: Addition) -> List<Mark> {
+fn plan_dimensions(camera: Camera, house: House, addition: Addition) -> List<Dimension> {
   (wing, footprint) = (addition.wing, addition.footprint)
   (start, back) = (left_of(wing.side), wing.side.opposite())
   clear = max(F64(wing.depth) / 2.0 + 20.0 / camera.scale, 42.0 / camera.scale)
@@ -111,9 +118,9 @@ fn plan_dimensions(camera: Camera, house: House, addition: Addition) -> List<Mar
   over_house = middle_of(footprint, start).moved(outward(back), behind)
   along = outward(start.opposite()).times(F64(wing.width))
   out = outward(wing.side).times(F64(wing.depth))
-  width = dimension(camera, over_house, along, "Addition's width")
-  depth = dimension(camera, middle_of(footprint, back), out, "Addition's depth")
-  [width, Mark { ..depth, is_label_under: true }]
+  width = Dimension(camera, over_house, along, "Addition's width")
+  depth = Dimension(camera, middle_of(footprint, back), out, "Addition's depth")
+  [width, Dimension { ..depth, place: :under }]
 }
 
 // The wing from in front of its outer wall, and from whichever side is nearer a lot line.
@@ -147,33 +154,40 @@ fn elevation(
   scale = fitting_scale(width, height, across, top)
   camera = Camera(center_of(shown).moved(up, top / 2.0), bearing_of(from), 0.0, far_away, scale)
 
-  var marks = List<Mark>()
+  var limit_lines = List<LimitLine>()
   for side in [left_of(from), left_of(from).opposite()] {
     line = middle_of(lot, side)
-    marks.push(mark(camera, :lot_line, line, line.moved(up, top), "{side.label} line"))
+    limit_lines.push(
+      limit_line(camera, :lot_line, line, line.moved(up, top), label: "{side.label} line")
+    )
     for rule in guidelines.filter(it => it.kind == :daylight and it.side == side) {
-      marks.append(daylight_marks(camera, rule, lot, top))
+      limit_lines.append(daylight_lines(camera, rule, lot, top))
     }
   }
 
-  Drawing { title: "{from.label} elevation", width, height, camera, marks }.with_dimensions(
+  Drawing { title: "{from.label} elevation", width, height, camera, limit_lines }.with_dimensions(
     wing_dimensions(camera, property.house, addition, from),
     top * scale / 2.0 + border,
   )
 }
 
 // A daylight plane seen edge on.
-fn daylight_marks(camera: Camera, rule: Guideline, lot: Rect, top: F64) -> List<Mark> {
+fn daylight_lines(camera: Camera, rule: Guideline, lot: Rect, top: F64) -> List<LimitLine> {
   start_height = F64(rule.limit else return [])
   base = middle_of(lot.pushed(rule.side, -rule.inset), rule.side)
   start = base.moved(up, start_height)
   rise = max(top - start_height, 0.0)
   end = start.moved(up, rise).moved(outward(rule.side), -rise / gradient_at(rule.angle))
-  [mark(camera, :daylight, base, start, ""), mark(camera, :daylight, start, end, "")]
+  [limit_line(camera, :daylight, base, start), limit_line(camera, :daylight, start, end)]
 }
 
 // The wing's length under it, and its height beside it.
-fn wing_dimensions(camera: Camera, house: House, addition: Addition, from: Side) -> List<Mark> {
+fn wing_dimensions(
+  camera: Camera,
+  house: House,
+  addition: Addition,
+  from: Side,
+) -> List<Dimension> {
   (start, end) = (left_of(from), left_of(from).opposite())
   footprint = addition.footprint
   under = middle_of(footprint, start).moved(up, -20.0 / camera.scale)
@@ -183,7 +197,7 @@ fn wing_dimensions(camera: Camera, house: House, addition: Addition, from: Side)
   along = middle_of(footprint, end).minus(middle_of(footprint, start))
   length_name = if from == addition.wing.side { "Addition's width" } else { "Addition's depth" }
   [
-    dimension(camera, under, along, length_name),
-    dimension(camera, beside, up.times(F64(addition.height(house))), "Addition's height"),
+    Dimension(camera, under, along, length_name),
+    Dimension(camera, beside, up.times(F64(addition.height(house))), "Addition's height"),
   ]
 }

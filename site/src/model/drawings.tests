@@ -1,11 +1,12 @@
 import ../rules/fixtures { drawn_site, plain_property, plain_wing }
+import ../rules/length { length_text }
 import ../rules/limits { degree }
 import ../rules/wing { Wing }
 
 test "an elevation shows a daylight plane where the guideline puts it" {
   rule = Guideline { kind: :daylight, side: :left, limit: 96, inset: 24, angle: 30 * degree }
   rear = elevations(plain_property, Addition(plain_property.house, plain_wing), [rule])[0]
-  slope = rear.marks.last_where(it => it.purpose == :daylight) else panic("the plane is drawn")
+  slope = rear.limit_lines.last_where(it => it.kind == :daylight) else panic("the plane is drawn")
 
   // The drawing is 222" tall, so the plane climbs 126" over a run of 218".
   expect slope.from.distance_to(rear.camera.project(point(24, 0, 96))) < 0.2
@@ -15,7 +16,7 @@ test "an elevation shows a daylight plane where the guideline puts it" {
 test "an elevation draws a plane's angle to the tenth" {
   rule = Guideline { kind: :daylight, side: :left, limit: 96, angle: 634 }
   rear = elevations(plain_property, Addition(plain_property.house, plain_wing), [rule])[0]
-  slope = rear.marks.last_where(it => it.purpose == :daylight) else panic("the plane is drawn")
+  slope = rear.limit_lines.last_where(it => it.kind == :daylight) else panic("the plane is drawn")
   step = slope.to.minus(slope.from)
   expect step.y.abs().atan2(step.x.abs()).to_degrees().is_near(63.4, 1e-4)
 }
@@ -24,8 +25,9 @@ test "the site plan's last two dimensions span the wing's walls, on any side" {
   side = each(Side.all)
   addition = Addition(plain_property.house, Wing { ..plain_wing, side })
   plan = site_plan(plain_property, addition)
-  [width, depth] = plan.marks[plan.marks.size - 2..] else panic("there are two")
-  expect (width.label[..], depth.label[..]) == ("16'", "12'")
+  [width, depth] = plan.dimensions[plan.dimensions.size - 2..] else panic("there are two")
+  expect (width.figure[..], depth.figure[..]) == ("16'", "12'")
+  expect width.place != :in_key and depth.place != :in_key
 
   Rect { left, front, right, rear } = addition.footprint
   near = plan.camera.project(point(left, rear, 0))
@@ -54,14 +56,12 @@ test "each of the site plan's figures is on its own line, or else named under th
   lengths.append([("Addition's width", wing.width), ("Addition's depth", wing.depth)])
   plan = site_plan(property, addition)
   var named = List<Text>()
-  expect plan.marks.size == lengths.size
+  expect plan.dimensions.size == lengths.size
   for index, (name, inches) in lengths {
-    line = plan.marks[index]
+    line = plan.dimensions[index]
     expect line.from.distance_to(line.to).is_near(F64(inches) * plan.camera.scale, 1e-4)
-    if line.label != length_text(inches) {
-      expect line.label.is_empty()
-      named.push("{name}: {length_text(inches)}")
-    }
+    expect line.figure == length_text(inches)
+    if line.place == :in_key { named.push("{name}: {length_text(inches)}") }
   }
 
   expect plan.key_lines.map(it => it.text) == named

@@ -53,7 +53,7 @@ figcaption {
   stroke-dasharray: 6 3;
 }
 
-/* model/marks.stet leaves room for letters of this size. */
+/* model/dimensions.stet leaves room for letters of this size. */
 text {
   fill: #1d2326;
   stroke: #fff;

@@ -1,6 +1,7 @@
 // The pictures on the submission.
+import ../model/camera { Pixel }
+import ../model/dimensions { Dimension, baseline_above, baseline_under }
 import ../model/drawings { Drawing, elevations, site_plan }
-import ../model/marks { Mark }
 import ../model/portrait { portrait_camera, portrait_height, portrait_width }
 import ../model/scene { Scene }
 import ../model/space
@@ -58,29 +59,45 @@ view Figure(drawing: Drawing, children: view()) {
       aria-label={drawing.title}
     >
       children()
-      for index, mark in drawing.marks key index { <MarkLine mark={mark}/> }
+      for index, limit in drawing.limit_lines key index {
+        <Line purpose={limit.kind.name} from={limit.from} to={limit.to}>
+          if limit.label is some(label) { <text y={baseline_above}>{label}</text> }
+        </Line>
+      }
+      for index, dimension in drawing.dimensions key index {
+        <DimensionLine dimension={dimension}/>
+      }
       for line in drawing.key_lines { <text y={line.baseline}>{line.text}</text> }
     </svg>
     <figcaption>{drawing.title}</figcaption>
   </figure>
 }
 
-// A mark is laid along the x axis and then turned into place, so that its label runs along it.
-view MarkLine(mark: Mark) {
-  (from, to) = (mark.from, mark.to)
+view DimensionLine(dimension: Dimension) {
+  half = dimension.length() / 2.0
+
+  <Line purpose="dimension" from={dimension.from} to={dimension.to}>
+    // There's a tick across each end.
+    <path d="M{-half} -4v8M{half} -4v8"/>
+    match dimension.place {
+      :above => <text y={baseline_above}>{dimension.figure}</text>
+      :under => <text y={baseline_under}>{dimension.figure}</text>
+      :in_key => {}
+    }
+  </Line>
+}
+
+// A line and its children are laid along the x axis and then turned into place, so that its
+// lettering runs along it.
+view Line(purpose: Str, from: Pixel, to: Pixel, children: view()) {
   half = from.distance_to(to) / 2.0
   angle = ((to.y - from.y).atan2(to.x - from.x).to_degrees() + 90.5).floor_mod(180.0) - 90.5
 
   <g
-    data-purpose={mark.purpose.name}
+    data-purpose={purpose}
     transform="translate({(from.x + to.x) / 2.0} {(from.y + to.y) / 2.0}) rotate({angle})"
   >
     <path d="M{-half} 0H{half}"/>
-    if mark.purpose == :dimension { <path d="M{-half} -4v8M{half} -4v8"/> }
-    if not mark.label.is_empty() {
-      <text y={if mark.is_label_under { 15 } else { -4 }}>
-        {mark.label}
-      </text>
-    }
+    children()
   </g>
 }
