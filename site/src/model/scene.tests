@@ -4,8 +4,9 @@ import ../rules/project { Project }
 import ../rules/property { Structure }
 import ../rules/review { review }
 import ../rules/wording { outcome_of, requirement_of }
-import ./drawings { elevations, site_plan }
+import ./elevations { elevations }
 import ./orbit { Orbit }
+import ./site_plan { site_plan }
 import ./space { point }
 
 // A file can hold any project at all, however odd.
@@ -25,7 +26,8 @@ test "any project can be reviewed, worded and drawn" (project: Project, bearing:
 
   scene = Scene(property, addition, findings, guidelines)
   drawings = [site_plan(property, addition)] + elevations(property, addition, guidelines)
-  cameras = drawings.map(it => it.camera) + [Orbit { bearing: F64(bearing) }.camera(property)]
+  cameras =
+    drawings.map(it => it.framing.camera) + [Orbit { bearing: F64(bearing) }.camera(property)]
   for camera in cameras {
     shapes = scene.ground_shapes(camera) + scene.standing_shapes(camera)
     expect shapes.any(shape => shape.paint == :old_roof or shape.paint == :trim)
@@ -50,7 +52,7 @@ test "a structure that's to be removed leaves its outline on the ground, and not
 
 test "the wing hides an outline in the model, but not on the site plan" {
   plan = site_plan(ranch, Addition(ranch.house, ranch_wing))
-  expect picture([to_remove(garage)], plan.camera).last()?.paint == :removed
+  expect picture([to_remove(garage)], plan.framing.camera).last()?.paint == :removed
   shapes = picture([to_remove(garage)], Orbit {}.camera(ranch))
   expect shapes.first_where(it => it.paint is :removed | :new_wall | :old_wall)?.paint == :removed
 }

@@ -2,9 +2,9 @@ import ../rules/addition { Addition }
 import ../rules/fixtures { ranch }
 import ../rules/property { Property }
 import ../rules/wing { Wing }
-import ./drawings { site_plan }
 import ./orbit { Orbit }
 import ./portrait { portrait_camera }
+import ./site_plan { site_plan }
 
 test "labels are hidden from low down, and shown from higher up, all the way round" {
   (tilt, count) = each((3.0, 0), (5.0, 0), (8.0, 0), (16.0, 4), (26.0, 4), (90.0, 4))
@@ -18,7 +18,10 @@ test "labels are hidden from low down, and shown from higher up, all the way rou
 test "the submission's pictures of any lot have all four labels" (property: Property, wing: Wing) {
   set_time_limit(120s)
   addition = Addition(property.house, wing.fitted_to(property.house))
-  for camera in [site_plan(property, addition).camera, portrait_camera(property, addition)] {
+  for camera in [
+    site_plan(property, addition).framing.camera,
+    portrait_camera(property, addition),
+  ] {
     expect signs_round(property.lot(), camera).size == 4
   }
 }

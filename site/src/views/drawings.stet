@@ -1,9 +1,11 @@
 // The pictures on the submission.
 import ../model/camera { Pixel }
 import ../model/dimensions { Dimension, baseline_above, baseline_under }
-import ../model/drawings { Drawing, elevations, site_plan }
+import ../model/drawings { Drawing, Framing }
+import ../model/elevations { elevations }
 import ../model/portrait { portrait_camera, portrait_height, portrait_width }
 import ../model/scene { Scene }
+import ../model/site_plan { site_plan }
 import ../model/space
 import ../rules/property { Property }
 import ../state/design
@@ -38,23 +40,26 @@ pub view Drawings() {
 
   <div class="drawings">
     <Figure drawing={plan}>
-      <Model scene={@whole} camera={plan.camera} lot={design.property.lot()}/>
+      <Model scene={@whole} camera={plan.framing.camera} lot={design.property.lot()}/>
     </Figure>
     for index, drawing in elevations(design.property, design.addition, design.project.guidelines)
         key index {
       <Figure drawing={drawing}>
-        ground = drawing.camera.project(space.point(0, 0, 0)).y
-        <Shapes shapes={@house_alone.standing_shapes(drawing.camera)}/>
-        <line class="ground" x1={-drawing.width} x2={drawing.width} y1={ground} y2={ground}/>
+        Framing { camera, width, .. } = drawing.framing
+        ground = camera.project(space.point(0, 0, 0)).y
+        <Shapes shapes={@house_alone.standing_shapes(camera)}/>
+        <line class="ground" x1={-width} x2={width} y1={ground} y2={ground}/>
       </Figure>
     }
   </div>
 }
 
 view Figure(drawing: Drawing, children: view()) {
+  Framing { width, height, .. } = drawing.framing
+
   <figure class="drawing">
     <svg
-      viewBox="{-drawing.width / 2.0} {-drawing.height / 2.0} {drawing.width} {drawing.height_with_key()}"
+      viewBox="{-width / 2.0} {-height / 2.0} {width} {drawing.height_with_key()}"
       role="img"
       aria-label={drawing.title}
     >

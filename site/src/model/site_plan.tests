@@ -1,25 +1,6 @@
 import ../rules/fixtures { drawn_site, plain_property, plain_wing }
+import ../rules/ground { Side }
 import ../rules/length { length_text }
-import ../rules/limits { degree }
-import ../rules/wing { Wing }
-
-test "an elevation shows a daylight plane where the guideline puts it" {
-  rule = Guideline { kind: :daylight, side: :left, limit: 96, inset: 24, angle: 30 * degree }
-  rear = elevations(plain_property, Addition(plain_property.house, plain_wing), [rule])[0]
-  slope = rear.limit_lines.last_where(it => it.kind == :daylight) else panic("the plane is drawn")
-
-  // The drawing is 222" tall, so the plane climbs 126" over a run of 218".
-  expect slope.from.distance_to(rear.camera.project(point(24, 0, 96))) < 0.2
-  expect slope.to.distance_to(rear.camera.project(point(242, 0, 222))) < 0.2
-}
-
-test "an elevation draws a plane's angle to the tenth" {
-  rule = Guideline { kind: :daylight, side: :left, limit: 96, angle: 634 }
-  rear = elevations(plain_property, Addition(plain_property.house, plain_wing), [rule])[0]
-  slope = rear.limit_lines.last_where(it => it.kind == :daylight) else panic("the plane is drawn")
-  step = slope.to.minus(slope.from)
-  expect step.y.abs().atan2(step.x.abs()).to_degrees().is_near(63.4, 1e-4)
-}
 
 test "the site plan's last two dimensions span the wing's walls, on any side" {
   side = each(Side.all)
@@ -30,8 +11,8 @@ test "the site plan's last two dimensions span the wing's walls, on any side" {
   expect width.place != :in_key and depth.place != :in_key
 
   Rect { left, front, right, rear } = addition.footprint
-  near = plan.camera.project(point(left, rear, 0))
-  far = plan.camera.project(point(right, front, 0))
+  near = plan.framing.camera.project(point(left, rear, 0))
+  far = plan.framing.camera.project(point(right, front, 0))
   (across, down) = if side is :front | :rear { (width, depth) } else { (depth, width) }
   expect min(across.from.x, across.to.x).is_near(near.x, 1e-4)
   expect max(across.from.x, across.to.x).is_near(far.x, 1e-4)
@@ -59,7 +40,7 @@ test "each of the site plan's figures is on its own line, or else named under th
   expect plan.dimensions.size == lengths.size
   for index, (name, inches) in lengths {
     line = plan.dimensions[index]
-    expect line.from.distance_to(line.to).is_near(F64(inches) * plan.camera.scale, 1e-4)
+    expect line.from.distance_to(line.to).is_near(F64(inches) * plan.framing.camera.scale, 1e-4)
     expect line.figure == length_text(inches)
     if line.place == :in_key { named.push("{name}: {length_text(inches)}") }
   }
@@ -71,12 +52,4 @@ test "an ordinary lot has room for every figure" {
   addition = Addition(plain_property.house, Wing { ..plain_wing, side: each(Side.all) })
   plan = site_plan(plain_property, addition)
   expect plan.key_lines.is_empty() and plan.height_with_key() == 600.0
-}
-
-test "an elevation names a length that's too short to draw" {
-  house = House { ..plain_property.house, from_left: 600, width: 1800, depth: 1800 }
-  property = Property { ..plain_property, lot_width: 6000, lot_depth: 6000, house }
-  drawings = elevations(property, Addition(house, Wing { ..plain_wing, depth: 36 }), [])
-  expect drawings.map(it => it.key_lines.map(line => line.text).join(""))
-    == ["", "Addition's depth: 3'"]
 }
