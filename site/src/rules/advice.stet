@@ -1,16 +1,17 @@
 // What to tell someone whose addition doesn't comply.
 import ./addition { Addition }
-import ./length { area_text, foot, length_text }
+import ./guideline { Guideline }
+import ./length { foot }
 import ./limits
+import ./proposal { Proposal }
 import ./review { review, status_of, stays_on_lot }
-import ./suggestion { Proposal, nearest_size }
+import ./suggestion { nearest_size }
 import ./trims { is_an_inch_larger, is_cut_from, is_trim_of_whole_feet }
-import ./wall { left_of }
 import ./wing { Wing }
-import ./wording { stories_text, title_of }
 
-// `no_size` names what even the smallest wing in that place would break.
-pub type Advice = complies | smaller(Wing) | no_size(List<Text>)
+// `no_size` has what even the smallest wing in that place would break.
+pub type Advice = complies | smaller(Wing) | no_size(List<Obstacle>)
+pub type Obstacle = guideline(Guideline) | lot_line
 
 pub fn advice_for(proposal: Proposal) -> Advice {
   spec proposed = proposal.wing
@@ -47,7 +48,7 @@ pub fn advice_for(proposal: Proposal) -> Advice {
   }
 
   // Someone who is offered no size is told what's in the way.
-  claim if result is :no_size(names) { not names.is_empty() }
+  claim if result is :no_size(in_the_way) { not in_the_way.is_empty() }
 
   if proposal.allows(proposal.wing) { return :complies }
   if nearest_size(proposal) is some(wing) { :smaller(wing) } else { :no_size(obstacles(proposal)) }
@@ -79,7 +80,7 @@ spec fn keeps_as_much(advice: Advice, wing: Wing) -> Bool {
   }
 }
 
-fn obstacles(proposal: Proposal) -> List<Text> {
+fn obstacles(proposal: Proposal) -> List<Obstacle> {
   (width, depth) = (limits.wing_widths.least, limits.wing_depths.least)
 
   // This is the middle to within a foot, which makes it one of the sizes that the search refused.
@@ -87,47 +88,9 @@ fn obstacles(proposal: Proposal) -> List<Text> {
   smallest =
     Addition(proposal.property.house, Wing { ..proposal.wing, offset, width, depth, stories: 1 })
   findings = review(proposal.property, smallest, proposal.guidelines)
-  var names = findings.filter(it => it.status == :broken).map(it => title_of(it.guideline))
-  if not stays_on_lot(proposal.property, smallest) { names.push("The lot line") }
+  var found =
+    findings.filter(it => it.status == :broken).map(it => Obstacle.guideline(it.guideline))
+  if not stays_on_lot(proposal.property, smallest) { found.push(:lot_line) }
 
-  names
-}
-
-pub fn size_text(wing: Wing) -> Text {
-  "{length_text(wing.width)} wide × {length_text(wing.depth)} deep, {stories_text(wing.stories)}"
-}
-
-pub fn area_kept_text(proposed: Wing, smaller: Wing) -> Text {
-  "Keeps {area_text(smaller.floor_area())} of the proposed {area_text(proposed.floor_area())}."
-}
-
-// The steps from the proposed wing to a smaller one.
-pub fn changes(proposed: Wing, smaller: Wing) -> List<Text> {
-  trims = [
-    (proposed.side, proposed.depth - smaller.depth),
-    (left_of(proposed.side), smaller.offset - proposed.offset),
-    (left_of(proposed.side).opposite(), proposed.end() - smaller.end()),
-  ]
-
-  var steps = List<Text>()
-  for (facing, inches) in trims {
-    if inches > 0 {
-      steps.push("Move its {facing.name} wall in by {length_text(inches)}.")
-    }
-  }
-
-  if smaller.stories < proposed.stories {
-    steps.push("Build {stories_text(smaller.stories)}, not {proposed.stories}.")
-  }
-
-  // A shorter wall has room for fewer windows, which may be the very reason that it complies.
-  for facing in proposed.facings() {
-    lost = proposed.window_count(facing) - smaller.window_count(facing)
-    if lost > 0 {
-      windows = lost.with_noun("window", "windows")
-      steps.push("Leave out {windows} facing {facing.name} on each story.")
-    }
-  }
-
-  steps
+  found
 }

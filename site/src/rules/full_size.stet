@@ -5,9 +5,9 @@
 import ./addition { Addition }
 import ./advice { passes }
 import ./notes { runs_into }
+import ./proposal { Proposal }
 import ./roof_gap { gap_behind }
 import ./roofline { fits_wall }
-import ./suggestion { Proposal }
 import ./ways { WayKind }
 import ./wing { Wing }
 

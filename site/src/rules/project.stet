@@ -3,8 +3,8 @@ import json { Json }
 
 import ./guideline { Guideline }
 import ./property { Property }
+import ./proposal { Proposal }
 import ./roofline { fits_wall }
-import ./suggestion { Proposal }
 import ./wing { Wing }
 
 pub data Project {

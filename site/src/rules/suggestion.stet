@@ -5,15 +5,11 @@
 // search first tries every cut of whole feet, which assumes nothing. There are too many cuts of
 // inches to try them all, so among those it passes over a wing if a part of it fails.
 import ./addition { Addition }
-import ./guideline { Guideline }
 import ./length { foot }
 import ./limits { Distance, Stories, WingDepth, WingWidth }
-import ./property { Property }
-import ./review { complies }
+import ./proposal { Proposal }
 import ./trims { is_an_inch_larger, is_cut_from, is_trim_of_whole_feet }
 import ./wing { Wing }
-
-pub data Proposal { property: Property, wing: Wing, guidelines: List<Guideline> }
 
 // Inches taken off each end and off the depth, and the stories that are left.
 data Cut { left: Int, right: Int, depth: Int, stories: Int }
@@ -28,10 +24,6 @@ fn cut_from(wing: Wing, cut: Cut) -> Wing? {
     depth: try WingDepth.of(wing.depth - cut.depth),
     stories: try Stories.of(cut.stories),
   }
-}
-
-pub fn Proposal.allows(self, wing: Wing) -> Bool {
-  complies(@property, Addition(@property.house, wing), @guidelines)
 }
 
 pub fn nearest_size(proposal: Proposal) -> Wing? {

@@ -1,5 +1,6 @@
 import ./fixtures { plain_property, plain_wing }
-import ./property { WallWindow }
+import ./guideline { Guideline }
+import ./property { Property, WallWindow }
 import ./wing { WingRoof }
 
 fn suggest(

@@ -2,8 +2,8 @@
 import ./addition { Addition }
 import ./advice { advice_for }
 import ./project { Project }
+import ./proposal { Proposal }
 import ./review { Finding, Status, review, stays_on_lot }
-import ./suggestion { Proposal }
 import ./ways { Way, ways_for }
 
 pub data Verdict { met: Int, broken: Int, unchecked: Int, is_on_lot: Bool }

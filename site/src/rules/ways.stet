@@ -7,12 +7,11 @@ import ./advice { passes }
 import ./full_size {
   has_single_way, is_nearer, is_nearest, is_way, may_replace_roof, passes_with_no_new_trouble,
 }
-import ./length { foot, length_text }
+import ./length { foot }
 import ./limits { Limits }
 import ./notes { runs_into }
+import ./proposal { Proposal }
 import ./roof_gap { gap_behind }
-import ./suggestion { Proposal }
-import ./wall { left_of }
 import ./wing { Wing, WingRoof }
 
 const usual_pitches = Limits { least: 3, most: 12 }
@@ -157,20 +156,4 @@ fn nearest_walls(proposal: Proposal) -> Wing? {
   }
 
   none
-}
-
-pub fn way_text(proposed: Wing, way: Way) -> Text {
-  wing = way.wing
-  corner = left_of(wing.side)
-  line = if wing.offset < proposed.offset { corner } else { corner.opposite() }
-  distance = length_text((wing.offset - proposed.offset).abs())
-  slide = "Slide it {distance} toward the {line.name} line"
-  roof = "a {wing.roof.name} roof of {wing.pitch} in 12"
-  match way.kind {
-    :slide => "{slide}."
-    :roof => "Use {roof}."
-    :overhang => "Shorten the overhang to {length_text(wing.overhang)}."
-    :walls => "Lower each story to {length_text(wing.story_height)}."
-    :slide_and_roof => "{slide}, and use {roof}."
-  }
 }

@@ -4,6 +4,7 @@ import ./guideline { Guideline }
 import ./limits { Overhang, RoofPitch, Stories, StoryHeight }
 import ./notes { notes_on }
 import ./property { House, Property, Structure, WallWindow }
+import ./wording { way_text }
 
 const slide_five_feet = "Slide it 5' toward the left line."
 

@@ -1,10 +1,14 @@
-// Puts guidelines and findings into words, for the screen and for the submission alike.
+// Puts guidelines, findings and advice into words, for the screen and for the submission alike.
 import ./addition { Addition }
+import ./advice { Obstacle }
 import ./entry { Unit }
 import ./guideline { Guideline, Kind }
 import ./length { area_text, coverage_text, length_text }
 import ./property { Property }
 import ./review { Finding, looks_out_upstairs }
+import ./wall { left_of }
+import ./ways { Way }
+import ./wing { Wing }
 
 pub fn title_of(rule: Guideline) -> Text {
   if rule.kind.has_side() {
@@ -118,5 +122,67 @@ fn reason_unchecked(kind: Kind, addition: Addition) -> Text {
     :judged => "For a reviewer to judge"
     :windows => "No windows are entered for the {addition.wing.side.name} wall"
     else => "Needs a limit"
+  }
+}
+
+pub fn way_text(proposed: Wing, way: Way) -> Text {
+  wing = way.wing
+  corner = left_of(wing.side)
+  line = if wing.offset < proposed.offset { corner } else { corner.opposite() }
+  distance = length_text((wing.offset - proposed.offset).abs())
+  slide = "Slide it {distance} toward the {line.name} line"
+  roof = "a {wing.roof.name} roof of {wing.pitch} in 12"
+  match way.kind {
+    :slide => "{slide}."
+    :roof => "Use {roof}."
+    :overhang => "Shorten the overhang to {length_text(wing.overhang)}."
+    :walls => "Lower each story to {length_text(wing.story_height)}."
+    :slide_and_roof => "{slide}, and use {roof}."
+  }
+}
+
+pub fn size_text(wing: Wing) -> Text {
+  "{length_text(wing.width)} wide × {length_text(wing.depth)} deep, {stories_text(wing.stories)}"
+}
+
+pub fn area_kept_text(proposed: Wing, smaller: Wing) -> Text {
+  "Keeps {area_text(smaller.floor_area())} of the proposed {area_text(proposed.floor_area())}."
+}
+
+// The steps from the proposed wing to a smaller one.
+pub fn changes(proposed: Wing, smaller: Wing) -> List<Text> {
+  trims = [
+    (proposed.side, proposed.depth - smaller.depth),
+    (left_of(proposed.side), smaller.offset - proposed.offset),
+    (left_of(proposed.side).opposite(), proposed.end() - smaller.end()),
+  ]
+
+  var steps = List<Text>()
+  for (facing, inches) in trims {
+    if inches > 0 {
+      steps.push("Move its {facing.name} wall in by {length_text(inches)}.")
+    }
+  }
+
+  if smaller.stories < proposed.stories {
+    steps.push("Build {stories_text(smaller.stories)}, not {proposed.stories}.")
+  }
+
+  // A shorter wall has room for fewer windows, which may be the very reason that it complies.
+  for facing in proposed.facings() {
+    lost = proposed.window_count(facing) - smaller.window_count(facing)
+    if lost > 0 {
+      windows = lost.with_noun("window", "windows")
+      steps.push("Leave out {windows} facing {facing.name} on each story.")
+    }
+  }
+
+  steps
+}
+
+pub fn obstacle_text(obstacle: Obstacle) -> Text {
+  match obstacle {
+    :guideline(rule) => title_of(rule)
+    :lot_line => "The lot line"
   }
 }

@@ -1,7 +1,8 @@
 import ./fixtures { plain_property, plain_wing }
-import ./limits { percent }
+import ./ground { Rect, Side }
+import ./limits { Stories, percent }
 import ./review { review }
-import ./wing { Wing }
+import ./wing { WingWindows }
 
 fn worded(rule: Guideline, wing: Wing = plain_wing) -> Text {
   addition = Addition(plain_property.house, wing)
@@ -57,4 +58,57 @@ test "coverage that's barely over its limit isn't written as the area that's all
   rule = Guideline { kind: :coverage, limit: 16 * percent, counts_overhang: false }
   expect worded(rule, wing: Wing { ..plain_wing, width: 268, depth: 43 })
     .ends_with("1,280.1 sq ft, 16.1% of the lot")
+}
+
+test "an obstacle is named by its guideline's title, or as the lot line" {
+  expect obstacle_text(:guideline(Guideline { kind: :pitch, limit: 0 })) == "Matching pitch"
+  expect obstacle_text(:lot_line) == "The lot line"
+}
+
+test "each change names the wall that moves" {
+  smaller = Wing { ..plain_wing, offset: 54, width: 162, depth: 132 }
+  expect changes(Wing { ..plain_wing, stories: 2 }, smaller) == [
+    "Move its rear wall in by 1'.",
+    `Move its right wall in by 6".`,
+    "Move its left wall in by 2'.",
+    "Build 1 story, not 2.",
+  ]
+}
+
+// What a builder would put up. `windows` has a count for each story, for each of `Side.all`.
+data Built { walls: Rect, stories: Int, windows: List<Int> }
+
+fn built(wing: Wing) -> Built {
+  walls = Addition(plain_property.house, wing).footprint
+  Built { walls, stories: wing.stories, windows: Side.all.map(side => wing.window_count(side)) }
+}
+
+fn Built.follow(edit self, step: Str) {
+  words = step.words().list()
+  side = words.filter_map(word => Side.from_name(word)).first()
+  count = words.filter_map(word => word.to_int()).first()
+  inches = length.read_length(step.cut_text(" by ").1?.strip_suffix(".") else "")
+  match (words[0], side, count, inches) {
+    ("Move", some(wall), _, some(distance)) => @walls = @walls.pushed(wall, -distance)
+    ("Build", _, some(stories), _) => @stories = stories
+    ("Leave", some(facing), some(lost), _) => @windows[Int(facing)] -= lost
+    else => panic("a builder can follow every step")
+  }
+}
+
+type Trim = Int where 0 <= it <= 60
+
+test "following the steps, word for word, builds the suggested wing" (
+  side: Side,
+  windows: WingWindows,
+  stories: Stories,
+  trims: (Trim, Trim, Trim),
+) {
+  proposed = Wing { ..plain_wing, side, windows, stories: 3 }
+  (offset, width, depth) = (48 + trims.0, 192 - trims.0 - trims.1, 96 - trims.2)
+  smaller = Wing { ..proposed, offset, width, depth, stories }
+  var building = built(proposed)
+  for step in changes(proposed, smaller) { building.follow(step) }
+
+  expect building == built(smaller)
 }

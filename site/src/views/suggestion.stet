@@ -1,6 +1,6 @@
 // The nearest smaller size that complies, or why there's none.
-import ../rules/advice { area_kept_text, changes, size_text }
 import ../rules/wing { Wing }
+import ../rules/wording { area_kept_text, changes, obstacle_text, size_text }
 import ../state/design
 import ./notes { AdviceNotes }
 import ./typing { use_advice }
@@ -31,7 +31,7 @@ pub view Suggestion(has_button: Bool = false) {
         <h3>"No smaller size was found that complies"</h3>
         <p>"Even the smallest wing in the middle of this one would break:"</p>
         <ul>
-          for index, name in obstacles key index { <li>{name}</li> }
+          for index, obstacle in obstacles key index { <li>{obstacle_text(obstacle)}</li> }
         </ul>
         if design.ways.is_empty() { <p class="muted">"Try another side, position or roof."</p> }
       </section>

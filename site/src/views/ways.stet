@@ -1,6 +1,7 @@
 // The ways to make the wing comply without making it smaller.
-import ../rules/ways { WayKind, way_text }
+import ../rules/ways { WayKind }
 import ../rules/wing { Wing }
+import ../rules/wording { way_text }
 import ../state/design
 import ./notes { AdviceNotes }
 import ./typing { use_advice }
