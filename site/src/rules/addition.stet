@@ -37,7 +37,7 @@ pub fn Addition.new(house: House, wing: Wing) -> Addition {
   walls = footprint.pushed(back, reach)
 
   // A roof that's wholly above the house has nothing to join, so it's finished on all four sides.
-  pitch = if wing.roof == :flat { 0 } else { wing.pitch }
+  pitch = wing.roof_pitch()
   lowest_edge = wing.wall_height() - (wing.overhang * pitch).ceil_div(12) - roof_thickness
   stands_clear = lowest_edge >= existing.height()
   eaves = walls.grown(wing.overhang).pushed(back, if stands_clear { 0 } else { -wing.overhang })

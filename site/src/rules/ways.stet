@@ -8,8 +8,9 @@ import ./full_size {
   has_single_way, is_nearer, is_nearest, is_way, may_replace_roof, passes_with_no_new_trouble,
 }
 import ./length { foot }
-import ./limits { Limits }
+import ./limits { Distance, Limits }
 import ./notes { runs_into }
+import ./property { House }
 import ./proposal { Proposal }
 import ./roof_gap { gap_behind }
 import ./wing { Wing, WingRoof }
@@ -52,7 +53,7 @@ pub fn ways_for(proposal: Proposal) -> List<Way> {
   if nearest_roof(proposal, proposal.wing) is some(wing) { ways.push(Way { kind: :roof, wing }) }
   if nearest_overhang(proposal) is some(wing) { ways.push(Way { kind: :overhang, wing }) }
   if nearest_walls(proposal) is some(wing) { ways.push(Way { kind: :walls, wing }) }
-  if ways.is_empty() and nearest_slide(proposal, with_roof: true) is some(wing) {
+  if ways.is_empty() and nearest_slide_and_roof(proposal) is some(wing) {
     ways.push(Way { kind: :slide_and_roof, wing })
   }
 
@@ -74,27 +75,75 @@ fn brings_new_trouble(proposal: Proposal, wing: Wing) -> Bool {
     or proposal.property.structures.any(it => runs_into(after, it) and not runs_into(before, it))
 }
 
-// Tries the wing in every other place on its wall, nearest first.
-fn nearest_slide(proposal: Proposal, with_roof: Bool = false) -> Wing? {
-  spec kind = if with_roof { WayKind.slide_and_roof } else { WayKind.slide }
-  claim is_nearest(proposal, kind, result)
+fn nearest_slide(proposal: Proposal) -> Wing? {
+  claim is_nearest(proposal, :slide, result)
 
-  wing = proposal.wing
-  room = proposal.property.house.wall(wing.side).length() - wing.width
-  for distance in 1..=max(wing.offset, room - wing.offset) {
-    invariant every tried: Wing {
-      if (tried.offset - wing.offset).abs() < distance { not is_way(proposal, kind, tried) }
-    }
+  offsets = other_offsets(proposal.property.house, proposal.wing)
+  for index, offset in offsets {
+    invariant has_no_way_at(proposal, :slide, offsets[..index])
 
-    for offset in [wing.offset - distance, wing.offset + distance] {
-      if offset < 0 or offset > room { continue }
-      slid = Wing { ..wing, offset }
-      if not with_roof and is_allowed(proposal, slid) { return slid }
-      if with_roof and nearest_roof(proposal, slid) is some(found) { return found }
-    }
+    wing = Wing { ..proposal.wing, offset }
+    if is_allowed(proposal, wing) { return wing }
   }
 
   none
+}
+
+fn nearest_slide_and_roof(proposal: Proposal) -> Wing? {
+  claim is_nearest(proposal, :slide_and_roof, result)
+
+  offsets = other_offsets(proposal.property.house, proposal.wing)
+  for index, offset in offsets {
+    invariant has_no_way_at(proposal, :slide_and_roof, offsets[..index])
+
+    if nearest_roof(proposal, Wing { ..proposal.wing, offset }) is some(wing) { return wing }
+  }
+
+  none
+}
+
+spec fn has_no_way_at(proposal: Proposal, kind: WayKind, offsets: [Distance]) -> Bool {
+  every wing: Wing {
+    if offsets.has(wing.offset) { not is_way(proposal, kind, wing) }
+  }
+}
+
+// Every other place for the wing on its wall, nearest first.
+fn other_offsets(house: House, wing: Wing) -> List<Distance> {
+  claim every offset: Distance {
+    result.has(offset)
+      == (offset != wing.offset and offset + wing.width <= house.wall(wing.side).length())
+  }
+
+  claim is_nearest_first(wing, result)
+
+  room = house.wall(wing.side).length() - wing.width
+  var offsets = List<Distance>()
+  for distance in 1..=max(wing.offset, room - wing.offset) {
+    invariant every offset: Distance {
+      offsets.has(offset) == (0 < (offset - wing.offset).abs() < distance and offset <= room)
+    }
+
+    invariant is_nearest_first(wing, offsets)
+
+    for offset in [wing.offset - distance, wing.offset + distance] {
+      if 0 <= offset <= room { offsets.push(offset) }
+    }
+  }
+
+  offsets
+}
+
+spec fn is_nearest_first(wing: Wing, offsets: [Distance]) -> Bool {
+  every later in 0..offsets.size {
+    every earlier in 0..later {
+      is_nearer(
+        wing,
+        Wing { ..wing, offset: offsets[earlier] },
+        Wing { ..wing, offset: offsets[later] },
+      )
+    }
+  }
 }
 
 // `placed` is the proposed wing, which may have been slid.
@@ -106,7 +155,7 @@ fn nearest_roof(proposal: Proposal, placed: Wing) -> Wing? {
     }
   }
 
-  own_pitch = if placed.roof == :flat { 0 } else { placed.pitch }
+  own_pitch = placed.roof_pitch()
   var allowed = List<Wing>()
   for roof in WingRoof.all {
     if roof == :flat or (roof == :shed and placed.roof != :shed) { continue }

@@ -1,6 +1,7 @@
 // The addition, as its owner chooses it.
 import json { Json }
 
+import ./building { Pitch }
 import ./ground { Side }
 import ./limits {
   Distance, Overhang, RoofPitch, Stories, StoryHeight, WindowCount, WingDepth, WingWidth,
@@ -57,6 +58,11 @@ pub WindowStyle is Json
 pub fn Wing.end(self) -> Int { @offset + @width }
 pub fn Wing.wall_height(self) -> Int { @stories * @story_height }
 pub fn Wing.floor_area(self) -> Int { @width * @depth * @stories }
+
+// A flat roof keeps the `pitch` that it had, for when it's given a slope again.
+pub fn Wing.roof_pitch(self) -> Pitch {
+  if @roof == :flat { 0 } else { @pitch }
+}
 
 // Slides the wing back along its wall, and narrows it if it must, so that it doesn't pass a corner.
 pub fn Wing.fitted_to(self, house: House) -> Wing {
