@@ -3,11 +3,11 @@ import ../rules/addition { Addition }
 import ../rules/ground { Rect }
 import ../rules/guideline { Guideline }
 import ../rules/length { foot }
-import ../rules/wall { left_of }
+import ../rules/wall { left_of, right_of }
 import ./breaches { daylight_surface }
 import ./paint { Face }
 import ./scenery { flat, strip_inside }
-import ./shell { coat, column_over, level, side_plane }
+import ./shell { coat, level, side_plane }
 import ./space { Plane, section }
 
 // How far a daylight plane is drawn beyond the addition, along the lot line and upward.
@@ -33,10 +33,7 @@ pub fn daylight_faces(lot: Rect, addition: Addition, guidelines: [Guideline]) ->
   var faces = List<Face>()
   for rule in guidelines.filter(it => it.kind == :daylight) {
     start_height = rule.limit else continue
-    ends = [
-      side_plane(around, left_of(rule.side)),
-      side_plane(around, left_of(rule.side).opposite()),
-    ]
+    ends = [side_plane(around, left_of(rule.side)), side_plane(around, right_of(rule.side))]
     foot_line = side_plane(lot.pushed(rule.side, -rule.inset), rule.side)
     slope = daylight_surface(rule, start_height, lot)
     region =

@@ -2,7 +2,7 @@
 import ../rules/addition { Addition }
 import ../rules/building { Building, Slopes }
 import ../rules/property { House, Structure }
-import ../rules/wall { left_of }
+import ../rules/wall { left_of, right_of }
 import ./glazing { front_door, house_windows, wing_windows }
 import ./paint { Face, Paint }
 import ./shell { coat, column_over, cut_away, faces_of, level, side_plane, slope_from, under_roof }
@@ -39,7 +39,7 @@ pub fn addition_faces(house: House, addition: Addition) -> List<Face> {
 
   // An eave that sticks out past the old roof's end runs back only while it's above the old slope.
   slope = slope_from(existing.walls, wing.side, house.wall_height, F64(house.pitch) / 12.0)
-  for end in [left_of(wing.side), left_of(wing.side).opposite()] {
+  for end in [left_of(wing.side), right_of(wing.side)] {
     faces = cut_away(faces, [behind_wall, slope, side_plane(existing.eaves, end).flipped()])
   }
 

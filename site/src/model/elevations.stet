@@ -5,7 +5,7 @@ import ../rules/ground { Rect, Side }
 import ../rules/guideline { Guideline }
 import ../rules/length { foot }
 import ../rules/property { House, Property }
-import ../rules/wall { left_of }
+import ../rules/wall { left_of, right_of }
 import ./camera { Camera, bearing_of, far_away }
 import ./dimensions { Dimension }
 import ./drawings { Drawing, Framing, LimitLine, border, extent, fitting_scale }
@@ -19,7 +19,7 @@ pub fn elevations(
   guidelines: [Guideline],
 ) -> List<Drawing> {
   (outer, lot) = (addition.wing.side, property.lot())
-  (one, other) = (left_of(outer), left_of(outer).opposite())
+  (one, other) = (left_of(outer), right_of(outer))
   nearer = if addition.footprint.gap_to(lot, one) <= addition.footprint.gap_to(lot, other) {
     one
   } else {
@@ -38,7 +38,7 @@ fn elevation(
   top = F64(max(property.house.building().height(), addition.building.height()) + foot)
   framing = framing_for(property, addition, from, top)
   dimensions = wing_dimensions(framing.camera, property.house, addition, from)
-  limit_lines = [left_of(from), left_of(from).opposite()].flat_map(
+  limit_lines = [left_of(from), right_of(from)].flat_map(
     side => limits_on(framing.camera, property.lot(), guidelines, side, top)
   )
   Drawing("{from.label} elevation", framing, dimensions, limit_lines: limit_lines)
@@ -96,7 +96,7 @@ fn wing_dimensions(
   addition: Addition,
   from: Side,
 ) -> List<Dimension> {
-  (start, end) = (left_of(from), left_of(from).opposite())
+  (start, end) = (left_of(from), right_of(from))
   footprint = addition.footprint
   under = middle_of(footprint, start).moved(up, -under_ground / camera.scale)
   clear_side = if start == addition.wing.side { start } else { end }

@@ -2,7 +2,7 @@
 import ../rules/addition { Addition }
 import ../rules/ground { Side }
 import ../rules/property { House, WallWindow }
-import ../rules/wall { Wall, left_of }
+import ../rules/wall { Wall, left_of, right_of }
 import ./paint { Face, Paint }
 import ./shell { middle_of, outward, side_plane }
 import ./space { Vector, parallelogram, up }
@@ -17,7 +17,7 @@ pub fn point_on(wall: Wall, along: F64, height: F64) -> Vector {
 
 // A rectangle on a wall, by its lower left corner and its size.
 fn patch(wall: Wall, along: F64, height: F64, size: (F64, F64), paint: Paint) -> Face {
-  rightward = outward(left_of(wall.side).opposite())
+  rightward = outward(right_of(wall.side))
   polygon = parallelogram(point_on(wall, along, height), rightward.times(size.0), up.times(size.1))
   Face { polygon, plane: side_plane(wall.of, wall.side), paint }
 }

@@ -3,7 +3,7 @@ import ../rules/addition { Addition }
 import ../rules/ground { Rect }
 import ../rules/length { foot }
 import ../rules/property { House, Property }
-import ../rules/wall { left_of }
+import ../rules/wall { left_of, right_of }
 import ../rules/wing { Wing }
 import ./camera { Camera, far_away }
 import ./dimensions { Dimension }
@@ -54,7 +54,7 @@ fn wing_dimensions(camera: Camera, house: House, addition: Addition) -> List<Dim
   (start, back) = (left_of(wing.side), wing.side.opposite())
   behind_middle = inches_to_width_line(camera, house, wing)
   over_house = middle_of(footprint, start).moved(outward(back), behind_middle)
-  along = outward(start.opposite()).times(F64(wing.width))
+  along = outward(right_of(wing.side)).times(F64(wing.width))
   out = outward(wing.side).times(F64(wing.depth))
   width = Dimension(camera, over_house, along, "Addition's width")
   depth = Dimension(camera, middle_of(footprint, back), out, "Addition's depth")

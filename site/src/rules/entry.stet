@@ -2,7 +2,7 @@
 import ./length { length_text, read_length }
 import ./limits { Limits }
 
-// `suffix` is shown after the field. A length has its marks in its text. `keyboard` is the one that
+// `suffix` is shown after the field. A length has its own symbols. `keyboard` is the one that
 // a phone shows, and `wanted` is what a refusal asks for.
 pub table Unit | suffix: Str | keyboard: Literal | wanted: Str {
   inches       | ""          | "text"            | "a length"

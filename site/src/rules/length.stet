@@ -31,12 +31,15 @@ fn square_feet_text(tenths: Int) -> Text {
 
 // Reads 12' 6", 12 ft 6 in, 12 6, 12.5 or 150", to the nearest inch. A bare number is in feet.
 pub fn read_length(typed: Str) -> Int? {
-  text = with_plain_marks(typed)
+  text = with_plain_symbols(typed)
   (before, after) = text.cut('\'')
-  if after is some(rest) { return add_to_feet(before, rest) }
-  if text.ends_with("\"") and text.words().list().size == 1 { return add_parts("0", text) }
+  if after is some(rest) { return read_feet_and_inches(before, rest) }
+  if text.ends_with("\"") and text.words().list().size == 1 {
+    return nearest_inch(try read_inches(text))
+  }
+
   (feet, inches) = text.cut(' ')
-  add_to_feet(feet, inches else "")
+  read_feet_and_inches(feet, inches else "")
 }
 
 // Phones and word processors curl quotation marks, and people spell the units in several ways.
@@ -60,24 +63,26 @@ const spellings = [
   ("'-", "' "),
 ]
 
-fn with_plain_marks(typed: Str) -> Text {
+fn with_plain_symbols(typed: Str) -> Text {
   var text = unicode.trim(typed).lower_ascii()
-  for (spelling, mark) in spellings { text = text.replace(spelling, mark) }
+  for (spelling, symbol) in spellings { text = text.replace(spelling, symbol) }
 
   text
 }
 
-// In 12'.5, nobody can tell whether half a foot, half an inch or five inches was meant.
-fn add_to_feet(feet_text: Str, inches_text: Str) -> Int? {
-  if inches_text.trim().starts_with(".") { none } else { add_parts(feet_text, inches_text) }
+fn read_feet_and_inches(feet_text: Str, inches_text: Str) -> Int? {
+  // In 12'.5, nobody can tell whether half a foot, half an inch or five inches was meant.
+  if inches_text.trim().starts_with(".") { return none }
+  (feet, inches) = (try read_number(feet_text), try read_inches(inches_text))
+  nearest_inch(feet * F64(foot) + inches)
 }
 
-fn add_parts(feet_text: Str, inches_text: Str) -> Int? {
-  feet = try read_number(feet_text)
-  digits = inches_text.strip_suffix("\"") else inches_text
-  inches = if inches_text.is_blank() { 0.0 } else { try read_number(digits) }
-  (feet * F64(foot) + inches).round().to_int()
+// The inches may be left out, and so may the symbol after them.
+fn read_inches(text: Str) -> F64? {
+  if text.is_blank() { 0.0 } else { read_number(text.strip_suffix("\"") else text) }
 }
+
+fn nearest_inch(inches: F64) -> Int? { inches.round().to_int() }
 
 fn read_number(text: Str) -> F64? {
   digits = text.trim()

@@ -25,3 +25,5 @@ pub table left_of(wall: Side) -> Side {
   :left  => :rear
   :right => :front
 }
+
+pub fn right_of(wall: Side) -> Side { left_of(wall).opposite() }

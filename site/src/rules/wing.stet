@@ -7,7 +7,7 @@ import ./limits {
   Distance, Overhang, RoofPitch, Stories, StoryHeight, WindowCount, WingDepth, WingWidth,
 }
 import ./property { House }
-import ./wall { left_of }
+import ./wall { left_of, right_of }
 
 // A gable's ridge runs out from the house, and a shed roof falls away from it.
 pub table WingRoof | label: Str {
@@ -97,7 +97,7 @@ fn snapped(inches: Int, range: limits.Limits) -> Int {
 }
 
 // The three sides of the lot that the wing's own walls face.
-pub fn Wing.facings(self) -> List<Side> { [left_of(@side), @side, left_of(@side).opposite()] }
+pub fn Wing.facings(self) -> List<Side> { [left_of(@side), @side, right_of(@side)] }
 
 pub fn Wing.windows_asked_for(self, facing: Side) -> WindowCount {
   if facing == @side { return @windows.outer }

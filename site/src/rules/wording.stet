@@ -6,7 +6,7 @@ import ./guideline { Guideline, Kind }
 import ./length { area_text, coverage_text, length_text }
 import ./property { Property }
 import ./review { Finding, looks_out_upstairs }
-import ./wall { left_of }
+import ./wall { left_of, right_of }
 import ./ways { Way }
 import ./wing { Wing }
 
@@ -127,8 +127,7 @@ fn reason_unchecked(kind: Kind, addition: Addition) -> Text {
 
 pub fn way_text(proposed: Wing, way: Way) -> Text {
   wing = way.wing
-  corner = left_of(wing.side)
-  line = if wing.offset < proposed.offset { corner } else { corner.opposite() }
+  line = if wing.offset < proposed.offset { left_of(wing.side) } else { right_of(wing.side) }
   distance = length_text((wing.offset - proposed.offset).abs())
   slide = "Slide it {distance} toward the {line.name} line"
   roof = "a {wing.roof.name} roof of {wing.pitch} in 12"
@@ -154,7 +153,7 @@ pub fn changes(proposed: Wing, smaller: Wing) -> List<Text> {
   trims = [
     (proposed.side, proposed.depth - smaller.depth),
     (left_of(proposed.side), smaller.offset - proposed.offset),
-    (left_of(proposed.side).opposite(), proposed.end() - smaller.end()),
+    (right_of(proposed.side), proposed.end() - smaller.end()),
   ]
 
   var steps = List<Text>()

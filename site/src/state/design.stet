@@ -17,7 +17,7 @@ pub live addition = Addition(@property.house, @wing)
 pub live findings = review(@property, @addition, @project.guidelines)
 pub live is_on_lot = stays_on_lot(@property, @addition)
 pub live verdict = Verdict.of(@findings, @is_on_lot)
-pub live has_example_house = @property == example.property
+pub live has_example_property = @property == example.property
 pub live has_example_guidelines = @project.guidelines == example.guidelines
 pub live advice = advice_for(@proposal)
 pub live ways = ways_for(@proposal)

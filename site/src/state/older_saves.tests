@@ -37,7 +37,7 @@ const same_limits: List<Text> = [
 
 fn requirements(tab: BrowserTab) -> List<Text> {
   tab.click("Guidelines")
-  tab.texts(css(".entry small"))
+  tab.texts(css(".folding-row small"))
 }
 
 type OldSave = stored | replaced | project | guidelines | project_as_guidelines
@@ -104,6 +104,6 @@ test "a project from before structures could be marked opens with none to be rem
   tab = open_tab("/")
   if each(true, false) { store_text(tab, older) } else { open_text(tab, older) }
   tab.click("Lot & house")
-  expect tab.texts(css(".entry :is(strong, small)")) == ["Shed", "10' × 12'"]
+  expect tab.texts(css(".folding-row :is(strong, small)")) == ["Shed", "10' × 12'"]
   expect tab.count(css(".note")) == 0
 }

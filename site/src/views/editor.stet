@@ -22,7 +22,7 @@ pub fn start_own_project(keeps_guidelines: Bool = false) {
 
 pub view Editor() {
   <div class="editor">
-    if design.has_example_house {
+    if design.has_example_property {
       <p class="welcome">
         "This is an example. "
         <button

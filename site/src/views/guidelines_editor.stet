@@ -11,7 +11,7 @@ import ../rules/wording { requirement_of, title_of }
 import ../state/design
 import ../state/files
 import ../state/saving { change }
-import ./entries { Entries, Entry }
+import ./folding_list { FoldingList, FoldingRow }
 import ./fields { Choice, Field }
 
 pub view GuidelinesEditor() {
@@ -32,9 +32,9 @@ pub view GuidelinesEditor() {
     <p class="hint">
       "Enter them all. Those that can't be measured are listed as unchecked, for a reviewer."
     </p>
-    <Entries>
+    <FoldingList>
       for index, rule in design.project.guidelines key index {
-        <Entry
+        <FoldingRow
           index={index}
           title={title_of(rule)}
           summary={requirement_of(rule)}
@@ -42,9 +42,9 @@ pub view GuidelinesEditor() {
           on.remove={change(it => _ = it.guidelines.remove(index))}
         >
           <GuidelineFields index={index} rule={rule}/>
-        </Entry>
+        </FoldingRow>
       }
-    </Entries>
+    </FoldingList>
     <menus.Menu>
       view label() { <Icon name={icons.plus}/>"Add a guideline" }
       for kind in Kind.all {

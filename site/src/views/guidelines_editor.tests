@@ -81,7 +81,7 @@ test "with no guidelines, the page doesn't call the addition a pass" {
   tab = open_guidelines()
   expect tab.count(css(".editor .alert")) == 1
   for _ in 0..10 {
-    tab.click(css(".entry:first-child > button"))
+    tab.click(css(".folding-row:first-child > button"))
     tab.click("Remove")
   }
 

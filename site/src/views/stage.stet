@@ -95,7 +95,7 @@ pub view Stage() {
     >
       <Model scene={@scene} camera={@lens} lot={design.property.lot()}/>
       for handle in @handles {
-        <HandleMark handle={handle} is_held={@grip?.handle.facing == handle.facing}/>
+        <Knob handle={handle} is_held={@grip?.handle.facing == handle.facing}/>
       }
     </svg>
     <div class="captions">
@@ -129,7 +129,7 @@ fn in_picture(event: PointerEvent) -> Pixel {
   Pixel { x: (event.x - event.width / 2.0) / scale, y: (event.y - event.height / 2.0) / scale }
 }
 
-view HandleMark(handle: Handle, is_held: Bool) {
+view Knob(handle: Handle, is_held: Bool) {
   wing = design.wing
 
   <g

@@ -5,7 +5,7 @@ import ../rules/limits
 import ../rules/property { Structure, most_structures }
 import ../state/design
 import ../state/saving { change }
-import ./entries { Entries, Entry }
+import ./folding_list { FoldingList, FoldingRow }
 import ./fields { Field }
 
 pub view StructuresEditor() {
@@ -22,9 +22,9 @@ pub view StructuresEditor() {
     <p class="hint">
       "Up to {most_structures} garages, sheds or decks that count toward lot coverage. They may overlap."
     </p>
-    <Entries>
+    <FoldingList>
       for index, structure in design.property.structures key index {
-        <Entry
+        <FoldingRow
           index={index}
           title={structure.title()}
           summary={structure.summary()}
@@ -32,9 +32,9 @@ pub view StructuresEditor() {
           on.remove={change(it => _ = it.property.structures.remove(index))}
         >
           <StructureFields index={index} structure={structure}/>
-        </Entry>
+        </FoldingRow>
       }
-    </Entries>
+    </FoldingList>
     <button disabled={design.property.structures.size == most_structures} on.click={add()}>
       <Icon name={icons.plus}/>"Add a structure"
     </button>

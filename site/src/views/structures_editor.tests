@@ -37,7 +37,7 @@ test "each marked structure is named under the verdict, in the order entered" {
 
 test "both lists of other structures say which are to be removed" {
   tab = open_lot([to_remove(garden_shed), garage])
-  expect tab.texts(css(".entry small")) == ["10' × 12' (to be removed)", "20' × 20'"]
+  expect tab.texts(css(".folding-row small")) == ["10' × 12' (to be removed)", "20' × 20'"]
   tab.click("Submission")
   expect figures(tab).has("Other structures: Shed 10' × 12' (to be removed), Garage 20' × 20'")
 }

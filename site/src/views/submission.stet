@@ -52,7 +52,7 @@ pub view Submission() {
       <div class="summary">
         <div class="stack">
           <VerdictBanner/>
-          if design.has_example_house {
+          if design.has_example_property {
             <p class="alert warning">
               "The lot and house are the page's example, and not a real property."
             </p>

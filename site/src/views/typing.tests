@@ -107,7 +107,7 @@ test "whichever way a field is left, an entry that wasn't used is pointed out" {
   tab.click("Edit {row}")
   tab.type(field, "9 m")
   tab.click(each("Edit {row}", "Addition", "Submission"))
-  expect tab.count(css(".entry input")) == 0
+  expect tab.count(css(".folding-row input")) == 0
   expect tab.has_text(css("body"), "{field}: “9 m” wasn't used.")
 }
 
@@ -197,7 +197,11 @@ const controls: List<(List<Text>, Text, Text)> = [
   (["Lot & house"], "Lot width", css("select")),
   (["Lot & house"], "Lot width", css("label:has(select)")),
   (["Guidelines", "Edit Rear setback"], "Least distance", "Roof overhangs count"),
-  (["Guidelines", "Edit Rear setback"], "Least distance", css(".entry label:has([type=checkbox])")),
+  (
+    ["Guidelines", "Edit Rear setback"],
+    "Least distance",
+    css(".folding-row label:has([type=checkbox])"),
+  ),
   (["Guidelines", "Edit Rear setback"], "Least distance", css("textarea")),
   (["Guidelines", "Edit Rear setback"], "Least distance", css("label:has(textarea)")),
   (["Guidelines", "Edit Rear setback"], "Least distance", "Add a guideline"),

@@ -9,7 +9,7 @@ import ../rules/property { WallWindow }
 import ../rules/wall { left_of }
 import ../state/design { change_house }
 import ../state/viewpoint
-import ./entries { Entries, Entry }
+import ./folding_list { FoldingList, FoldingRow }
 import ./fields { Choice, Field }
 
 pub view WindowsEditor() {
@@ -27,9 +27,9 @@ pub view WindowsEditor() {
     <p class="hint">
       "Enter every window in the wall that the addition joins, or mark that it has none. The rest are optional."
     </p>
-    <Entries>
+    <FoldingList>
       for index, window in design.property.house.windows key index {
-        <Entry
+        <FoldingRow
           index={index}
           title="Window {index + 1}"
           summary={summary_of(window)}
@@ -38,9 +38,9 @@ pub view WindowsEditor() {
           on.remove={change_house(it => _ = it.windows.remove(index))}
         >
           <WindowFields index={index} window={window}/>
-        </Entry>
+        </FoldingRow>
       }
-    </Entries>
+    </FoldingList>
     <button on.click={add()}><Icon name={icons.plus}/>"Add a window"</button>
     for side in Side.all {
       if design.property.house.has_window_in(side) { continue }

@@ -1,4 +1,4 @@
-.entries {
+.folding-list {
   display: grid;
   gap: 0.35rem;
   margin: 0;
@@ -6,11 +6,11 @@
   list-style: none;
 }
 
-.entries:empty {
+.folding-list:empty {
   display: none;
 }
 
-.entry {
+.folding-row {
   min-width: 0;
   margin: 0;
   border: 1px solid var(--border);
@@ -18,11 +18,11 @@
   background: var(--card);
 }
 
-.entry.open {
+.folding-row.open {
   border-color: var(--primary);
 }
 
-.entry > button {
+.folding-row > button {
   display: grid;
   grid-template-columns: minmax(0, 1fr) auto;
   gap: 0.5rem;

@@ -2,7 +2,7 @@
 import icons { Icon }
 
 // `open` is the place in the list of the row that's open.
-pub view Entry(
+pub view FoldingRow(
   index: Int,
   title: Str,
   summary: Str,
@@ -21,7 +21,7 @@ pub view Entry(
     on.remove()
   }
 
-  <li class="entry" class.open={@open == index}>
+  <li class="folding-row" class.open={@open == index}>
     <button
       class="plain"
       aria-label="Edit {title}"
@@ -32,7 +32,7 @@ pub view Entry(
       <Icon name={if @open == index { icons.chevron_up } else { icons.chevron_down }}/>
     </button>
     if @open == index {
-      <div class="details" on.mount={Window.scroll_into_view("open-entry")} id="open-entry">
+      <div class="details" on.mount={Window.scroll_into_view("open-row")} id="open-row">
         children()
         <button class="ghost small remove" on.click={remove()}>
           <Icon name={icons.trash}/>"Remove"
@@ -42,6 +42,6 @@ pub view Entry(
   </li>
 }
 
-pub view Entries(children: view()) {
-  <ul class="entries" tabindex="-1">children()</ul>
+pub view FoldingList(children: view()) {
+  <ul class="folding-list" tabindex="-1">children()</ul>
 }
