@@ -1,8 +1,46 @@
 import test_tabs { css, open_tab, wait }
 
-import ./steps { findings }
+import ./steps { depth_field, enter, figures, findings, headline }
 
 with test_tabs
+
+test "the README's worked example runs as shown" {
+  set_time_limit(120s)
+  tab = open_tab("/")
+  tab.click("Enter your own house")
+  for (field, text) in [
+    ("Lot width", "60"),
+    ("Lot depth", "100"),
+    ("House width", "40"),
+    ("House depth", "30"),
+    ("From the left line", "10"),
+    ("From the front line", "20"),
+  ] {
+    enter(tab, field, text)
+  }
+
+  expect tab.texts(css(".yards")) == ["That leaves 10' on the right, and 50' at the rear."]
+  tab.click("1 story")
+  tab.click("The rear wall has no windows")
+  tab.click("Guidelines")
+  tab.click("Edit Rear setback")
+  enter(tab, "Least distance", "30")
+  expect tab.is_checked("Roof overhangs count")
+
+  tab.click("Addition")
+  enter(tab, "Width along the house", "20")
+  enter(tab, depth_field, "20")
+  expect headline(tab) == "Breaks 1 guideline"
+  expect findings(tab)[0] == `Rear setback, Broken: 28' 6" from the line, 1' 6" too near`
+  expect tab.texts(css(".suggestion .size")) == [`20' wide × 18' 6" deep, 1 story`]
+
+  tab.click("Use this size")
+  expect tab.texts(css(".verdict > *"))
+    == ["Meets every measured guideline", "2 met, 0 broken, 7 unchecked"]
+  expect findings(tab).count(line => line.ends_with("Needs a limit")) == 7
+  tab.click("Submission")
+  expect figures(tab).has(`Width × depth: 20' × 18' 6"`) and tab.is_visible("Print")
+}
 
 test "the model turns by itself until it's paused" {
   tab = open_tab("/")
