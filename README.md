@@ -27,7 +27,7 @@ The proofs cover the measuring and the searches, and not the page around them. A
 - Each guideline gets exactly one result, which goes by the wing's own figure and the limit. Sorting loses and repeats none. The banner's counts are right, and it passes a wing exactly when that's on the lot, nothing is broken and something is met.
 - A smaller size breaks no guideline, stays on the lot, and is the proposed wing cut down. No wall of it could go back out by an inch and still comply. The search never misses a complying size with more floor area, if that's a trim of whole feet or would comply however much further it was trimmed. If it finds no size, it finds an obstacle.
 - The ways that are offered are exactly those in the rules below, in that order. Each keeps the wing's side, width, depth, stories and windows.
-- The wing runs into a structure exactly when the rules below say so. Each structure that's to be removed has a line, and there are no more lines than that.
+- The wing runs into a structure exactly when the rules below say so. There's one line for each structure that's to be removed.
 
 ## What's only tested
 
